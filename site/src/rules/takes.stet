@@ -1,0 +1,40 @@
+// A take is one person's taps, just as they were made.
+import ./bar { steps_per_bar }
+
+pub const bars_per_take = 4
+pub const steps_per_take = bars_per_take * steps_per_bar
+
+// How fast the click goes. Each of these has a step of a whole number of milliseconds.
+pub table Pace | beats_a_minute: Int | step_ms: Int {
+  slow         | 60                  | 500
+  easy         | 80                  | 375
+  brisk        | 100                 | 300
+  quick        | 120                 | 250
+}
+
+claim every pace: Pace { pace.beats_a_minute * pace.step_ms * 2 == 60_000 }
+
+// When a tap came, in milliseconds after the first click that follows the count-in. The slowest
+// take lasts about 20 seconds.
+pub type Tap = Int where -60_000 <= it <= 60_000
+
+// Ten fingers drumming for a whole take come to about this many.
+pub const most_taps = 400
+
+pub data Take { pace: Pace, taps: List<Tap> } where taps.size <= most_taps
+
+// The same take with each tap `delay` milliseconds later, or none if that's off the end of the
+// clock.
+pub fn Take.delayed(self, delay: i16) -> Take? {
+  claim if result is some(later) { is_delayed(later, self, delay) }
+
+  var taps = List<Tap>()
+  for tap in @taps { taps.push(try Tap.of(tap + delay)) }
+  Take { pace: @pace, taps }
+}
+
+pub spec fn is_delayed(later: Take, original: Take, delay: Int) -> Bool {
+  later.pace == original.pace
+    and later.taps.size == original.taps.size
+    and every i in 0..original.taps.size { later.taps[i] == original.taps[i] + delay }
+}
