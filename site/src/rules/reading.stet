@@ -1,0 +1,83 @@
+// Reads a take: which taps count, how late the person is overall, and how they lean besides.
+import ./average { mean, median }
+import ./bar { Place, is_beat, place_of, steps_per_bar, ticks_per_step }
+import ./feel { Feel, Lean }
+import ./matching { Verdict, has_no_shared_step, match_taps }
+import ./pulse { has_room_for, pulse_absorbs_a_delay, pulse_of, steadied }
+import ./takes { Pace, Take, is_delayed }
+
+// Fewer matched taps than this are too little to go on.
+pub const least_matched = 8
+
+// There's a verdict for each tap, in the take's order. `delay` is the steady delay, in
+// milliseconds.
+pub data Reading { verdicts: List<Verdict>, delay: Int, feel: Feel? }
+
+pub fn Reading.matched_count(self) -> Int { @verdicts.count(it => it.is_matched()) }
+
+pub fn read_take(tapped: Take) -> Reading {
+  claim result.verdicts.size == tapped.taps.size
+  claim has_no_shared_step(result.verdicts)
+  claim (result.feel is none) == (result.matched_count() < least_matched)
+
+  by_pulse = read_times(steadied(tapped), tapped.pace)
+  Reading { ..by_pulse, delay: pulse_of(tapped) + by_pulse.delay }
+}
+
+// The delay all goes to the steady delay, and nothing else about the reading changes.
+pub proof fn a_delay_leaves_the_feel_unchanged(original: Take, later: Take, delay: i16) {
+  require is_delayed(later, original, delay) and has_room_for(original, delay)
+
+  claim if read_take(original) returns before and read_take(later) returns after {
+    after.feel == before.feel
+      and after.verdicts == before.verdicts
+      and (original.taps.is_empty() or after.delay == before.delay + delay)
+  }
+
+  pulse_absorbs_a_delay(original, later, delay)
+}
+
+fn read_times(times: [Int], pace: Pace) -> Reading {
+  verdicts = match_taps(times, pace)
+  habits = List.filled_by(steps_per_bar, place => habit_at(place, times, verdicts, pace))
+  delay = steady_delay(habits)
+  is_enough = verdicts.count(it => it.is_matched()) >= least_matched
+  Reading { verdicts, delay, feel: if is_enough { feel_of(habits, delay, pace) } else { none } }
+}
+
+// How many milliseconds late the matched taps at this place are, on average.
+fn habit_at(place: Place, times: [Int], verdicts: [Verdict], pace: Pace) -> Int? {
+  var offsets = List<Int>()
+  for i, verdict in verdicts {
+    if verdict.is_matched() and place_of(verdict.step) == place {
+      offsets.push(times[i] - verdict.step * pace.step_ms)
+    }
+  }
+
+  mean(offsets)
+}
+
+// The delay is taken from the beats if any were tapped. Otherwise half of a swing would be mistaken
+// for delay, and the beats would seem to be early.
+fn steady_delay(habits: [Int?]) -> Int {
+  median(habits_like(0, habits)) else median(habits_like(1, habits)) else 0
+}
+
+// The habits on all the beats if `place` is a beat, and otherwise on all the "&"s.
+fn habits_like(place: Place, habits: [Int?]) -> List<Int> {
+  List
+    .filled_by(steps_per_bar, other => other)
+    .filter(other => is_beat(other) == is_beat(place))
+    .filter_map(other => habits[other])
+}
+
+// A step that wasn't tapped leans as the others of its kind do. If none of those were tapped
+// either, it doesn't lean.
+fn feel_of(habits: [Int?], delay: Int, pace: Pace) -> Feel {
+  leans = List.filled_by(steps_per_bar, place => {
+    habit = habits[place] else mean(habits_like(place, habits)) else delay
+    Lean((habit - delay) * ticks_per_step / pace.step_ms)
+  })
+
+  Feel { leans }
+}

@@ -1,0 +1,115 @@
+import ./takes { Tap }
+
+// Four bars at 100 beats a minute, where a step is 300 ms. `lates` has a lateness for each place in
+// the bar, or none for one that isn't tapped.
+fn tapped_as(lates: [Int?]) -> Take {
+  var taps = List<Tap>()
+  for step in 0..32 {
+    if lates[step % 8] is some(late) { taps.push(Tap(step * 300 + late)) }
+  }
+
+  Take { pace: :brisk, taps }
+}
+
+fn summary(tapped: Take) -> (Int, List<Int>) {
+  reading = read_take(tapped)
+  found = reading.feel else panic("the take has no feel")
+  (reading.delay, found.leans.map(lean => Int(lean)))
+}
+
+test "someone who is always late by the same amount has a delay and no lean" {
+  expect summary(tapped_as([70; 8])) == (70, [0, 0, 0, 0, 0, 0, 0, 0])
+}
+
+test "a swing is told apart from a delay" {
+  swung = tapped_as([40, 130, 40, 130, 40, 130, 40, 130])
+  expect summary(swung) == (40, [0, 300, 0, 300, 0, 300, 0, 300])
+}
+
+test "one beat that's always early is a lean, and doesn't move the others" {
+  expect summary(tapped_as([-50, -20, -20, -20, -20, -20, -20, -20]))
+    == (-20, [-100, 0, 0, 0, 0, 0, 0, 0])
+}
+
+test "a habit is the average of the matched taps, and a stumble doesn't count" {
+  var tapped = tapped_as([0; 8])
+  tapped.taps[1] = 330
+  tapped.taps[9] = 2715
+  tapped.taps[25] = 7500 + 120
+  expect summary(tapped) == (0, [0, 50, 0, 0, 0, 0, 0, 0])
+}
+
+test "an & that wasn't tapped leans like those that were" {
+  ride_cymbal = tapped_as([0, none, 0, 60, 0, none, 0, 120])
+  expect summary(ride_cymbal) == (0, [0, 300, 0, 200, 0, 300, 0, 400])
+}
+
+test "someone who taps only the beats, or only between them, still has a feel" {
+  expect summary(tapped_as([10, none, 70, none, 10, none, 70, none]))
+    == (40, [-100, 0, 100, 0, -100, 0, 100, 0])
+  expect summary(tapped_as([none, 50, none, 50, none, 50, none, 80]))
+    == (50, [0, 0, 0, 0, 0, 0, 0, 100])
+}
+
+test "it takes eight matched taps to make a feel" {
+  var tapped = tapped_as([0, none, none, none, 0, none, none, none])
+  expect read_take(tapped).feel is not none
+  _ = tapped.taps.pop()
+  expect read_take(tapped).feel is none
+  expect read_take(Take { pace: :slow, taps: [] }) == Reading { verdicts: [], delay: 0, feel: none }
+}
+
+type Swing = Int where -20 <= it <= 45
+type Wobble = Int where -15 <= it <= 15
+type SmallDelay = Int where -50 <= it <= 80
+
+// `swing` is a percentage of a step, and the wobbles are in milliseconds.
+fn by_hand(pace: Pace, swing: Swing, wobbles: [Wobble; 32]) -> Take {
+  swing_ms = pace.step_ms * swing / 100
+  taps = List.filled_by(32, step => Tap(step * pace.step_ms + step % 2 * swing_ms + wobbles[step]))
+  Take { pace, taps }
+}
+
+test "an unsteady hand's swing is found, with every tap on its own step" (
+  pace: Pace,
+  swing: Swing,
+  wobbles: [Wobble; 32],
+) {
+  tapped = by_hand(pace, swing, wobbles)
+  expect read_take(tapped).verdicts == List.filled_by(32, step => Verdict { step })
+  (delay, leans) = summary(tapped)
+  expect delay.abs() <= 15
+
+  // A lean is off by at most its own wobble and the beats', and a little for rounding.
+  for place, lean in leans {
+    expect (lean - place % 2 * swing * 10).abs() <= 32 * ticks_per_step / pace.step_ms
+  }
+}
+
+// The proof leaves it to `has_room_for` to say which delays are small. This says it in
+// milliseconds.
+test "a real take has room for a delay from 50 ms early to 80 ms late" (
+  pace: Pace,
+  swing: Swing,
+  wobbles: [Wobble; 32],
+  delay: SmallDelay,
+) {
+  tapped = by_hand(pace, swing, wobbles)
+  later = tapped.delayed(i16(delay)) else panic("the take is off the clock")
+  expect has_room_for(tapped, i16(delay))
+  expect read_take(later) == Reading { ..read_take(tapped), delay: read_take(tapped).delay + delay }
+}
+
+test "any taps at all can be read" (tapped: Take) {
+  expect read_take(tapped).verdicts.size == tapped.taps.size
+}
+
+test "a flurry of taps can be read" (pace: Pace, gaps: [u8; 120]) {
+  var time = -500
+  taps = gaps.map(gap => {
+    time += gap
+    Tap(time)
+  })
+
+  expect read_take(Take { pace, taps }).matched_count() <= 32
+}
