@@ -1,0 +1,66 @@
+.tools { display: flex; gap: 2px; }
+
+.bars { display: grid; grid-template-columns: 4rem 1fr 1fr; }
+
+/* The first bar has the voices' names, and the second shares them. */
+.bar {
+  display: grid;
+  grid-template-columns: repeat(8, minmax(0, 1fr));
+  row-gap: 2px;
+  align-items: center;
+  text-align: center;
+}
+.bar:first-child { grid-column: span 2; grid-template-columns: 4rem repeat(8, minmax(0, 1fr)); }
+
+@container (width > 38rem) {
+  .bar + .bar { border-inline-start: 2px solid var(--rule); }
+  .bar + .bar .voice { display: none; }
+}
+
+@container (width <= 38rem) {
+  .bars { display: flex; flex-direction: column; gap: 1rem; }
+  .bar, .bar:first-child { grid-template-columns: 3.2rem repeat(8, minmax(0, 1fr)); }
+}
+
+.voice { text-align: start; font-size: 0.85rem; font-weight: 600; }
+.count { color: var(--muted-foreground); font-family: var(--font-heading); border-radius: 6px; }
+.count.beat { color: var(--foreground); font-weight: 700; }
+.lean, .unit { color: var(--muted-foreground); font-size: 0.75rem; font-weight: 400; }
+.lean { font-variant-numeric: tabular-nums; }
+
+.cell {
+  position: relative;
+  height: 2rem;
+  min-height: 0;
+  padding: 0;
+  border-radius: 0;
+  background: color-mix(in srgb, var(--voice) 6%, transparent);
+  cursor: pointer;
+}
+.cell.beat { background: color-mix(in srgb, var(--voice) 13%, transparent); }
+.cell:focus-visible { outline-offset: -2px; }
+@media (hover: hover) {
+  .cell:hover { background: color-mix(in srgb, var(--voice) 28%, transparent); }
+}
+
+/* The peg marks where the step would be if it were stiff. */
+.cell::before, .tail, .note { position: absolute; top: 50%; border-radius: 1rem; }
+.cell::before {
+  content: "";
+  left: 50%;
+  width: 5px;
+  height: 5px;
+  translate: -50% -50%;
+  background: color-mix(in srgb, var(--voice) 60%, var(--muted-foreground));
+}
+
+.tail, .note { z-index: 1; background: var(--voice); transition: left 0.25s, width 0.25s; }
+.tail { height: 3px; translate: 0 -50%; }
+.note { width: 0.85rem; height: 1.4rem; translate: -50% -50%; }
+
+.bell { --voice: light-dark(#b7800c, #e6b545); }
+.piano { --voice: light-dark(#c4513d, #ee8a72); }
+.bass { --voice: light-dark(#8a4a8f, #c78fcd); }
+.cymbal { --voice: light-dark(#23827d, #5cc2ba); }
+.brush { --voice: light-dark(#4470b3, #86abe6); }
+.stomp { --voice: light-dark(#63493b, #c4a794); }

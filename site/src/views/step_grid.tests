@@ -1,0 +1,56 @@
+import test_tabs { BrowserTab, css, open_tab }
+
+with test_tabs
+
+fn note_count(tab: BrowserTab) -> Int { tab.count(css(".note")) }
+
+fn is_on(tab: BrowserTab, control: Str) -> Bool { tab.attribute(control, "aria-pressed") == "true" }
+
+test "the grid says how far Grandfather leans on each step" {
+  tab = open_tab("/")
+
+  // At 120 beats a minute a step is 250 ms, so a lean of 320 ticks is 80 ms.
+  bar: List<Text> = ["0", "+80", "0", "+90", "−1", "+80", "0", "+93"]
+  expect tab.texts(css(".lean")) == bar + bar
+}
+
+test "a new note takes on the lean of its step" {
+  tab = open_tab("/")
+  tab.click("Clear")
+  expect note_count(tab) == 0 and tab.has_text(css(".page"), "She has no steps yet")
+  tab.click("Piano, bar 2, the & of 2")
+  expect note_count(tab) == 1 and is_on(tab, "Piano, bar 2, the & of 2")
+
+  // Its peg is halfway across the cell, and it leans by 36% of a step.
+  expect (tab.attribute(css("#cell-piano-11 .note"), "style") else "").contains("left: 86")
+  tab.click("Piano, bar 2, the & of 2")
+  expect note_count(tab) == 0
+}
+
+test "edits, presets and clearing can each be undone and redone" {
+  tab = open_tab("/")
+  expect tab.is_disabled("Undo") and is_on(tab, "Soft shoe") and note_count(tab) == 46
+  tab.click("Bell, bar 1, beat 1")
+  expect not is_on(tab, "Soft shoe")
+  tab.click("Music box")
+  tab.click("Music box")
+  tab.click("Clear")
+  tab.click("Undo")
+  expect note_count(tab) == 23
+  tab.click("Undo")
+  expect note_count(tab) == 45
+  tab.click("Redo")
+  expect is_on(tab, "Music box")
+  tab.click("March")
+  expect tab.is_disabled("Redo")
+}
+
+test "the arrow keys go round the grid, and Enter changes a note" {
+  tab = open_tab("/")
+  tab.press_in("Bell, bar 1, beat 1", "left")
+  tab.press("down")
+  expect tab.is_focused("Piano, bar 2, the & of 4")
+  tab.press("enter")
+  expect is_on(tab, "Piano, bar 2, the & of 4")
+  expect tab.count(css(".cell[tabindex='0']")) == 1
+}
