@@ -25,6 +25,11 @@ h2, h3 { margin: 0; font-family: var(--font-heading); }
 }
 .masthead h1 { font-size: clamp(1.5rem, 3vw, 2.1rem); line-height: 1.15; }
 
+main { display: grid; grid-template-columns: minmax(0, 1fr); gap: 1rem; align-items: start; }
+@media (width >= 56rem) {
+  main { grid-template-columns: clamp(17rem, 29vw, 24rem) minmax(0, 1fr); }
+}
+
 .bench { display: grid; grid-template-columns: minmax(0, 1fr); gap: 1rem; }
 
 .panel {
@@ -41,3 +46,8 @@ h2, h3 { margin: 0; font-family: var(--font-heading); }
 .panel h2 { margin-inline-end: auto; font-size: 1.25rem; }
 
 .hint { color: var(--muted-foreground); font-size: 0.85rem; }
+
+/* A slider, under its name and its value. */
+.slider { grid-template-columns: auto 1fr; gap: 0.1rem 0.5rem; align-content: start; }
+.slider output { justify-self: end; color: var(--muted-foreground); font-weight: 400; }
+.slider input { grid-column: span 2; width: 100%; }

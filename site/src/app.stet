@@ -1,5 +1,11 @@
+import widgets/toasts { ToastList }
 import widgets/tooltips { Tooltips }
+import ./sound/speaker { Speaker }
+import ./sound/web_audio { WebAudio }
+import ./views/stage { Stage }
 import ./views/step_grid { StepGrid }
+
+with Speaker = WebAudio {}
 
 view Page() {
   <div class="page">
@@ -12,10 +18,12 @@ view Page() {
       </hgroup>
     </header>
     <main>
+      <Stage/>
       <div class="bench">
         <StepGrid/>
       </div>
     </main>
+    <ToastList/>
     <Tooltips/>
   </div>
 }

@@ -1,6 +1,6 @@
 // The dance that's being worked on.
 import extra/undo
-import ../rules/dance { Dance }
+import ../rules/dance { Dance, Tempo }
 import ../rules/family { family }
 import ../rules/groove { Groove }
 import ../rules/pattern { Column, Pattern, Voice }
@@ -8,12 +8,19 @@ import ../rules/pattern { Column, Pattern, Voice }
 pub var dance = Dance {}
 var history = undo.History<Pattern>.new()
 
+// She can step off the shoes, to hear the pattern stiff again.
+pub var is_riding = true
+
 pub live cast = @dance.cast(family)
 live feel = @cast.feel(@dance.share)
-pub live groove = Groove(@feel, @dance.strength)
+pub live groove = Groove(@feel, if @is_riding { @dance.strength } else { 0 })
 
 pub live can_undo = @history.can_undo()
 pub live can_redo = @history.can_redo()
+
+pub fn set_riding(is_riding: Bool) { @is_riding = is_riding }
+
+pub fn set_tempo(tempo: Tempo) { @dance.tempo = tempo }
 
 pub fn toggle_note(voice: Voice, column: Column) {
   var pattern = copy @dance.pattern

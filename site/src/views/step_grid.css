@@ -25,6 +25,7 @@
 .voice { text-align: start; font-size: 0.85rem; font-weight: 600; }
 .count { color: var(--muted-foreground); font-family: var(--font-heading); border-radius: 6px; }
 .count.beat { color: var(--foreground); font-weight: 700; }
+.count.now { background: var(--primary); color: var(--primary-foreground); }
 .lean, .unit { color: var(--muted-foreground); font-size: 0.75rem; font-weight: 400; }
 .lean { font-variant-numeric: tabular-nums; }
 
@@ -38,6 +39,7 @@
   cursor: pointer;
 }
 .cell.beat { background: color-mix(in srgb, var(--voice) 13%, transparent); }
+.cell.now { background: color-mix(in srgb, var(--voice) 26%, transparent); }
 .cell:focus-visible { outline-offset: -2px; }
 @media (hover: hover) {
   .cell:hover { background: color-mix(in srgb, var(--voice) 28%, transparent); }
@@ -54,9 +56,10 @@
   background: color-mix(in srgb, var(--voice) 60%, var(--muted-foreground));
 }
 
-.tail, .note { z-index: 1; background: var(--voice); transition: left 0.25s, width 0.25s; }
+.tail, .note { z-index: 1; background: var(--voice); transition: left 0.25s, width 0.25s, scale 0.3s; }
 .tail { height: 3px; translate: 0 -50%; }
 .note { width: 0.85rem; height: 1.4rem; translate: -50% -50%; }
+.cell.now .note { scale: 1.45; transition: left 0.25s; }
 
 .bell { --voice: light-dark(#b7800c, #e6b545); }
 .piano { --voice: light-dark(#c4513d, #ee8a72); }

@@ -5,6 +5,7 @@ import ../rules/bar { bar_of, count_mark, count_name, is_beat, steps_per_bar, ti
 import ../rules/dance { ticks_to_ms }
 import ../rules/pattern { Column, Voice, bars_per_pattern, pattern_steps, silence }
 import ../rules/presets { Preset }
+import ../state/player
 import ../state/studio
 import ./wording { signed }
 
@@ -77,7 +78,9 @@ view Bar(bar: Int) {
   <div class="bar" role="group" aria-label="Bar {bar + 1}">
     <span class="voice"></span>
     for column in @columns {
-      <span class="count" class.beat={is_beat(column)}>{count_mark(column)}</span>
+      <span class="count" class.beat={is_beat(column)} class.now={player.column == column}>
+        {count_mark(column)}
+      </span>
     }
     for voice in Voice.all {
       <span class="voice">{voice.label}</span>
@@ -100,6 +103,7 @@ view Cell(voice: Voice, column: Column) {
     id="cell-{voice.name}-{column}"
     class="plain cell {voice.name}"
     class.beat={is_beat(column)}
+    class.now={player.column == column}
     aria-label="{voice.label}, bar {bar_of(column) + 1}, {count_name(column)}"
     aria-pressed={@has_note}
     tabindex={if @cursor == (voice, column) { 0 } else { -1 }}

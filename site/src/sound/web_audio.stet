@@ -1,0 +1,86 @@
+// The browser's own speaker.
+import browser
+import ./speaker { Speaker, now }
+import ./synth { Sound, band_volume, render, sample_rate }
+
+var audio: AudioContext? = none
+var buffers = Map<Sound, AudioBuffer>()
+
+// Every sound goes through this, so that they can all be cut off at once.
+var bus: GainNode? = none
+
+// The audio clock less the page's, in seconds.
+var clock_gap = 0.0
+
+pub data WebAudio {}
+
+pub WebAudio is Speaker {
+  fn wake(self) -> Speaker.wake {
+    if await start_audio() { :ready } else { :unavailable }
+  }
+
+  fn latency(self) -> F64 {
+    context = running_context() else return 0.0
+    max((context.current_time - audio_time(context, now())) * 1000.0, 0.0)
+  }
+
+  fn play(self, sound: Sound, heard_at: F64) {
+    context = running_context() else return
+    source = AudioBufferSourceNode(context, buffer: buffer_for(context, sound))
+    source.connect(open_bus(context))
+    source.start(max(audio_time(context, heard_at), 0.0))
+  }
+
+  fn hush(self) { close_bus() }
+}
+
+fn start_audio() -> Bool {
+  if not window.supports("AudioContext") { return false }
+  context = @audio else AudioContext(latency_hint: :interactive)
+  @audio = context
+  await context.resume() catch _ { return false }
+
+  // The clocks can't be compared until the device has begun to play.
+  while context.current_time < 0.05 { await sleep(10ms) }
+  true
+}
+
+// Sounds that were given to a suspended context would all go off together when it resumed.
+fn running_context() -> AudioContext? {
+  context = try @audio
+  if context.state == :running { context } else { none }
+}
+
+// Each reading of the two clocks is a little off, and that would blur the very leans that the page
+// is about. So readings are averaged, unless there's a real jump, as when headphones are put on.
+fn audio_time(context: AudioContext, page_time: F64) -> F64 {
+  stamp = context.get_output_timestamp()
+  reading =
+    (stamp.context_time else context.current_time) - (stamp.performance_time else now()) / 1000.0
+  error = reading - @clock_gap
+  @clock_gap += if error.abs() > 0.03 { error } else { error * 0.01 }
+  page_time / 1000.0 + @clock_gap
+}
+
+fn buffer_for(context: AudioContext, sound: Sound) -> AudioBuffer {
+  if @buffers.get(sound) is some(known) { return known }
+  samples = render(sound)
+  buffer = context.create_buffer(1, samples.size, sample_rate)
+  buffer.copy_to_channel(samples, 0)
+  @buffers[sound] = buffer
+  buffer
+}
+
+fn open_bus(context: AudioContext) -> GainNode {
+  if @bus is some(open) { return open }
+  fresh = GainNode(context, gain: band_volume)
+  fresh.connect(context.destination)
+  @bus = fresh
+  fresh
+}
+
+// The bus fades quickly, since cutting it dead would pop.
+fn close_bus() {
+  closing = @bus.take() else return
+  closing.gain.set_target_at_time(0, closing.context.current_time, 0.02)
+}

@@ -1,0 +1,82 @@
+import test_tabs { css, open_tab, wait }
+import ../helpers { FakeSpeaker, times_of }
+
+with test_tabs, Speaker = FakeSpeaker {}
+
+// The boogie has a cymbal on every step.
+test "on Grandfather's shoes the steps are long and short, and a bar is still two seconds" {
+  tab = open_tab("/")
+  tab.click("Boogie")
+  tab.click("Play")
+  wait(2100ms)
+  expect times_of(:cymbal) == [0, 330, 500, 840, 999, 1330, 1500, 1843, 2000]
+}
+
+test "on her own she's stiff, at whatever tempo is chosen" {
+  tab = open_tab("/")
+  tab.click("Boogie")
+  tab.click("On her own")
+  tab.type("Tempo", "150")
+  tab.click("Play")
+  wait(1700ms)
+  expect times_of(:cymbal) == [0, 200, 400, 600, 800, 1000, 1200, 1400, 1600]
+  expect tab.texts(css(".lean")).all(figure => figure == "0")
+}
+
+test "a note that's added while it plays is heard with the lilt" {
+  tab = open_tab("/")
+  tab.click("Clear")
+  tab.click("Stomp, bar 1, beat 1")
+  tab.click("Play")
+  wait(500ms)
+  tab.click("Stomp, bar 2, the & of 2")
+  wait(3600ms)
+  expect times_of(:stomp) == [0, 2840, 4000]
+}
+
+test "stepping on and off the shoes as it plays doesn't move the bar lines" {
+  tab = open_tab("/")
+  tab.click("Boogie")
+  tab.click("Play")
+  for _ in 0..7 {
+    wait(310ms)
+    tab.click("On her own")
+    wait(280ms)
+    tab.click("On the shoes")
+  }
+
+  times = times_of(:cymbal)
+  expect times.is_sorted() and (times[8], times[16]) == (2000, 4000)
+}
+
+test "the grid lights the step that's being heard, however slow the speaker is"
+    with Speaker = FakeSpeaker { lag: 300.0 } {
+  tab = open_tab("/")
+  tab.click("Play")
+  wait(400ms)
+  expect tab.count(css(".now")) == 0
+  wait(600ms)
+  expect tab.texts(css(".count.now")) == ["2"] and tab.count(css("#cell-bass-2.now")) == 1
+}
+
+test "Stop silences the band, and Play starts again from the top" {
+  tab = open_tab("/")
+  tab.click("Play")
+  wait(1s)
+  tab.click("Stop")
+  played = Speaker.play.calls.size
+  wait(3s)
+  expect Speaker.play.calls.size == played and Speaker.hush.calls.size == 1
+  expect tab.count(css(".now")) == 0
+  tab.click("Play")
+  wait(200ms)
+  expect tab.count(css("#cell-bass-0.now")) == 1
+}
+
+test "without sound the page says so, and the dance goes on" {
+  Speaker.wake.answer_next(:unavailable)
+  tab = open_tab("/")
+  tab.click("Play")
+  wait(200ms)
+  expect tab.has_text(css(".toast"), "won’t play sound") and tab.count(css(".count.now")) == 1
+}

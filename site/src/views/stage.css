@@ -1,0 +1,13 @@
+.stage {
+  overflow: hidden;
+  border: 1px solid var(--rule);
+  border-radius: 14px;
+  background: var(--sheet);
+}
+@media (width >= 56rem) and (height >= 44rem) {
+  .stage { position: sticky; top: 1rem; }
+}
+
+.controls { display: grid; gap: 0.7rem; padding: 0.9rem 1.1rem; }
+.play { min-height: 3rem; font-size: 1.1rem; }
+.segmented { display: grid; grid-template-columns: 1fr 1fr; width: 100%; }

@@ -1,0 +1,41 @@
+// The controls for playing the dance.
+import icons { Icon }
+import ../rules/dance { fastest_tempo, slowest_tempo }
+import ../state/player
+import ../state/studio
+
+pub view Stage() {
+  <section class="stage" aria-label="The dance floor">
+    <div class="controls">
+      <button class="primary play" on.click={player.toggle()}>
+        if player.is_playing {
+          <Icon name={icons.square}/>
+          "Stop"
+        } else {
+          <Icon name={icons.play}/>
+          "Play"
+        }
+      </button>
+      <div class="segmented" role="group" aria-label="Where she dances">
+        <button aria-pressed={not studio.is_riding} on.click={studio.set_riding(false)}>
+          "On her own"
+        </button>
+        <button aria-pressed={studio.is_riding} on.click={studio.set_riding(true)}>
+          "On the shoes"
+        </button>
+      </div>
+      <label class="slider">
+        "Tempo"
+        <output aria-hidden="true">"{studio.dance.tempo} beats a minute"</output>
+        <input
+          type="range"
+          aria-label="Tempo"
+          min={slowest_tempo}
+          max={fastest_tempo}
+          value={studio.dance.tempo}
+          on.input={studio.set_tempo(value)}
+        />
+      </label>
+    </div>
+  </section>
+}
