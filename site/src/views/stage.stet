@@ -1,11 +1,13 @@
-// The controls for playing the dance.
+// The dancers, and the controls for playing the dance.
 import icons { Icon }
 import ../rules/dance { fastest_tempo, slowest_tempo }
+import ../scene/picture { Picture }
 import ../state/player
 import ../state/studio
 
 pub view Stage() {
   <section class="stage" aria-label="The dance floor">
+    <Picture/>
     <div class="controls">
       <button class="primary play" on.click={player.toggle()}>
         if player.is_playing {
