@@ -5,7 +5,7 @@ import ./synth { Sound }
 
 pub port Speaker {
   // A browser only allows sound after a click or a key press, so call this in answer to one.
-  wake() within 2s -> ready | unavailable
+  wake() within 4s -> ready | unavailable
 
   // How many milliseconds a sound takes to reach the ear, and so how much notice `play` needs.
   latency() -> F64

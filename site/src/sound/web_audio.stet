@@ -40,8 +40,10 @@ fn start_audio() -> Bool {
   @audio = context
   await context.resume() catch _ { return false }
 
-  // The clocks can't be compared until the device has begun to play.
-  while context.current_time < 0.05 { await sleep(10ms) }
+  // The clocks can't be compared until the device has begun to play. One that's slow to begin
+  // shouldn't hold up the dance, and only misses the first notes.
+  deadline = now() + 400.0
+  while context.current_time < 0.05 and now() < deadline { await sleep(10ms) }
   true
 }
 
