@@ -46,8 +46,3 @@ main { display: grid; grid-template-columns: minmax(0, 1fr); gap: 1rem; align-it
 .panel h2 { margin-inline-end: auto; font-size: 1.25rem; }
 
 .hint { color: var(--muted-foreground); font-size: 0.85rem; }
-
-/* A slider, under its name and its value. */
-.slider { grid-template-columns: auto 1fr; gap: 0.1rem 0.5rem; align-content: start; }
-.slider output { justify-self: end; color: var(--muted-foreground); font-weight: 400; }
-.slider input { grid-column: span 2; width: 100%; }

@@ -2,6 +2,7 @@ import widgets/toasts { ToastList }
 import widgets/tooltips { Tooltips }
 import ./sound/speaker { Speaker }
 import ./sound/web_audio { WebAudio }
+import ./views/rack { Rack }
 import ./views/stage { Stage }
 import ./views/step_grid { StepGrid }
 
@@ -20,6 +21,7 @@ view Page() {
     <main>
       <Stage/>
       <div class="bench">
+        <Rack/>
         <StepGrid/>
       </div>
     </main>

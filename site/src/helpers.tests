@@ -1,3 +1,4 @@
+import test_tabs { BrowserTab, css }
 import ./sound/speaker { Speaker }
 import ./sound/synth { Sound }
 
@@ -14,4 +15,11 @@ pub FakeSpeaker is Speaker {
 pub fn times_of(sound: Sound) -> List<Int> {
   times = Speaker.play.calls.filter(it => it.args.sound == sound).map(it => it.args.heard_at)
   times.map(time => (time - times[0]).round().to_int_clamped())
+}
+
+// The figures under the grid's first bar.
+pub fn leans_shown(tab: BrowserTab) -> Text { tab.texts(css(".bar:first-child .lean")).join(" ") }
+
+pub fn is_on(tab: BrowserTab, control: Str) -> Bool {
+  tab.attribute(control, "aria-pressed") == "true"
 }

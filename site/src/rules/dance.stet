@@ -23,6 +23,12 @@ pub data Dance {
   strength: Strength = 100,
 }
 
+// Choosing the partner's shoes makes the two change places.
+pub fn Dance.wear(edit self, id: Str) {
+  if @partner == id { @partner = @lead }
+  @lead = id
+}
+
 // The shoes that a dance is using.
 pub data Cast { lead: Shoes, partner: Shoes? }
 

@@ -2,7 +2,8 @@
 import extra/undo
 import ../rules/dance { Dance, Tempo }
 import ../rules/family { family }
-import ../rules/groove { Groove }
+import ../rules/feel { Share }
+import ../rules/groove { Groove, Strength }
 import ../rules/pattern { Column, Pattern, Voice }
 
 pub var dance = Dance {}
@@ -11,7 +12,8 @@ var history = undo.History<Pattern>.new()
 // She can step off the shoes, to hear the pattern stiff again.
 pub var is_riding = true
 
-pub live cast = @dance.cast(family)
+pub live rack = family
+pub live cast = @dance.cast(@rack)
 live feel = @cast.feel(@dance.share)
 pub live groove = Groove(@feel, if @is_riding { @dance.strength } else { 0 })
 
@@ -21,6 +23,27 @@ pub live can_redo = @history.can_redo()
 pub fn set_riding(is_riding: Bool) { @is_riding = is_riding }
 
 pub fn set_tempo(tempo: Tempo) { @dance.tempo = tempo }
+
+// Each of these four puts her back on the shoes, since the change couldn't be heard otherwise.
+pub fn wear(id: Str) {
+  @dance.wear(id)
+  @is_riding = true
+}
+
+pub fn blend_with(id: Text?) {
+  @dance.partner = id
+  @is_riding = true
+}
+
+pub fn set_share(share: Share) {
+  @dance.share = share
+  @is_riding = true
+}
+
+pub fn set_strength(strength: Strength) {
+  @dance.strength = strength
+  @is_riding = true
+}
 
 pub fn toggle_note(voice: Voice, column: Column) {
   var pattern = copy @dance.pattern

@@ -4,6 +4,7 @@ import ../rules/dance { fastest_tempo, slowest_tempo }
 import ../scene/picture { Picture }
 import ../state/player
 import ../state/studio
+import ./slider { Slider }
 
 pub view Stage() {
   <section class="stage" aria-label="The dance floor">
@@ -26,18 +27,14 @@ pub view Stage() {
           "On the shoes"
         </button>
       </div>
-      <label class="slider">
-        "Tempo"
-        <output aria-hidden="true">"{studio.dance.tempo} beats a minute"</output>
-        <input
-          type="range"
-          aria-label="Tempo"
-          min={slowest_tempo}
-          max={fastest_tempo}
-          value={studio.dance.tempo}
-          on.input={studio.set_tempo(value)}
-        />
-      </label>
+      <Slider
+        label="Tempo"
+        words="{studio.dance.tempo} beats a minute"
+        low={slowest_tempo}
+        high={fastest_tempo}
+        at={studio.dance.tempo}
+        on.slide={studio.set_tempo(value)}
+      />
     </div>
   </section>
 }

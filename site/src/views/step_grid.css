@@ -1,6 +1,7 @@
 .tools { display: flex; gap: 2px; }
 
-.bars { display: grid; grid-template-columns: 4rem 1fr 1fr; }
+/* The padding is for a last note that leans a long way. */
+.bars { display: grid; grid-template-columns: 4rem 1fr 1fr; padding-inline-end: 0.5rem; }
 
 /* The first bar has the voices' names, and the second shares them. */
 .bar {

@@ -1,10 +1,9 @@
 import test_tabs { BrowserTab, css, open_tab }
+import ../helpers { is_on }
 
 with test_tabs
 
 fn note_count(tab: BrowserTab) -> Int { tab.count(css(".note")) }
-
-fn is_on(tab: BrowserTab, control: Str) -> Bool { tab.attribute(control, "aria-pressed") == "true" }
 
 test "the grid says how far Grandfather leans on each step" {
   tab = open_tab("/")

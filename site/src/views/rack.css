@@ -1,0 +1,34 @@
+.rack { display: grid; grid-template-columns: repeat(auto-fill, minmax(11.5rem, 1fr)); gap: 0.6rem; }
+
+.pair {
+  display: grid;
+  grid-template-columns: 3.4rem minmax(0, 1fr);
+  gap: 0.4rem 0.6rem;
+  align-items: center;
+  padding: 0.55rem 0.65rem;
+  border: 2px solid var(--rule);
+  border-radius: 12px;
+  text-align: start;
+  cursor: pointer;
+}
+.pair:hover { border-color: color-mix(in srgb, var(--leather) 50%, var(--rule)); }
+.pair.partner { border-color: var(--leather); border-style: dashed; }
+.pair[aria-pressed="true"] {
+  border-color: var(--leather);
+  background: color-mix(in srgb, var(--leather) 13%, transparent);
+}
+
+.label { display: grid; line-height: 1.25; }
+.label strong { overflow: hidden; text-overflow: ellipsis; white-space: nowrap; }
+.label small { color: var(--muted-foreground); }
+
+.shoe { width: 100%; height: auto; filter: drop-shadow(0 0 0.7px light-dark(#3a2a22, #e7d5b3)); }
+.footprints { grid-column: 1 / -1; width: 100%; height: 0.9rem; }
+.footprints path { stroke: var(--muted-foreground); stroke-opacity: 0.45; }
+.footprints circle { fill: var(--leather); }
+
+@container (width < 24rem) {
+  .rack { grid-template-columns: 1fr 1fr; }
+  .pair { grid-template-columns: minmax(0, 1fr); justify-items: center; text-align: center; }
+  .shoe { width: 3.4rem; }
+}
