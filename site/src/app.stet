@@ -2,6 +2,7 @@ import widgets/toasts { ToastList }
 import widgets/tooltips { Tooltips }
 import ./sound/speaker { Speaker }
 import ./sound/web_audio { WebAudio }
+import ./views/origin { Origin }
 import ./views/rack { Rack }
 import ./views/stage { Stage }
 import ./views/step_grid { StepGrid }
@@ -23,6 +24,7 @@ view Page() {
       <div class="bench">
         <Rack/>
         <StepGrid/>
+        <Origin/>
       </div>
     </main>
     <ToastList/>

@@ -8,11 +8,11 @@ import ./takes { Pace, bars_per_take, steps_per_take }
 const least_repeats = 2
 
 pub table Rejection | explanation: Str {
-  too_soon          | "during the count-in"
-  too_late          | "after the last bar"
-  stumble           | "a stumble, far from the other bars"
-  double            | "a second tap on the same step"
-  one_off           | "a one-off, which no other bar repeats"
+  too_soon          | "too soon"
+  too_late          | "past the end"
+  stumble           | "a stumble"
+  double            | "a second tap"
+  one_off           | "a one-off, not a habit"
 }
 
 // What became of a tap. `step` is the nearest one, and the tap is matched to it unless it's

@@ -65,6 +65,16 @@ pub fn has_room_for(tapped: Take, delay: i16) -> Bool {
   earliest_pulse(tapped.pace) <= pulse_of(tapped) + delay <= latest_pulse(tapped.pace)
 }
 
+// The least and the most delay that there's room for.
+pub fn room_for_delay(tapped: Take) -> (Int, Int) {
+  claim every delay: i16 {
+    has_room_for(tapped, delay) == (result.0 <= delay <= result.1)
+  }
+
+  pulse = pulse_of(tapped)
+  (earliest_pulse(tapped.pace) - pulse, latest_pulse(tapped.pace) - pulse)
+}
+
 pub proof fn pulse_absorbs_a_delay(original: Take, later: Take, delay: i16) {
   require is_delayed(later, original, delay) and has_room_for(original, delay)
 

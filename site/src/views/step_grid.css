@@ -36,6 +36,7 @@
   min-height: 0;
   padding: 0;
   border-radius: 0;
+  transition: none;
   background: color-mix(in srgb, var(--voice) 6%, transparent);
   cursor: pointer;
 }
