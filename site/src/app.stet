@@ -1,5 +1,6 @@
 import widgets/toasts { ToastList }
 import widgets/tooltips { Tooltips }
+import ./views/tap_dialog { TapDialog }
 import ./sound/speaker { Speaker }
 import ./sound/web_audio { WebAudio }
 import ./views/origin { Origin }
@@ -27,6 +28,7 @@ view Page() {
         <Origin/>
       </div>
     </main>
+    <TapDialog/>
     <ToastList/>
     <Tooltips/>
   </div>

@@ -1,4 +1,4 @@
-import test_tabs { BrowserTab, css }
+import test_tabs { BrowserTab, css, wait }
 import ./sound/speaker { Speaker }
 import ./sound/synth { Sound }
 
@@ -22,4 +22,36 @@ pub fn leans_shown(tab: BrowserTab) -> Text { tab.texts(css(".bar:first-child .l
 
 pub fn is_on(tab: BrowserTab, control: Str) -> Bool {
   tab.attribute(control, "aria-pressed") == "true"
+}
+
+// Starts a take at 100 beats a minute, where a step is 300 ms.
+pub fn start_the_click(tab: BrowserTab) {
+  tab.click("Tap your own")
+  tab.click("Brisk 100")
+  tab.click("Start the click")
+}
+
+// The first bar begins this long after the button is pressed, if the speaker has no lag. That's the
+// time for a timer to be late, a pause, and a bar of count-in.
+pub const ms_to_first_bar = 120 + 400 + 2400
+
+// Takes the step `tap` at each of these times, which are in milliseconds after the first bar
+// begins.
+pub fn tap_at(times: [Int], tap: fn()) {
+  var last = -ms_to_first_bar
+  for time in times {
+    wait(Duration.from_ms(time - last))
+    tap()
+    last = time
+  }
+}
+
+// Four bars that are 30 ms late, with each "&" 75 ms later still.
+pub fn swung_times() -> List<Int> { List.filled_by(32, step => step * 300 + 30 + step % 2 * 75) }
+
+pub fn tap_a_take(tab: BrowserTab, times: [Int]) {
+  tab.set_frame_rate(4)
+  start_the_click(tab)
+  tap_at(times, () => tab.press("space"))
+  wait(13s)
 }

@@ -5,11 +5,11 @@ pub const bars_per_take = 4
 pub const steps_per_take = bars_per_take * steps_per_bar
 
 // How fast the click goes. Each of these has a step of a whole number of milliseconds.
-pub table Pace | beats_a_minute: Int | step_ms: Int {
-  slow         | 60                  | 500
-  easy         | 80                  | 375
-  brisk        | 100                 | 300
-  quick        | 120                 | 250
+pub table Pace | label: Str | beats_a_minute: Int | step_ms: Int {
+  slow         | "Slow"     | 60                  | 500
+  easy         | "Easy"     | 80                  | 375
+  brisk        | "Brisk"    | 100                 | 300
+  quick        | "Quick"    | 120                 | 250
 }
 
 claim every pace: Pace { pace.beats_a_minute * pace.step_ms * 2 == 60_000 }

@@ -18,6 +18,20 @@
   background: color-mix(in srgb, var(--leather) 13%, transparent);
 }
 
+.add {
+  display: flex;
+  gap: 0.5rem;
+  align-items: center;
+  justify-content: center;
+  min-height: 4.5rem;
+  border-radius: 12px;
+  background: #27565a;
+  color: #fbf0dc;
+  font: 700 1.1rem var(--font-heading);
+  cursor: pointer;
+}
+.add:hover { background: #316b70; }
+
 .label { display: grid; line-height: 1.25; }
 .label strong { overflow: hidden; text-overflow: ellipsis; white-space: nowrap; }
 .label small { color: var(--muted-foreground); }

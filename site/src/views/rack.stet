@@ -1,9 +1,11 @@
 // The shoes that there are to choose from.
+import icons { Icon }
 import ../rules/bar { steps_per_bar, ticks_per_step }
 import ../rules/character { character_of }
 import ../rules/feel { Feel, stiff }
 import ../rules/shoes { Shoes }
 import ../scene/shoe { Shoe }
+import ../state/recorder
 import ../state/studio
 import ./mixer { Mixer }
 
@@ -12,6 +14,10 @@ pub view Rack() {
     <header><h2 id="rack-title">"Borrow a lilt"</h2></header>
     <div class="rack" role="group" aria-label="Shoes">
       for shoes in studio.rack { <Pair shoes={shoes}/> }
+      <button class="plain add" on.click={recorder.open()}>
+        <Icon name={icons.pointer}/>
+        "Tap your own"
+      </button>
     </div>
     <Mixer/>
   </section>

@@ -1,0 +1,108 @@
+// Plays a click, and takes down someone's taps.
+import ../rules/bar { steps_per_bar }
+import ../rules/takes { Pace, Take, Tap, most_taps, steps_per_take }
+import ../sound/speaker { Speaker, now, soonest, wait_to_play }
+import ./player
+
+pub type Phase = closed | ready(was_interrupted: Bool) | tapping | reviewing(Take)
+
+// These are in milliseconds. The first is time to get a finger ready before the count-in.
+const pause_before = 400.0
+
+// A take doesn't end until the tapping has stopped for this long, so that a few taps too many don't
+// land on whatever is shown next.
+const pause_after = 800.0
+
+// A tap's own sound would put the person off if it came back any later than this.
+const longest_echo = 60.0
+
+pub var phase = Phase.closed
+pub var pace = Pace.easy
+pub var taps: List<Tap> = []
+
+// When the first bar begins, on the page's clock.
+var first_bar_at: F64? = none
+
+// How many steps have gone by since then. It's negative during the count-in.
+pub var elapsed: F64? = none
+
+live step_ms = F64(@pace.step_ms)
+
+pub fn open() {
+  player.stop()
+  @phase = :ready(false)
+}
+
+pub fn close() {
+  Speaker.hush()
+  @phase = :closed
+}
+
+pub fn set_pace(pace: Pace) { @pace = pace }
+
+pub fn begin() {
+  @taps.clear()
+  @first_bar_at = none
+  @elapsed = none
+  @phase = :tapping
+}
+
+pub fn start_over(was_interrupted: Bool = false) {
+  Speaker.hush()
+  @phase = :ready(was_interrupted)
+}
+
+// `time` is the event's own, since a busy page may run its handler a good while later.
+pub fn tap(time: F64) {
+  start = @first_bar_at else return
+  if @phase != :tapping or time < start - F64(steps_per_bar + 1) * @step_ms { return }
+  @taps.push(Tap.of((time - start).round().to_int_clamped()) else return)
+  if Speaker.latency() < longest_echo { Speaker.play(:tap, now()) }
+  if @taps.size == most_taps { finish() }
+}
+
+fn finish() {
+  Speaker.hush()
+  @phase = :reviewing(Take { pace: @pace, taps: @taps })
+}
+
+// Only the beats are clicked, which leaves the person free to put each "&" where they like.
+task play_the_click {
+  run while @phase == :tapping
+
+  await player.wake_speaker()
+  start = soonest() + pause_before + F64(steps_per_bar) * @step_ms
+  @first_bar_at = start
+  for step in -steps_per_bar..steps_per_take by 2 {
+    heard_at = start + F64(step) * @step_ms
+    await wait_to_play(heard_at)
+    if heard_at >= now() { Speaker.play(:click(step % steps_per_bar == 0), heard_at) }
+  }
+
+  while not is_over(now() - start) { await sleep(50ms) }
+  finish()
+}
+
+// Someone who never stops is cut off two bars after the end.
+fn is_over(time: F64) -> Bool {
+  end = F64(steps_per_take) * @step_ms
+  last_tap = F64(@taps.last() else 0)
+  time > min(max(end, last_tap) + pause_after, end + F64(2 * steps_per_bar) * @step_ms)
+}
+
+task follow_the_click {
+  run while @phase == :tapping
+
+  loop {
+    time = await Window.next_frame()
+    @elapsed = @first_bar_at.map(start => (time - start) / @step_ms)
+  }
+}
+
+// Taps that go to another window are lost, and the take would be full of holes.
+task give_up_if_left {
+  run while @phase == :tapping
+
+  await Window.wait_for(["blur", "visibilitychange"])
+  start_over(was_interrupted: true)
+}

@@ -1,0 +1,108 @@
+import test_tabs { BrowserTab, css, open_tab, role, wait }
+import ../helpers {
+  FakeSpeaker, ms_to_first_bar, start_the_click, swung_times, tap_a_take, tap_at, times_of,
+}
+
+with test_tabs, Speaker = FakeSpeaker {}
+
+fn findings(tab: BrowserTab) -> List<Text> { tab.texts(css("dialog dd")) }
+
+fn habit(tab: BrowserTab) -> Text { tab.texts(css("dialog .figure")).join(" ") }
+
+test "a swung take is read as a delay and a habit, without its stumble or its extra tap" {
+  tab = open_tab("/")
+  var times = swung_times()
+  times[12] += 110
+  times.insert(3, 670)
+  tap_a_take(tab, times)
+  expect tab.texts(css("dialog h2")) == ["An easy swing"]
+  expect findings(tab) == ["31 of 33", "30 ms late"]
+  expect habit(tab) == "0 +75 0 +75 0 +75 0 +75"
+  expect tab.texts(css("dialog .rejected li"))
+    == ["Bar 1, beat 2: a second tap", "Bar 2, beat 3: a stumble"]
+}
+
+test "the pad can be tapped with a pointer, and the speaker's lag isn't blamed on the person"
+    with Speaker = FakeSpeaker { lag: 200.0 } {
+  tab = open_tab("/")
+  start_the_click(tab)
+  tap_at(swung_times().map(time => time + 200), () => tab.click("Tap here"))
+  wait(2s)
+  expect findings(tab) == ["32 of 32", "30 ms late"]
+  expect times_of(:tap).is_empty()
+}
+
+test "the click counts in for a bar and plays for four, and the pad counts along" {
+  tab = open_tab("/")
+  start_the_click(tab)
+  expect tab.is_visible("Get ready…")
+  wait(Duration.from_ms(ms_to_first_bar - 100))
+  expect tab.is_visible("Listen, or join in") and tab.texts(css(".pad .now")) == ["4"]
+  wait(3200ms)
+  expect tab.is_visible("Bar 2 of 4") and tab.texts(css(".pad .now")) == ["2"]
+  wait(10s)
+  expect times_of(:click(true)) == [0, 2400, 4800, 7200, 9600]
+  expect times_of(:click(false)).size == 15
+  expect tab.has_text(css("dialog"), "No taps came through")
+}
+
+test "a held key is one tap, and the browser's shortcuts are none" {
+  tab = open_tab("/")
+  start_the_click(tab)
+  wait(3s)
+  tab.key_down("j")
+  tab.key_repeat("j")
+  tab.key_up("j")
+  tab.press("ctrl+b")
+  expect tab.count(css(".tapped")) == 1
+  wait(11s)
+  expect tab.is_visible("Not enough to go on") and findings(tab) == ["0 of 1"]
+}
+
+test "taps past the end are set aside, and don't press anything" {
+  tab = open_tab("/")
+  tap_a_take(tab, swung_times() + [9630, 10_005, 10_230, 10_605, 10_830])
+  tab.press("space")
+  tab.press("enter")
+  expect findings(tab) == ["32 of 37", "30 ms late"]
+}
+
+test "someone who taps only on the clicks is told where the lilt is" {
+  tab = open_tab("/")
+  tap_a_take(tab, List.filled_by(16, beat => beat * 600 - 20))
+  expect findings(tab) == ["16 of 16", "20 ms early"]
+  expect tab.has_text(css("dialog"), "You tapped only on the clicks")
+}
+
+test "a take is dropped if the page is left, and the next begins empty" {
+  tab = open_tab("/")
+  start_the_click(tab)
+  tap_at([0, 300], () => tab.press("space"))
+  tab.hide()
+  tab.show()
+  expect tab.has_text(role(:alert), "That take was dropped")
+  tab.click("Start the click")
+  tap_at(swung_times(), () => tab.press("f"))
+  wait(2s)
+  expect findings(tab) == ["32 of 32", "30 ms late"]
+}
+
+test "the band stops for a take, and Escape stops the click" {
+  tab = open_tab("/")
+  tab.click("Play")
+  wait(1s)
+  start_the_click(tab)
+  wait(2s)
+  tab.press("escape")
+  played = Speaker.play.calls.size
+  wait(15s)
+  expect Speaker.play.calls.size == played
+  expect tab.count(css("dialog")) == 0 and tab.is_visible("Play")
+}
+
+test "drumming on the keys ends the take once it's full" {
+  set_time_limit(120s)
+  tab = open_tab("/")
+  tap_a_take(tab, List.filled_by(most_taps + 5, i => i * 20))
+  expect findings(tab)[0].ends_with(" of {most_taps}")
+}
