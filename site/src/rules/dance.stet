@@ -1,4 +1,5 @@
 // All the choices that make up a dance: the pattern, whose shoes it rides on, and how.
+import json { Json }
 import ./bar { ticks_per_step }
 import ./family { grandfather }
 import ./feel { Feel, Share, blend, stiff }
@@ -22,6 +23,8 @@ pub data Dance {
   share: Share = 50,
   strength: Strength = 100,
 }
+
+pub Dance is Json
 
 // Choosing the partner's shoes makes the two change places.
 pub fn Dance.wear(edit self, id: Str) {

@@ -20,8 +20,10 @@ var cues: List<Cue> = []
 pub live column = @position.map(it => column_of(it.step))
 
 pub fn toggle() {
-  if @is_playing { stop() } else { @is_playing = true }
+  if @is_playing { stop() } else { start() }
 }
+
+pub fn start() { @is_playing = true }
 
 pub fn stop() {
   @is_playing = false

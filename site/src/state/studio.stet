@@ -1,20 +1,22 @@
-// The dance that's being worked on.
+// The dance that's being worked on, which the browser keeps.
+import storage
 import extra/undo
 import ../rules/dance { Dance, Tempo }
-import ../rules/family { family }
 import ../rules/feel { Share }
 import ../rules/groove { Groove, Strength }
 import ../rules/pattern { Column, Pattern, Voice }
+import ./closet
 
-pub var dance = Dance {}
+live saved = storage.slot("dance", Dance {}, on.outside_change: @history.clear())
 var history = undo.History<Pattern>.new()
 
 // She can step off the shoes, to hear the pattern stiff again.
 pub var is_riding = true
 
-pub live rack = family
-pub live cast = @dance.cast(@rack)
-live feel = @cast.feel(@dance.share)
+pub live dance = @saved.value
+pub live cast = @dance.cast(closet.rack)
+live share = @dance.share
+live feel = @cast.feel(@share)
 pub live groove = Groove(@feel, if @is_riding { @dance.strength } else { 0 })
 
 pub live can_undo = @history.can_undo()
@@ -22,26 +24,24 @@ pub live can_redo = @history.can_redo()
 
 pub fn set_riding(is_riding: Bool) { @is_riding = is_riding }
 
-pub fn set_tempo(tempo: Tempo) { @dance.tempo = tempo }
+pub fn set_tempo(tempo: Tempo) { @saved.change(it => it.tempo = tempo) }
 
-// Each of these four puts her back on the shoes, since the change couldn't be heard otherwise.
-pub fn wear(id: Str) {
-  @dance.wear(id)
-  @is_riding = true
+pub fn wear(id: Str) { change_lilt(it => it.wear(id)) }
+
+// New shoes are first heard just as they were tapped.
+pub fn wear_alone(id: Str) {
+  change_lilt(it => it = Dance { ..it, lead: id, partner: none, strength: 100 })
 }
 
-pub fn blend_with(id: Text?) {
-  @dance.partner = id
-  @is_riding = true
-}
+pub fn blend_with(id: Text?) { change_lilt(it => it.partner = id) }
 
-pub fn set_share(share: Share) {
-  @dance.share = share
-  @is_riding = true
-}
+pub fn set_share(share: Share) { change_lilt(it => it.share = share) }
 
-pub fn set_strength(strength: Strength) {
-  @dance.strength = strength
+pub fn set_strength(strength: Strength) { change_lilt(it => it.strength = strength) }
+
+// This puts her back on the shoes, since the change couldn't be heard otherwise.
+fn change_lilt(make_change: pure fn(edit Dance)) {
+  @saved.change(it => make_change(edit it))
   @is_riding = true
 }
 
@@ -54,9 +54,17 @@ pub fn toggle_note(voice: Voice, column: Column) {
 pub fn set_pattern(pattern: Pattern) {
   if pattern == @dance.pattern { return }
   @history.record(@dance.pattern)
-  @dance.pattern = pattern
+  save_pattern(pattern)
 }
 
-pub fn undo_edit() { @history.undo(edit @dance.pattern) }
+pub fn undo_edit() {
+  var pattern = copy @dance.pattern
+  if @history.undo(edit pattern) { save_pattern(pattern) }
+}
 
-pub fn redo_edit() { @history.redo(edit @dance.pattern) }
+pub fn redo_edit() {
+  var pattern = copy @dance.pattern
+  if @history.redo(edit pattern) { save_pattern(pattern) }
+}
+
+fn save_pattern(pattern: Pattern) { @saved.change(it => it.pattern = pattern) }

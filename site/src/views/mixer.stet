@@ -1,5 +1,6 @@
 // Blends two feels, and exaggerates the result.
 import ../rules/groove { most_strength }
+import ../state/closet
 import ../state/studio
 import ./slider { Slider }
 
@@ -15,7 +16,7 @@ pub view Mixer() {
         on.change={studio.blend_with(if value.is_empty() { none } else { value })}
       >
         <option value="">"Nobody"</option>
-        for shoes in studio.rack if shoes.id != @lead.id {
+        for shoes in closet.rack if shoes.id != @lead.id {
           <option value={shoes.id}>{shoes.name}</option>
         }
       </select>

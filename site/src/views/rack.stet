@@ -5,6 +5,7 @@ import ../rules/character { character_of }
 import ../rules/feel { Feel, stiff }
 import ../rules/shoes { Shoes }
 import ../scene/shoe { Shoe }
+import ../state/closet
 import ../state/recorder
 import ../state/studio
 import ./mixer { Mixer }
@@ -13,7 +14,7 @@ pub view Rack() {
   <section class="panel" aria-labelledby="rack-title">
     <header><h2 id="rack-title">"Borrow a lilt"</h2></header>
     <div class="rack" role="group" aria-label="Shoes">
-      for shoes in studio.rack { <Pair shoes={shoes}/> }
+      for shoes in closet.rack { <Pair shoes={shoes}/> }
       <button class="plain add" on.click={recorder.open()}>
         <Icon name={icons.pointer}/>
         "Tap your own"

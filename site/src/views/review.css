@@ -1,2 +1,19 @@
 h2 { font-size: 1.5rem; outline: none; }
 footer { display: flex; flex-wrap: wrap; gap: 0.5rem; justify-content: end; }
+
+form {
+  display: flex;
+  flex-flow: row wrap;
+  gap: 0.8rem 1rem;
+  align-items: end;
+  max-width: none;
+  padding-top: 0.9rem;
+  border-top: 1px solid var(--rule);
+}
+form label { flex: 1 1 9rem; gap: 0.15rem; font-weight: 600; }
+form input { width: 100%; font-weight: 400; }
+form footer { margin: 0 0 0 auto; padding: 0; }
+
+.swatches { display: flex; gap: 0.45rem; padding: 0.2rem; }
+.swatch { width: 1.6rem; height: 1.6rem; min-height: 0; border-radius: 50%; cursor: pointer; }
+.swatch[aria-pressed="true"] { box-shadow: 0 0 0 2px var(--sheet), 0 0 0 4px var(--foreground); }

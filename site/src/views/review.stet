@@ -1,14 +1,21 @@
-// Shows someone the take that they've just tapped.
+// Shows someone the take that they've just tapped, and lets them keep it.
+import page
+import unicode
 import ../rules/bar { is_beat }
 import ../rules/character { character_of }
 import ../rules/reading { least_matched, read_take }
+import ../rules/shoes { Leather, Name, Shoes, guest_name, longest_name, spare_leather }
 import ../rules/takes { Take }
+import ../state/closet
+import ../state/player
 import ../state/recorder
+import ../state/studio
 import ./take_report { TakeReport }
 
 pub view Review(tapped: Take) {
   live reading = read_take(tapped)
   live has_only_beats = @reading.verdicts.all(it => is_beat(it.step) or not it.is_matched())
+  var leather = spare_leather(closet.rack)
 
   // The focus starts here, where one more tap on the space bar can't press anything.
   <h2 tabindex="-1" autofocus>
@@ -24,10 +31,51 @@ pub view Review(tapped: Take) {
         "You tapped only on the clicks. Most of a lilt is in between them, so try tapping there too."
       </p>
     }
-    <TakeReport tapped={tapped} leather={:green}/>
+    <TakeReport tapped={tapped} leather={@leather}/>
   }
-  <footer>
-    <button on.click={recorder.close()}>"Close"</button>
-    <button on.click={recorder.start_over()}>"Tap again"</button>
-  </footer>
+  if @reading.feel is none {
+    <footer>
+      <button on.click={recorder.close()}>"Close"</button>
+      <button class="primary" on.click={recorder.start_over()}>"Tap again"</button>
+    </footer>
+  } else {
+    <KeepForm leather={edit @leather} on.keep={keep(value, @leather, tapped)}/>
+  }
+}
+
+view KeepForm(edit leather: Leather, on.keep: Name) {
+  var typed = ""
+  live guest = guest_name(closet.rack)
+
+  <form on.submit={on.keep(Name.of(unicode.trim(@typed)) else @guest)}>
+    <label>
+      "Who tapped?"
+      <input value={edit @typed} maxlength={longest_name} placeholder={@guest} autocomplete="off"/>
+    </label>
+    <div class="swatches" role="group" aria-label="Color of the shoes">
+      for choice in Leather.all {
+        <button
+          type="button"
+          class="plain swatch"
+          style.background-color={choice.color}
+          aria-label={choice.label}
+          aria-pressed={@leather == choice}
+          on.click={@leather = choice}
+        ></button>
+      }
+    </div>
+    <footer>
+      <button type="button" class="ghost" on.click={recorder.close()}>"Discard"</button>
+      <button type="button" on.click={recorder.start_over()}>"Tap again"</button>
+      <button class="primary">"Dance on these shoes"</button>
+    </footer>
+  </form>
+}
+
+fn keep(name: Name, leather: Leather, tapped: Take) {
+  id = page.uuid()
+  closet.add(Shoes { id, name, leather, tapped })
+  studio.wear_alone(id)
+  recorder.close()
+  player.start()
 }

@@ -1,0 +1,25 @@
+// The shoes that have been tapped in this browser, or sent to it.
+import storage
+import widgets/toasts
+import ../rules/family { family }
+import ../rules/shoes { Shoes }
+
+live saved = storage.slot("shoes", List<Shoes>())
+
+pub live rack = family + @saved.value
+
+pub fn is_own(id: Str) -> Bool { @saved.value.any(shoes => shoes.id == id) }
+
+// A pair never changes, so if its id is on the rack already, there's nothing to do.
+pub fn add(shoes: Shoes) {
+  if family.any(other => other.id == shoes.id) { return }
+  @saved.change(own => if not own.any(other => other.id == shoes.id) { own.push(shoes) })
+}
+
+// The dance goes on naming the pair, so it's back in use as soon as it's put back.
+pub action throw_out(shoes: Shoes) {
+  overlap if running
+
+  @saved.change(own => own.retain(other => other.id != shoes.id))
+  if await toasts.show_with_button("{shoes.name}’s shoes are gone.", "Put them back") { add(shoes) }
+}

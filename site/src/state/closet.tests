@@ -1,0 +1,94 @@
+import test_tabs { BrowserTab, css, open_blank_tab, open_tab, role, wait }
+import ../helpers { FakeSpeaker, is_on, leans_shown, swung_times, tap_a_take, times_of }
+import ../sound/speaker { Speaker }
+
+with test_tabs, Speaker = FakeSpeaker {}
+
+// The take's "&"s are a quarter of a step late, and at 120 beats a minute that's 62.5 ms.
+const own_leans = "0 +63 0 +63 0 +63 0 +63"
+
+fn keep_a_take(tab: BrowserTab, name: Str) {
+  tap_a_take(tab, swung_times())
+  tab.type("Who tapped?", name)
+  tab.click("Dance on these shoes")
+}
+
+fn names(tab: BrowserTab) -> List<Text> { tab.texts(css(".pair strong")) }
+
+test "a take that's kept is danced on at once, just as it was tapped" {
+  tab = open_tab("/")
+  tab.click("Boogie")
+  tab.type("Blend with", "Aunt Rosa")
+  tab.type("Exaggerate", "200")
+  tab.type("Tempo", "150")
+  tab.click("On her own")
+  keep_a_take(tab, "  Nana ")
+  wait(900ms)
+  expect is_on(tab, role(:button, "Nana")) and tab.is_visible("How Nana tapped")
+  expect times_of(:cymbal) == [0, 250, 400, 650, 800]
+}
+
+test "the shoes and the dance are still there after a reload" {
+  tab = open_tab("/")
+  tap_a_take(tab, swung_times())
+  tab.click("Plum")
+  tab.press_in("Who tapped?", "enter")
+  tab.click("March")
+  tab.reload()
+  expect is_on(tab, role(:button, "Guest 1")) and is_on(tab, "March")
+  expect leans_shown(tab) == own_leans
+  expect tab.attribute(css(".foot:first-of-type .upper"), "fill") == "#94509e"
+}
+
+test "people who give no name are told apart, and a discarded take isn't kept" {
+  tab = open_tab("/")
+  keep_a_take(tab, "")
+  keep_a_take(tab, "   ")
+  tap_a_take(tab, swung_times())
+  tab.click("Discard")
+  expect names(tab) == ["Grandfather", "Aunt Rosa", "Uncle Theo", "Guest 1", "Guest 2"]
+}
+
+test "a take with too few taps can't be kept" {
+  tab = open_tab("/")
+  tap_a_take(tab, [0, 2400, 4800])
+  expect tab.texts(css("dialog footer button")) == ["Close", "Tap again"]
+}
+
+test "one's own shoes can be thrown out and put back, but not the family's" {
+  tab = open_tab("/")
+  expect not tab.is_visible("Throw these out")
+  keep_a_take(tab, "Nana")
+  tab.click("Throw these out")
+  expect names(tab).size == 3 and is_on(tab, role(:button, "Grandfather"))
+  tab.click("Put them back")
+  expect is_on(tab, role(:button, "Nana")) and leans_shown(tab) == own_leans
+}
+
+test "two tabs share the rack and the dance, and Undo in one doesn't erase the other's work" {
+  first = open_tab("/")
+  second = open_tab("/")
+  first.click("March")
+  tap_a_take(first, swung_times())
+  keep_a_take(second, "Second")
+  second.click("Boogie")
+  first.type("Who tapped?", "First")
+  first.click("Dance on these shoes")
+  expect names(first)[3..] == ["Second", "First"] and names(second) == names(first)
+  expect is_on(first, "Boogie") and first.is_disabled("Undo")
+}
+
+test "a damaged save is ignored" {
+  tab = open_blank_tab()
+  tab.store(:local, "dance", `{"pattern": {"rows": [1]}}`)
+  tab.store(:local, "shoes", `[{`)
+  tab.visit("/")
+  expect is_on(tab, "Soft shoe") and names(tab).size == 3
+}
+
+test "new shoes can still be danced on when there's no room to save them" {
+  tab = open_tab("/")
+  tab.set_storage_full(true)
+  keep_a_take(tab, "Nana")
+  expect leans_shown(tab) == own_leans
+}
