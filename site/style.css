@@ -11,6 +11,8 @@
 }
 
 html, body { background: var(--paper); }
+:root:has(:modal) { overflow: hidden; }
+p { margin: 0; }
 h2, h3 { margin: 0; font-family: var(--font-heading); }
 
 .page { max-width: 82rem; margin-inline: auto; padding: 1rem clamp(0.6rem, 2vw, 1.5rem) 3rem; }

@@ -37,7 +37,7 @@ test "the click counts in for a bar and plays for four, and the pad counts along
   start_the_click(tab)
   expect tab.is_visible("Get ready…")
   wait(Duration.from_ms(ms_to_first_bar - 100))
-  expect tab.is_visible("Listen, or join in") and tab.texts(css(".pad .now")) == ["4"]
+  expect tab.is_visible("Counting in…") and tab.texts(css(".pad .now")) == ["4"]
   wait(3200ms)
   expect tab.is_visible("Bar 2 of 4") and tab.texts(css(".pad .now")) == ["2"]
   wait(10s)
@@ -98,6 +98,14 @@ test "the band stops for a take, and Escape stops the click" {
   wait(15s)
   expect Speaker.play.calls.size == played
   expect tab.count(css("dialog")) == 0 and tab.is_visible("Play")
+}
+
+test "Start over can be pressed by keyboard, though other keys are taps" {
+  tab = open_tab("/")
+  start_the_click(tab)
+  wait(3s)
+  tab.press_in("Start over", "enter")
+  expect tab.is_focused("Start the click")
 }
 
 test "drumming on the keys ends the take once it's full" {

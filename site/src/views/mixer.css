@@ -3,7 +3,7 @@
 select { width: 100%; font-weight: 400; }
 
 @container (width > 38rem) {
-  .mixer { grid-template-columns: 9rem minmax(0, 4fr) minmax(0, 3fr); }
+  .mixer { grid-template-columns: 8rem minmax(0, 4fr) minmax(12.5rem, 3fr); }
 }
 
 /* Its room is kept while it's empty, so that the grid doesn't jump as a slider is dragged. */

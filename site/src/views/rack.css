@@ -41,8 +41,9 @@
 .footprints path { stroke: var(--muted-foreground); stroke-opacity: 0.45; }
 .footprints circle { fill: var(--leather); }
 
-@container (width < 24rem) {
-  .rack { grid-template-columns: 1fr 1fr; }
+@container (width < 48rem) {
+  .rack { grid-template-columns: repeat(auto-fit, minmax(8rem, 1fr)); }
   .pair { grid-template-columns: minmax(0, 1fr); justify-items: center; text-align: center; }
   .shoe { width: 3.4rem; }
+  .label { max-width: 100%; }
 }

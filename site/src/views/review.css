@@ -12,7 +12,7 @@ form {
 }
 form label { flex: 1 1 9rem; gap: 0.15rem; font-weight: 600; }
 form input { width: 100%; font-weight: 400; }
-form footer { margin: 0 0 0 auto; padding: 0; }
+form footer { margin: 0 0 0 auto; padding: 0; border: 0; }
 
 .swatches { display: flex; gap: 0.45rem; padding: 0.2rem; }
 .swatch { width: 1.6rem; height: 1.6rem; min-height: 0; border-radius: 50%; cursor: pointer; }

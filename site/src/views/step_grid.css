@@ -1,4 +1,7 @@
 .tools { display: flex; gap: 2px; }
+@media (width >= 56rem) {
+  .listen { display: none; }
+}
 
 /* The padding is for a last note that leans a long way. */
 .bars { display: grid; grid-template-columns: 4rem 1fr 1fr; padding-inline-end: 0.5rem; }
@@ -20,7 +23,7 @@
 
 @container (width <= 38rem) {
   .bars { display: flex; flex-direction: column; gap: 1rem; }
-  .bar, .bar:first-child { grid-template-columns: 3.2rem repeat(8, minmax(0, 1fr)); }
+  .bar, .bar:first-child { grid-template-columns: 3.5rem repeat(8, minmax(0, 1fr)); }
 }
 
 .voice { text-align: start; font-size: 0.85rem; font-weight: 600; }
@@ -60,7 +63,7 @@
 
 .tail, .note { z-index: 1; background: var(--voice); transition: left 0.25s, width 0.25s, scale 0.3s; }
 .tail { height: 3px; translate: 0 -50%; }
-.note { width: 0.85rem; height: 1.4rem; translate: -50% -50%; }
+.note { width: 0.85rem; height: 1.4rem; border: 1px solid var(--sheet); translate: -50% -50%; }
 .cell.now .note { scale: 1.45; transition: left 0.25s; }
 
 .bell { --voice: light-dark(#b7800c, #e6b545); }

@@ -44,6 +44,10 @@ view Tools() {
     }
   </div>
   <div class="tools">
+    // On a narrow screen the main Play button has scrolled out of sight by now.
+    <button class="small listen" on.click={player.toggle()}>
+      if player.is_playing { "Hush" } else { "Listen" }
+    </button>
     <button
       class="ghost icon small"
       aria-label="Undo"

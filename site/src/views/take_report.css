@@ -1,6 +1,6 @@
 .report { display: grid; grid-template-columns: minmax(0, 1fr); gap: 1rem 1.5rem; align-items: start; }
-@container (width > 42rem) {
-  .report { grid-template-columns: minmax(0, 1fr) 17rem; }
+@container (width > 38rem) {
+  .report { grid-template-columns: minmax(0, 1fr) 15.5rem; }
 }
 
 .drawing, .findings { display: grid; grid-template-columns: minmax(0, 1fr); gap: 0.6rem; }

@@ -20,7 +20,11 @@ pub view TapDialog() {
           :ready(was_interrupted) => <Instructions was_interrupted={was_interrupted}/>
           :tapping => {
             <TapPad/>
-            <footer><button on.click={recorder.start_over()}>"Start over"</button></footer>
+            <footer>
+              <button on.keydown={event.stop_propagation()} on.click={recorder.start_over()}>
+                "Start over"
+              </button>
+            </footer>
           }
           :reviewing(tapped) => <Review tapped={tapped}/>
           :closed => {}

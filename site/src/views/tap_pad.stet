@@ -10,7 +10,7 @@ live is_clicking = -steps_per_bar <= @step < steps_per_take
 live progress = if @step < -steps_per_bar {
   "Get ready…"
 } else if @step < 0 {
-  "Listen, or join in"
+  "Counting in…"
 } else if @step < steps_per_take {
   "Bar {@step / steps_per_bar + 1} of {bars_per_take}"
 } else {
@@ -38,7 +38,7 @@ pub view TapPad() {
       <Shoe leather={:chestnut}/>
     </svg>
     <Tape/>
-    <p>"Tap here, or on any key"</p>
+    <p>"Tap here, on the space bar or on any letter"</p>
   </div>
 }
 

@@ -1,0 +1,20 @@
+import test_tabs { css, open_tab, wait }
+import ./helpers { FakeSpeaker }
+
+with test_tabs, Speaker = FakeSpeaker {}
+
+test "the page and its dialog fit a small phone, even at the most lilt" {
+  set_time_limit(120s)
+  tab = open_tab("/")
+  tab.resize(340, 700)
+  tab.type("Exaggerate", "250")
+  tab.type("Blend with", "Uncle Theo")
+  expect not tab.overflows_horizontally(css("html"))
+  tab.click("Listen")
+  expect tab.is_visible("Stop") and tab.is_visible("Hush")
+  tab.click("Tap your own")
+  expect not tab.overflows_horizontally(css("dialog"))
+  tab.click("Start the click")
+  wait(200ms)
+  expect not tab.overflows_horizontally(css("dialog"))
+}
