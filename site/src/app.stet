@@ -1,3 +1,4 @@
+import site
 import widgets/toasts { ToastList }
 import widgets/tooltips { Tooltips }
 import ./views/tap_dialog { TapDialog }
@@ -5,8 +6,12 @@ import ./sound/speaker { Speaker }
 import ./sound/web_audio { WebAudio }
 import ./views/origin { Origin }
 import ./views/rack { Rack }
+import ./views/share { Share }
 import ./views/stage { Stage }
 import ./views/step_grid { StepGrid }
+
+// The site works from any folder.
+const config = site.Config { base: "./" }
 
 with Speaker = WebAudio {}
 
@@ -19,6 +24,7 @@ view Page() {
           "Tap a few bars with your own lilt, and lend that feel to any stiff pattern you write."
         </p>
       </hgroup>
+      <div class="row"><Share/></div>
     </header>
     <main>
       <Stage/>

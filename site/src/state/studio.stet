@@ -26,6 +26,11 @@ pub fn set_riding(is_riding: Bool) { @is_riding = is_riding }
 
 pub fn set_tempo(tempo: Tempo) { @saved.change(it => it.tempo = tempo) }
 
+pub fn load(loaded: Dance) {
+  set_pattern(loaded.pattern)
+  change_lilt(it => it = loaded)
+}
+
 pub fn wear(id: Str) { change_lilt(it => it.wear(id)) }
 
 // New shoes are first heard just as they were tapped.

@@ -1,0 +1,59 @@
+import test_tabs { BrowserTab, css, open_tab, role }
+import ../helpers { FakeSpeaker, is_on, leans_shown, swung_times, tap_a_take }
+import ../sound/speaker { Speaker }
+
+with test_tabs, Speaker = FakeSpeaker {}
+
+// Copies the link, and returns it as an address on this site.
+fn share(tab: BrowserTab) -> Text {
+  tab.click("Share")
+  tab.click("Copy")
+  link = tab.copied() else panic("nothing was copied")
+  expect link == tab.value("Link")
+  tab.click("Done")
+  "/#{link.cut('#').1 else panic("the link has no dance")}"
+}
+
+test "a friend who opens the link gets the steps, the blend and the shoes" {
+  tab = open_tab("/")
+  tap_a_take(tab, swung_times())
+  tab.type("Who tapped?", "Nana")
+  tab.click("Dance on these shoes")
+  tab.click("March")
+  tab.type("Tempo", "100")
+  tab.type("Blend with", "Grandfather")
+  address = share(tab)
+
+  friend = open_tab(address, browser: "friend")
+  expect is_on(friend, "March") and friend.is_visible("50% Nana, 50% Grandfather")
+  expect leans_shown(friend) == "0 +86 0 +92 0 +86 0 +93"
+  friend.visit(address)
+  expect friend.count(css(".pair")) == 4
+}
+
+test "a reload doesn't open the link again" {
+  tab = open_tab("/")
+  friend = open_tab(share(tab), browser: "friend")
+  friend.click("Boogie")
+  friend.reload()
+  expect friend.address() == "/" and is_on(friend, "Boogie")
+}
+
+test "someone who had a dance of their own can go back to it" {
+  tab = open_tab("/")
+  tab.click("March")
+  friend = open_tab("/", browser: "friend")
+  friend.click("Boogie")
+  friend.click(role(:button, "Uncle Theo"))
+  friend.visit(share(tab))
+  expect is_on(friend, "March")
+  friend.click("Back to mine")
+  expect is_on(friend, "Boogie") and is_on(friend, role(:button, "Uncle Theo"))
+}
+
+test "a damaged link is reported, and changes nothing" {
+  tab = open_tab("/")
+  tab.click("March")
+  tab.visit("/#dance=eyJkYW5j")
+  expect tab.has_text(css(".toast"), "That link is damaged") and is_on(tab, "March")
+}

@@ -1,0 +1,34 @@
+// Ways to take the dance away.
+import icons { Icon }
+import widgets/dialog { Dialog }
+import widgets/toasts
+import ../state/links
+
+pub view Share() {
+  var link: Text? = none
+
+  <button on.click={@link = links.link_to_dance()}><Icon name={icons.share_2}/>"Share"</button>
+  if @link is some(link) {
+    <Dialog class="share" aria-label="Share this dance" on.close={@link = none}>
+      <div class="stack">
+        <h2>"Share this dance"</h2>
+        <p>
+          "The link holds the steps, and the names and taps of the shoes that they’re danced on."
+        </p>
+        <div class="link-row">
+          <input aria-label="Link" readonly value={link}/>
+          <button class="primary" autofocus on.click={await copy_link(link)}>"Copy"</button>
+        </div>
+        <footer><button on.click={@link = none}>"Done"</button></footer>
+      </div>
+    </Dialog>
+  }
+}
+
+fn copy_link(link: Str) {
+  if await Clipboard.write(link) {
+    toasts.show("The link is copied.", kind: :success)
+  } else {
+    toasts.show("This browser wouldn’t copy it. Select the link and copy it by hand.", kind: :error)
+  }
+}
