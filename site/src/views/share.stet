@@ -2,7 +2,9 @@
 import icons { Icon }
 import widgets/dialog { Dialog }
 import widgets/toasts
+import ../sound/mixdown { mix_down, wav_file }
 import ../state/links
+import ../state/studio
 
 pub view Share() {
   var link: Text? = none
@@ -19,10 +21,20 @@ pub view Share() {
           <input aria-label="Link" readonly value={link}/>
           <button class="primary" autofocus on.click={await copy_link(link)}>"Copy"</button>
         </div>
-        <footer><button on.click={@link = none}>"Done"</button></footer>
+        <footer>
+          <button on.click={save_sound()}>
+            <Icon name={icons.download}/>"Save eight bars as a WAV"
+          </button>
+          <button on.click={@link = none}>"Done"</button>
+        </footer>
       </div>
     </Dialog>
   }
+}
+
+fn save_sound() {
+  samples = mix_down(studio.dance.pattern, studio.groove, studio.dance.tempo)
+  Files.download(Files.from_bytes("dance.wav", "audio/wav", wav_file(samples)))
 }
 
 fn copy_link(link: Str) {

@@ -1,0 +1,19 @@
+import test_tabs { open_tab }
+
+test "the sound file has the pattern, with the lilt and at the tempo" with test_tabs {
+  set_time_limit(120s)
+  tab = open_tab("/")
+  tab.click("Clear")
+  tab.click("Brush, bar 1, the & of 1")
+  tab.type("Tempo", "150")
+  tab.click("Share")
+  tab.click("Save eight bars as a WAV")
+  [file] = tab.downloads() else panic("there should be one download")
+  expect file.name == "dance.wav"
+
+  // Eight bars are 12.8 seconds, and the note comes 1.32 steps of 200 ms in.
+  samples = file.body[44..]
+  expect samples.size / 2 == 564_480
+  first_sound = samples.find_where(byte => byte != 0) else panic("the file is silent")
+  expect first_sound / 2 * 1000 / 44_100 == 264
+}
