@@ -47,4 +47,7 @@ main { display: grid; grid-template-columns: minmax(0, 1fr); gap: 1rem; align-it
 .panel > header { display: flex; flex-wrap: wrap; gap: 0.4rem 0.8rem; align-items: center; }
 .panel h2 { margin-inline-end: auto; font-size: 1.25rem; }
 
+dialog { background: var(--sheet); }
+dialog h2 { font-size: 1.5rem; }
+
 .hint { color: var(--muted-foreground); font-size: 0.85rem; }

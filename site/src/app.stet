@@ -4,6 +4,7 @@ import widgets/tooltips { Tooltips }
 import ./views/tap_dialog { TapDialog }
 import ./sound/speaker { Speaker }
 import ./sound/web_audio { WebAudio }
+import ./views/keys { KeysButton }
 import ./views/origin { Origin }
 import ./views/rack { Rack }
 import ./views/share { Share }
@@ -16,7 +17,7 @@ const config = site.Config { base: "./" }
 with Speaker = WebAudio {}
 
 view Page() {
-  <div class="page">
+  <div class="page" on.keydown={keys.press(event)}>
     <header class="masthead">
       <hgroup>
         <h1>"Dancing on Grandfather’s Shoes"</h1>
@@ -24,7 +25,7 @@ view Page() {
           "Tap a few bars with your own lilt, and lend that feel to any stiff pattern you write."
         </p>
       </hgroup>
-      <div class="row"><Share/></div>
+      <div class="row"><KeysButton/><Share/></div>
     </header>
     <main>
       <Stage/>

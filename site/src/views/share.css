@@ -1,4 +1,2 @@
-.share { background: var(--sheet); }
-h2 { font-size: 1.5rem; }
 .link-row { display: grid; grid-template-columns: minmax(0, 1fr) auto; gap: 0.5rem; }
 footer { display: flex; flex-wrap: wrap; gap: 0.5rem; justify-content: space-between; }

@@ -11,7 +11,7 @@ pub view Share() {
 
   <button on.click={@link = links.link_to_dance()}><Icon name={icons.share_2}/>"Share"</button>
   if @link is some(link) {
-    <Dialog class="share" aria-label="Share this dance" on.close={@link = none}>
+    <Dialog aria-label="Share this dance" on.close={@link = none}>
       <div class="stack">
         <h2>"Share this dance"</h2>
         <p>

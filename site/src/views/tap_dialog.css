@@ -1,8 +1,7 @@
-.tap-dialog { width: min(36rem, 100vw - 1rem); max-width: none; padding: clamp(0.9rem, 3vw, 1.5rem); background: var(--sheet); }
+.tap-dialog { width: min(36rem, 100vw - 1rem); max-width: none; padding: clamp(0.9rem, 3vw, 1.5rem); }
 .tap-dialog.roomy { width: min(56rem, 100vw - 1rem); }
 
 .sheet { container-type: inline-size; display: grid; grid-template-columns: minmax(0, 1fr); gap: 0.9rem; }
-h2 { font-size: 1.5rem; }
 footer { display: flex; gap: 0.5rem; justify-content: end; }
 .segmented { display: grid; grid-auto-columns: minmax(0, 1fr); grid-auto-flow: column; width: 100%; }
 .segmented button { gap: 0.25rem; align-items: baseline; padding: 0.35rem 0; }
