@@ -15,6 +15,11 @@ pub fn blend(first: Feel, second: Feel, share: Share) -> Feel {
   claim if share == 0 { result == first }
   claim if share == 100 { result == second }
 
+  // Each lean is the weighted average, to within a tick.
+  claim every place, lean in result.leans {
+    (lean * 100 - first.leans[place] * (100 - share) - second.leans[place] * share).abs() < 100
+  }
+
   // A blend never leans further than either person does.
   claim every place in 0..steps_per_bar {
     is_between(result.leans[place], first.leans[place], second.leans[place])

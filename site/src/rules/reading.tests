@@ -100,6 +100,17 @@ test "a real take has room for a delay from 50 ms early to 80 ms late" (
   expect read_take(later) == Reading { ..read_take(tapped), delay: read_take(tapped).delay + delay }
 }
 
+test "a hard skip is still found when it's tapped unevenly and with gaps" {
+  var tapped = tapped_as([20, 180, 20, 180, 20, 180, 20, 180])
+  for i, nudge in [-20, 25, 10, -15, 20, -25, -10, 15] {
+    tapped.taps[i] += nudge
+    tapped.taps[i + 8] -= nudge
+  }
+
+  tapped.taps.remove_range(18, 21)
+  expect summary(tapped) == (20, [0, 533, 0, 533, 0, 533, 0, 533])
+}
+
 test "any taps at all can be read" (tapped: Take) {
   expect read_take(tapped).verdicts.size == tapped.taps.size
 }
