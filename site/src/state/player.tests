@@ -59,6 +59,19 @@ test "the grid lights the step that's being heard, however slow the speaker is"
   expect tab.texts(css(".count.now")) == ["2"] and tab.count(css("#cell-bass-2.now")) == 1
 }
 
+test "after a stall, the missed steps are dropped and the band is still in time" {
+  tab = open_tab("/")
+  tab.click("Boogie")
+  tab.click("On her own")
+  tab.click("Play")
+  wait(300ms)
+
+  // This makes the player oversleep by a second, once it has handed over the step at 500 ms.
+  Speaker.latency.answer_next(-1000.0)
+  wait(1800ms)
+  expect times_of(:cymbal) == [0, 250, 500, 1750, 2000]
+}
+
 test "Stop silences the band, and Play starts again from the top" {
   tab = open_tab("/")
   tab.click("Play")

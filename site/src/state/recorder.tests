@@ -46,6 +46,15 @@ test "the click counts in for a bar and plays for four, and the pad counts along
   expect tab.has_text(css("dialog"), "No taps came through")
 }
 
+test "the pad marks each tap along its tape" {
+  tab = open_tab("/")
+  start_the_click(tab)
+
+  // The tape is five bars long with the count-in, so the middle of bar 2 is halfway along.
+  tap_at([3600], () => tab.press("space"))
+  expect (tab.attribute(css(".tapped"), "style") else "").contains("left: 50%")
+}
+
 test "a held key is one tap, and the browser's shortcuts are none" {
   tab = open_tab("/")
   start_the_click(tab)

@@ -33,6 +33,7 @@ test "a blend goes from one person's lilt to the other's" {
   expect worn(tab) == ("#a4552a", "#c93a4b")
   tab.type("Blend", "100")
   expect leans_shown(tab) == "0 −35 +3 −60 0 −35 0 −65"
+  expect worn(tab) == ("#c93a4b", "#c93a4b")
   tab.type("Blend with", "Nobody")
   expect leans_shown(tab) == "0 +80 0 +90 −1 +80 0 +93"
 }

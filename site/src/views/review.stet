@@ -25,7 +25,9 @@ pub view Review(tapped: Take) {
     <p>"No taps came through. Once the click starts, tap the green pad or any letter key."</p>
   } else {
     if @reading.feel is none {
-      <p>"It takes {least_matched} matched taps to find a habit. Aim for two taps to each click."</p>
+      <p>
+        "It takes {least_matched} matched taps to find a habit. Aim for two taps to each click."
+      </p>
     } else if @has_only_beats {
       <p>
         "You tapped only on the clicks. Most of a lilt is in between them, so try tapping there too."

@@ -1,7 +1,8 @@
 import test_tabs { BrowserTab, css, open_tab, role }
-import ../helpers { leans_shown }
+import ../helpers { FakeSpeaker, leans_shown, tap_a_take }
+import ../sound/speaker { Speaker }
 
-with test_tabs
+with test_tabs, Speaker = FakeSpeaker {}
 
 fn habit(tab: BrowserTab) -> Text { tab.texts(css(".habit .figure")).join(" ") }
 
@@ -19,6 +20,32 @@ test "Grandfather's taps are all shown, and the rejected ones are explained" {
 
   // His stumble was at 6162 ms, which is 4.54 steps into bar 3, and (0.9 + 4.54) / 9.1 is 59.78%.
   expect style_of(tab, "[data-bar='2'] .cross").contains("left: 59.78%")
+}
+
+// How many elements of the chart start at this percentage of its width.
+fn count_at(tab: BrowserTab, selector: Str, left: Str) -> Int {
+  tab.count(css("{selector}[style*='left: {left}%']"))
+}
+
+// The chart is 9.1 steps wide, and the bar begins 0.9 steps in. So the first "&" is at 20.88%.
+test "a tap is drawn as the steady delay and then its lean, and the habit as the lean alone" {
+  tab = open_tab("/")
+
+  // 40 ms is 1.46% of the chart, and his first "&" came 141 ms after its step.
+  expect count_at(tab, "[data-bar='0'] .delay[style*='width: 1.46%']", "20.88") == 1
+  expect count_at(tab, "[data-bar='0'] .leaning[style*='width: 3.7%']", "22.34") == 1
+  expect count_at(tab, "[data-bar='0'] .dot", "26.04") == 1
+  expect count_at(tab, ".habit .dot", "24.4") == 1
+}
+
+test "a take that's very late already is offered only the delay that it has room for" {
+  tab = open_tab("/")
+  tap_a_take(tab, List.filled_by(32, step => step * 300 + 150))
+
+  // At this pace, the latest pulse is 187 ms behind the click.
+  expect tab.attribute(css("dialog input[type=range]"), "max") == "37"
+  tab.type(css("dialog input[type=range]"), "37")
+  expect tab.texts(css("dialog dd")) == ["32 of 32", "187 ms late"]
 }
 
 test "a delay on every tap moves the taps and the steady delay, and nothing else" {
