@@ -26,7 +26,7 @@ task open_links {
   }
 
   // Otherwise a reload would open the link again, and undo whatever had been changed since.
-  router.replace("/")
+  router.replace("./")
 }
 
 action receive(parcel: Parcel) {
