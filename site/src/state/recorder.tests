@@ -83,6 +83,13 @@ test "someone who taps only on the clicks is told where the lilt is" {
   expect tab.has_text(css("dialog"), "You tapped only on the clicks")
 }
 
+test "a take with more rejected taps than matched ones comes with a warning" {
+  tab = open_tab("/")
+  tap_a_take(tab, swung_times().flat_map(time => [time - 10, time, time + 10]))
+  expect findings(tab) == ["32 of 96", "30 ms late"]
+  expect tab.has_text(css("dialog"), "this habit may be only chance")
+}
+
 test "a take is dropped if the page is left, and the next begins empty" {
   tab = open_tab("/")
   start_the_click(tab)

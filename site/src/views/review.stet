@@ -28,6 +28,8 @@ pub view Review(tapped: Take) {
       <p>
         "It takes {least_matched} matched taps to find a habit. Aim for two taps to each click."
       </p>
+    } else if @reading.matched_count() * 2 < tapped.taps.size {
+      <p>"Most of these taps were rejected, so this habit may be only chance."</p>
     } else if @has_only_beats {
       <p>
         "You tapped only on the clicks. Most of a lilt is in between them, so try tapping there too."
