@@ -1,7 +1,6 @@
 import site
 import widgets/toasts { ToastList }
 import widgets/tooltips { Tooltips }
-import ./views/tap_dialog { TapDialog }
 import ./sound/speaker { Speaker }
 import ./sound/web_audio { WebAudio }
 import ./views/keys { KeysButton }
@@ -10,6 +9,7 @@ import ./views/rack { Rack }
 import ./views/share { Share }
 import ./views/stage { Stage }
 import ./views/step_grid { StepGrid }
+import ./views/tap_dialog { TapDialog }
 
 // The site works from any folder.
 const config = site.Config { base: "./" }

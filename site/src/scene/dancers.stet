@@ -102,7 +102,7 @@ pub view Child(pose: Pose, is_riding: Bool) {
     lift = lift_on(side, pose)
     (hip_x, hip_y) = swayed(side * 11.0, -84.0, pose)
     (foot_x, foot_y) = (side * stance, -27.0 - lift)
-    <g class="small-foot" fill="none" stroke-linecap="round">
+    <g fill="none" stroke-linecap="round">
       <path
         d="M{hip_x} {hip_y} Q{(hip_x + foot_x) / 2.0 + side * lift * 0.7} {-58.0 - lift} {foot_x} {foot_y - 3.0}"
         stroke="#fffaf1"

@@ -31,16 +31,12 @@ test "the whole band on every step doesn't clip" {
 }
 
 test "a file has the usual header, and then its samples" {
-  expect codec.hex(wav_file([0.5, -1.0]))
-    == "52494646"
-      + "28000000"
-      + "57415645666d7420"
-      + "10000000"
-      + "01000100"
-      + "44ac0000"
-      + "88580100"
-      + "02001000"
-      + "64617461"
-      + "04000000"
-      + "ff3f0180"
+  file = wav_file([0.5, -1.0])
+  expect file[..4] == "RIFF".bytes and file.le32(4) == 40
+  expect file[8..16] == "WAVEfmt ".bytes
+
+  // These 16 bytes say that it's plain samples on one channel, 44,100 a second, of 16 bits each.
+  expect file.le32(16) == 16 and codec.hex(file[20..36]) == "0100010044ac00008858010002001000"
+  expect file[36..40] == "data".bytes and file.le32(40) == 4
+  expect codec.hex(file[44..]) == "ff3f0180"
 }
