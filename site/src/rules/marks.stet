@@ -1,10 +1,12 @@
-// What the chart of a take has to show.
+// What the chart of a take has to show, and the list of its rejected taps.
 import ./bar { bar_of }
 import ./matching { Rejection, Verdict }
 import ./takes { Take, bars_per_take }
 
 // A tap that came `offset` milliseconds after the click's own time for `step`.
 pub data Mark { step: Int, offset: Int, rejection: Rejection? }
+
+pub data RejectedTap { step: Int, reason: Rejection }
 
 pub data Row { key bar: Int, marks: List<Mark> }
 
@@ -15,6 +17,7 @@ pub fn marks_of(tapped: Take, verdicts: [Verdict]) -> List<Mark> {
   claim result.size == tapped.taps.size
   claim every i, mark in result {
     mark.step * tapped.pace.step_ms + mark.offset == tapped.taps[i]
+      and mark.step == verdicts[i].step
       and mark.rejection == verdicts[i].rejection
   }
 
@@ -25,10 +28,31 @@ pub fn marks_of(tapped: Take, verdicts: [Verdict]) -> List<Mark> {
   })
 }
 
+pub fn rejected_taps(verdicts: [Verdict]) -> List<RejectedTap> {
+  // Every rejected tap is listed once, in order, whatever its reason, and no matched tap is.
+  spec rejected = verdicts.filter(verdict => verdict.rejection is not none)
+  claim result.size == rejected.size
+  claim every i, tap in result {
+    tap.step == rejected[i].step and rejected[i].rejection == tap.reason
+  }
+
+  var listed = List<RejectedTap>()
+  for verdict in verdicts {
+    if verdict.rejection is some(reason) { listed.push(RejectedTap { step: verdict.step, reason }) }
+  }
+
+  listed
+}
+
 // There's a row for each bar of the take, and for any before or after it that were tapped in.
 pub fn rows_of(marks: [Mark]) -> List<Row> {
   claim every mark in marks {
     any row in result { row.marks.has(mark) }
+  }
+
+  // No bar has two rows, and a row has just its own bar's marks, so no tap is drawn twice.
+  claim every i, row in result {
+    row.bar == result[0].bar + i and row.marks == marks.filter(mark => bar_of(mark.step) == row.bar)
   }
 
   var first = 0, last = bars_per_take - 1

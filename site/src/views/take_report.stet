@@ -1,6 +1,6 @@
 // All that was made of a take, with a delay to try on it.
 import ../rules/bar { bar_of, count_name }
-import ../rules/marks { Mark, marks_of, rows_of }
+import ../rules/marks { RejectedTap, marks_of, rejected_taps, rows_of }
 import ../rules/pulse { room_for_delay }
 import ../rules/reading { read_take }
 import ../rules/shoes { Leather }
@@ -39,7 +39,7 @@ pub view TakeReport(tapped: Take, leather: Leather) {
           <div><dt>"Steady delay"</dt><dd>{early_or_late(@reading.delay)}</dd></div>
         }
       </dl>
-      <Rejected marks={@marks}/>
+      if not tapped.taps.is_empty() { <Rejected taps={rejected_taps(@reading.verdicts)}/> }
       if @reading.feel is not none {
         <div>
           <Slider
@@ -57,17 +57,16 @@ pub view TakeReport(tapped: Take, leather: Leather) {
   </div>
 }
 
-view Rejected(marks: [Mark]) {
-  if marks.any(mark => mark.rejection is not none) {
+view Rejected(taps: [RejectedTap]) {
+  if taps.is_empty() {
+    <p class="hint">"Not a single tap was rejected."</p>
+  } else {
     <ul class="rejected" aria-label="Rejected taps" tabindex="0">
-      for i, mark in marks key i {
-        reason = mark.rejection else continue
+      for i, tap in taps key i {
         <li>
-          <b>"{bar_name(bar_of(mark.step))}, {count_name(mark.step)}:"</b>" {reason.explanation}"
+          <b>"{bar_name(bar_of(tap.step))}, {count_name(tap.step)}:"</b>" {tap.reason.explanation}"
         </li>
       }
     </ul>
-  } else if not marks.is_empty() {
-    <p class="hint">"Not a single tap was rejected."</p>
   }
 }

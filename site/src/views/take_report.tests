@@ -1,5 +1,9 @@
-import test_tabs { BrowserTab, css, open_tab, role }
-import ../helpers { FakeSpeaker, leans_shown, tap_a_take }
+import json
+import test_tabs { BrowserTab, css, open_blank_tab, open_tab, role }
+import ../helpers { FakeSpeaker, leans_shown, swung_times, tap_a_take }
+import ../rules/dance { Dance }
+import ../rules/shoes { Shoes }
+import ../rules/takes { Pace, Tap }
 import ../sound/speaker { Speaker }
 
 with test_tabs, Speaker = FakeSpeaker {}
@@ -20,6 +24,54 @@ test "Grandfather's taps are all shown, and the rejected ones are explained" {
 
   // His stumble was at 6162 ms, which is 4.54 steps into bar 3, and (0.9 + 4.54) / 9.1 is 59.78%.
   expect style_of(tab, "[data-bar='2'] .cross").contains("left: 59.78%")
+}
+
+test "a tap is listed and crossed out whichever reason it's rejected for" {
+  tab = open_tab("/")
+  var beats = List.filled_by(16, beat => beat * 600)
+  beats[10] += 90
+  tap_a_take(tab, (beats + [-300, 640, 3300, 9600]).sorted())
+  expect tab.texts(css("dialog .rejected li")) == [
+    "Count-in, the & of 4: too soon",
+    "Bar 1, beat 2: a second tap",
+    "Bar 2, the & of 2: a one-off, not a habit",
+    "Bar 3, beat 3: a stumble",
+    "After, beat 1: past the end",
+  ]
+
+  crosses = [-1, 0, 1, 2, 3, 4].map(bar => tab.count(css("dialog [data-bar='{bar}'] .cross")))
+  expect crosses == [1, 1, 1, 1, 0, 1]
+  expect tab.count(css("dialog [data-bar] .dot")) == 15
+  expect not tab.has_text(css("dialog"), "Not a single tap was rejected.")
+}
+
+test "a clean take says that nothing was rejected" {
+  tab = open_tab("/")
+  tap_a_take(tab, swung_times())
+  expect tab.has_text(css("dialog"), "Not a single tap was rejected.")
+  expect tab.count(css("dialog .rejected")) == 0
+}
+
+fn open_wearing(tapped: Take) -> BrowserTab {
+  own: List<Shoes> = [Shoes { id: "own", name: "Own", leather: :gold, tapped }]
+  tab = open_blank_tab()
+  tab.store(:local, "shoes", json.encode(own))
+  tab.store(:local, "dance", json.encode(Dance { lead: "own" }))
+  tab.visit("/")
+  tab
+}
+
+test "however someone taps, each tap is drawn once, and each that isn't matched is listed" (
+  pace: Pace,
+  nudges: [i8; 60],
+) {
+  set_time_limit(120s)
+  taps = List.filled_by(60, i => Tap((i * 3 / 4 - 6) * pace.step_ms + nudges[i]))
+  tab = open_wearing(Take { pace, taps })
+  matched = tab.count(css("[data-bar] .dot"))
+  expect tab.texts(css(".findings dd"))[0] == "{matched} of 60"
+  expect tab.count(css("[data-bar] .cross")) == 60 - matched
+  expect tab.texts(css(".rejected li")).size == 60 - matched
 }
 
 // How many elements of the chart start at this percentage of its width.
