@@ -1,8 +1,12 @@
 // Matches each tap to a step, or says why it can't be used.
-import ./average { median }
+import ./average { median, middle }
 import ./bar { Place, place_of, steps_per_bar }
 import ./pulse { nearest_step }
 import ./takes { Pace, bars_per_take, steps_per_take }
+import ./verdict_rules {
+  are_reasons_true, has_nearest_steps, has_no_shared_step, has_true_reasons, holds_its_step,
+  is_beaten, is_repeated, miss, offset_of, offsets_at, step_near,
+}
 
 // A lean is only a habit if it's there in this many bars.
 const least_repeats = 2
@@ -29,31 +33,48 @@ pub fn match_taps(times: [Int], pace: Pace) -> List<Verdict> {
   // No tap goes missing, and none gets two verdicts.
   claim result.size == times.size
 
-  // A tap is only matched to one of the take's steps, and is within half a step of it.
-  claim every i, verdict in result {
-    if verdict.is_matched() {
-      0 <= verdict.step < steps_per_take
-        and 2 * (times[i] - verdict.step * pace.step_ms).abs() <= pace.step_ms
-    }
-  }
-
+  claim has_nearest_steps(result, times, pace)
   claim has_no_shared_step(result)
+  claim has_true_reasons(result, times, pace)
 
   landings = times.map(time => land(time, pace))
   usual = List.filled_by(steps_per_bar, place => usual_offset(landings, place))
   chosen = List.filled_by(steps_per_take, step => best_tap(landings, step, usual, pace))
-  List.filled_by(times.size, i => Verdict {
+  verdicts = List.filled_by(times.size, i => Verdict {
     step: landings[i].step,
     rejection: rejection_of(i, landings[i], usual, chosen, pace),
   })
-}
 
-pub spec fn has_no_shared_step(verdicts: [Verdict]) -> Bool {
-  every i, one in verdicts {
-    every j, other in verdicts {
-      if i != j and one.is_matched() and other.is_matched() { one.step != other.step }
-    }
+  spec misses = times.map(time => miss(time, times, pace))
+  prove every i, landing in landings {
+    landing.step == step_near(times[i], pace) and landing.offset == offset_of(times[i], pace)
   }
+
+  prove every place: Place {
+    offsets_in(landings, place) == offsets_at(place, times, pace)
+  } by {
+    same_offsets(landings, times, place, pace)
+  }
+
+  prove every place: Place {
+    usual[place] == (middle(offsets_at(place, times, pace)) else 0)
+  }
+
+  prove every i, landing in landings { misses[i] == distance_from_usual(landing, usual) }
+  prove lists_the_holders(chosen, verdicts)
+  prove every i, verdict in verdicts {
+    if verdict.rejection == :double { is_beaten(verdict.step, misses[i], verdicts, misses) }
+  }
+
+  prove every step in 0..steps_per_take {
+    if chosen[step] is not none {
+      is_repeated(step, verdicts) == (bars_tapped(chosen, step % 8) >= 2)
+    }
+  } by {
+    repeats_are_counted(chosen, verdicts, step)
+  }
+
+  verdicts
 }
 
 fn land(time: Int, pace: Pace) -> Landing {
@@ -63,8 +84,29 @@ fn land(time: Int, pace: Pace) -> Landing {
 
 // A median isn't dragged about by the very stumbles that it's used to find.
 fn usual_offset(landings: [Landing], place: Place) -> Int {
+  claim result == (middle(offsets_in(landings, place)) else 0)
+
   here = landings.filter(it => 0 <= it.step < steps_per_take and place_of(it.step) == place)
   median(here.map(it => it.offset)) else 0
+}
+
+spec fn offsets_in(landings: [Landing], place: Place) -> [Int] {
+  landings
+    .filter(it => 0 <= it.step < steps_per_take and place_of(it.step) == place)
+    .map(it => it.offset)
+}
+
+proof fn same_offsets(landings: [Landing], times: [Int], place: Place, pace: Pace) {
+  require landings.size == times.size
+  require every i, landing in landings {
+    landing.step == step_near(times[i], pace) and landing.offset == offset_of(times[i], pace)
+  }
+
+  claim offsets_in(landings, place) == offsets_at(place, times, pace)
+
+  if times.size > 0 {
+    same_offsets(landings[..times.size - 1], times[..times.size - 1], place, pace)
+  }
 }
 
 fn distance_from_usual(landing: Landing, usual: [Int]) -> Int {
@@ -78,6 +120,19 @@ fn is_stumble(landing: Landing, usual: [Int], pace: Pace) -> Bool {
 
 // Which of the taps on this step is most like the other bars', unless they're all stumbles.
 fn best_tap(landings: [Landing], step: Int, usual: [Int], pace: Pace) -> Int? {
+  claim if result is some(best) {
+    0 <= best < landings.size
+      and landings[best].step == step
+      and not is_stumble(landings[best], usual, pace)
+  }
+
+  claim every landing in landings {
+    if landing.step == step and not is_stumble(landing, usual, pace) {
+      result is some(best)
+        and distance_from_usual(landings[best], usual) <= distance_from_usual(landing, usual)
+    }
+  }
+
   List
     .filled_by(landings.size, i => i)
     .filter(i => landings[i].step == step and not is_stumble(landings[i], usual, pace))
@@ -101,7 +156,54 @@ fn rejection_of(
 
 // How many bars have a good tap at this place.
 fn repeats(chosen: [Int?], place: Place) -> Int {
+  require chosen.size == steps_per_take
+
+  claim result == bars_tapped(chosen, place)
+
   List
     .filled_by(bars_per_take, bar => chosen[bar * steps_per_bar + place])
     .count(it => it is not none)
+}
+
+spec fn bars_tapped(chosen: [Int?], place: Int) -> Int {
+  require chosen.size == 32 and 0 <= place < 8
+
+  [0, 8, 16, 24].count(start => chosen[start + place] is not none)
+}
+
+spec fn lists_the_holders(chosen: [Int?], verdicts: [Verdict]) -> Bool {
+  chosen.size == 32
+    and every step, best in chosen {
+      if best is some(i) {
+        0 <= i < verdicts.size and verdicts[i].step == step and holds_its_step(verdicts[i])
+      }
+    }
+    and every i, verdict in verdicts {
+      if holds_its_step(verdict) { 0 <= verdict.step < 32 and chosen[verdict.step] == i }
+    }
+}
+
+proof fn repeats_are_counted(chosen: [Int?], verdicts: [Verdict], step: Int) {
+  require lists_the_holders(chosen, verdicts) and 0 <= step < 32 and chosen[step] is not none
+
+  claim is_repeated(step, verdicts) == (bars_tapped(chosen, step % 8) >= 2)
+
+  place = step % 8
+  prove every other in 0..32 {
+    if other != step and other % 8 == place and chosen[other] is not none {
+      is_repeated(step, verdicts)
+    }
+  }
+
+  prove every other in 0..32 {
+    if other % 8 == place {
+      other == place or other == 8 + place or other == 16 + place or other == 24 + place
+    }
+  }
+
+  prove bars_tapped(chosen, place)
+    == (if chosen[place] is none { 0 } else { 1 })
+      + (if chosen[8 + place] is none { 0 } else { 1 })
+      + (if chosen[16 + place] is none { 0 } else { 1 })
+      + (if chosen[24 + place] is none { 0 } else { 1 })
 }

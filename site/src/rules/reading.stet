@@ -2,9 +2,10 @@
 import ./average { mean, median }
 import ./bar { Place, is_beat, place_of, steps_per_bar, ticks_per_step }
 import ./feel { Feel, Lean }
-import ./matching { Verdict, has_no_shared_step, match_taps }
+import ./matching { Verdict, match_taps }
 import ./pulse { has_room_for, pulse_absorbs_a_delay, pulse_of, steadied }
 import ./takes { Pace, Take, is_delayed }
+import ./verdict_rules { has_nearest_steps, has_no_shared_step, has_true_reasons }
 
 // Fewer matched taps than this are too little to go on.
 pub const least_matched = 8
@@ -17,11 +18,18 @@ pub fn Reading.matched_count(self) -> Int { @verdicts.count(it => it.is_matched(
 
 pub fn read_take(tapped: Take) -> Reading {
   claim result.verdicts.size == tapped.taps.size
+  claim has_nearest_steps(result.verdicts, by_own_pulse(tapped), tapped.pace)
   claim has_no_shared_step(result.verdicts)
+  claim has_true_reasons(result.verdicts, by_own_pulse(tapped), tapped.pace)
   claim (result.feel is none) == (result.matched_count() < least_matched)
 
   by_pulse = read_times(steadied(tapped), tapped.pace)
   Reading { ..by_pulse, delay: pulse_of(tapped) + by_pulse.delay }
+}
+
+spec fn by_own_pulse(tapped: Take) -> [Int] {
+  pulse = pulse_of(tapped)
+  tapped.taps.map(tap => tap - pulse)
 }
 
 // The delay all goes to the steady delay, and nothing else about the reading changes.
