@@ -39,6 +39,15 @@ test "a habit is the average of the matched taps, and a stumble doesn't count" {
   expect summary(tapped) == (0, [0, 50, 0, 0, 0, 0, 0, 0])
 }
 
+test "a tap in the count-in doesn't move the habit, even by a rounding" {
+  var tapped = tapped_as([0, 2, 0, 2, 0, 2, 0, 2])
+  tapped.taps[1] += 1
+  tapped.taps[2] -= 1
+  with_stray = Take { ..tapped, taps: tapped.taps + [Tap(-600 + each(-140, -70, 70, 140))] }
+  expect read_take(with_stray).verdicts[32].rejection == :too_soon
+  expect summary(with_stray) == summary(tapped)
+}
+
 test "an & that wasn't tapped leans like those that were" {
   ride_cymbal = tapped_as([0, none, 0, 60, 0, none, 0, 120])
   expect summary(ride_cymbal) == (0, [0, 300, 0, 200, 0, 300, 0, 400])
