@@ -2,6 +2,10 @@
 import ./average { mean, median }
 import ./bar { Place, is_beat, place_of, steps_per_bar, ticks_per_step }
 import ./feel { Feel, Lean }
+import ./habit_rules {
+  MatchedTap, delay_of, habit_of, habits_from, is_feel_of, lates_at, listed, matched_taps,
+  only_the_delay_moves,
+}
 import ./matching { Verdict, match_taps }
 import ./pulse { has_room_for, pulse_absorbs_a_delay, pulse_of, steadied }
 import ./takes { Pace, Take, is_delayed }
@@ -21,10 +25,17 @@ pub fn read_take(tapped: Take) -> Reading {
   claim has_nearest_steps(result.verdicts, by_own_pulse(tapped), tapped.pace)
   claim has_no_shared_step(result.verdicts)
   claim has_true_reasons(result.verdicts, by_own_pulse(tapped), tapped.pace)
-  claim (result.feel is none) == (result.matched_count() < least_matched)
+  claim (result.feel is none) == (result.verdicts.count(it => it.rejection is none) < 8)
 
-  by_pulse = read_times(steadied(tapped), tapped.pace)
-  Reading { ..by_pulse, delay: pulse_of(tapped) + by_pulse.delay }
+  // The delay and the feel are those of the matched taps alone, timed by the click.
+  spec matched = matched_taps(tapped.taps, result.verdicts, tapped.pace)
+  claim if delay_of(matched) is some(delay) { result.delay == delay }
+  claim if result.feel is some(feel) { is_feel_of(feel, matched, tapped.pace) }
+
+  (pulse, times) = (pulse_of(tapped), steadied(tapped))
+  by_pulse = read_times(times, tapped.pace)
+  proof only_the_delay_moves(times, tapped.taps, pulse, by_pulse.verdicts, tapped.pace)
+  Reading { ..by_pulse, delay: pulse + by_pulse.delay }
 }
 
 spec fn by_own_pulse(tapped: Take) -> [Int] {
@@ -45,9 +56,25 @@ pub proof fn a_delay_leaves_the_feel_unchanged(original: Take, later: Take, dela
   pulse_absorbs_a_delay(original, later, delay)
 }
 
+// Two takes with the same matched taps have the same feel, whatever else was tapped in either.
+pub proof fn rejected_taps_leave_no_trace(one: Take, other: Take) {
+  require one.pace == other.pace
+
+  claim if read_take(one) returns first and read_take(other) returns second {
+    are_alike = matched_taps(one.taps, first.verdicts, one.pace)
+      == matched_taps(other.taps, second.verdicts, one.pace)
+    if are_alike { first.feel == second.feel }
+  }
+}
+
 fn read_times(times: [Int], pace: Pace) -> Reading {
+  spec matched = matched_taps(times, result.verdicts, pace)
+  claim result.delay == (delay_of(matched) else 0)
+  claim if result.feel is some(feel) { is_feel_of(feel, matched, pace) }
+
   verdicts = match_taps(times, pace)
   habits = List.filled_by(steps_per_bar, place => habit_at(place, times, verdicts, pace))
+  proof habits_are_listed(habits, matched_taps(times, verdicts, pace))
   delay = steady_delay(habits)
   is_enough = verdicts.count(it => it.is_matched()) >= least_matched
   Reading { verdicts, delay, feel: if is_enough { feel_of(habits, delay, pace) } else { none } }
@@ -55,8 +82,14 @@ fn read_times(times: [Int], pace: Pace) -> Reading {
 
 // How many milliseconds late the matched taps at this place are, on average.
 fn habit_at(place: Place, times: [Int], verdicts: [Verdict], pace: Pace) -> Int? {
+  require verdicts.size == times.size
+
+  claim result == habit_of(place, matched_taps(times, verdicts, pace))
+
   var offsets = List<Int>()
   for i, verdict in verdicts {
+    invariant offsets == lates_at(place, matched_taps(times[..i], verdicts[..i], pace))
+
     if verdict.is_matched() and place_of(verdict.step) == place {
       offsets.push(times[i] - verdict.step * pace.step_ms)
     }
@@ -73,6 +106,10 @@ fn steady_delay(habits: [Int?]) -> Int {
 
 // The habits on all the beats if `place` is a beat, and otherwise on all the "&"s.
 fn habits_like(place: Place, habits: [Int?]) -> List<Int> {
+  require habits.size == steps_per_bar
+
+  claim result == like(place % 2, habits)
+
   List
     .filled_by(steps_per_bar, other => other)
     .filter(other => is_beat(other) == is_beat(place))
@@ -88,4 +125,19 @@ fn feel_of(habits: [Int?], delay: Int, pace: Pace) -> Feel {
   })
 
   Feel { leans }
+}
+
+spec fn like(first: Int, habits: [Int?]) -> [Int] {
+  require habits.size == 8 and 0 <= first <= 1
+
+  listed(habits[first])
+    + listed(habits[first + 2])
+    + listed(habits[first + 4])
+    + listed(habits[first + 6])
+}
+
+proof fn habits_are_listed(habits: [Int?], matched: [MatchedTap]) {
+  require habits.size == 8 and every place in 0..8 { habits[place] == habit_of(place, matched) }
+
+  claim like(0, habits) == habits_from(0, matched) and like(1, habits) == habits_from(1, matched)
 }
