@@ -62,6 +62,10 @@ fn misfit(times: [Int], phase: Int, step_ms: Int) -> Int {
 
 // Whether the taps could all be this much later, and still be taken for the same steps.
 pub fn has_room_for(tapped: Take, delay: i16) -> Bool {
+  // The pulse has to stay from 3/8 of a step early to 5/8 late.
+  spec eighths = 8 * (pulse_of(tapped) + delay)
+  claim result == (-3 * tapped.pace.step_ms <= eighths < 5 * tapped.pace.step_ms)
+
   earliest_pulse(tapped.pace) <= pulse_of(tapped) + delay <= latest_pulse(tapped.pace)
 }
 

@@ -1,4 +1,4 @@
-import ./takes { Tap }
+import ./takes { Tap, most_taps }
 
 // Four bars at 100 beats a minute, where a step is 300 ms. `lates` has a lateness for each place in
 // the bar, or none for one that isn't tapped.
@@ -109,6 +109,26 @@ test "a real take has room for a delay from 50 ms early to 80 ms late" (
   expect read_take(later) == Reading { ..read_take(tapped), delay: read_take(tapped).delay + delay }
 }
 
+type TakeStep = Int where 0 <= it < 32
+type Stray = Int where -3000 <= it <= 12_000
+
+// No claim says where the pulse is, and a wrong one would move taps to their neighbors' steps.
+test "a delayed take keeps its steps and its room, despite gaps and two stray taps" (
+  pace: Pace,
+  swing: Swing,
+  wobbles: [Wobble; 32],
+  skipped: [TakeStep; 4],
+  strays: [Stray; 2],
+  delay: SmallDelay,
+) {
+  whole = by_hand(pace, swing, wobbles)
+  steps = List.filled_by(32, step => step).filter(step => not skipped.any(it => it == step))
+  tapped = Take { pace, taps: steps.map(step => whole.taps[step]) + strays.map(it => Tap(it)) }
+  later = tapped.delayed(i16(delay)) else panic("the take is off the clock")
+  expect read_take(later).verdicts[..steps.size].map(it => it.step) == steps
+  expect read_take(later).feel is not none and read_take(later).feel == read_take(tapped).feel
+}
+
 test "a hard skip is still found when it's tapped unevenly and with gaps" {
   var tapped = tapped_as([20, 180, 20, 180, 20, 180, 20, 180])
   for i, nudge in [-20, 25, 10, -15, 20, -25, -10, 15] {
@@ -122,6 +142,12 @@ test "a hard skip is still found when it's tapped unevenly and with gaps" {
 
 test "any taps at all can be read" (tapped: Take) {
   expect read_take(tapped).verdicts.size == tapped.taps.size
+}
+
+test "the longest take that a link can hold is read, at either end of the clock" (pace: Pace) {
+  taps = List.filled_by(most_taps, i => Tap(if i % 2 == 0 { i - 60_000 } else { 60_000 - i }))
+  reasons = read_take(Take { pace, taps }).verdicts.map(it => it.rejection)
+  expect reasons.count(it => it == :too_soon) == 200 and reasons.count(it => it == :too_late) == 200
 }
 
 test "a flurry of taps can be read" (pace: Pace, gaps: [u8; 120]) {

@@ -27,6 +27,7 @@ pub data Take { pace: Pace, taps: List<Tap> } where taps.size <= most_taps
 // clock.
 pub fn Take.delayed(self, delay: i16) -> Take? {
   claim if result is some(later) { is_delayed(later, self, delay) }
+  claim (result is none) == any tap in @taps { (tap + delay).abs() > 60_000 }
 
   var taps = List<Tap>()
   for tap in @taps { taps.push(try Tap.of(tap + delay)) }
