@@ -35,7 +35,7 @@ pub fn Groove.new(feel: Feel, wanted: Strength) -> Groove {
 
   // It's eased off no more than it has to be.
   claim every stronger: Strength {
-    if result.strength < stronger <= wanted { not keeps_order(scaled(feel, stronger)) }
+    if result.strength < stronger <= wanted { is_too_strong(feel, stronger) }
   }
 
   var strength = wanted
@@ -43,15 +43,30 @@ pub fn Groove.new(feel: Feel, wanted: Strength) -> Groove {
   Groove { leans: scaled(feel, strength), strength }
 }
 
+// Whether a step would lean by more than a whole step, or come within 15% of a step of the next.
+spec fn is_too_strong(feel: Feel, strength: Int) -> Bool {
+  any place in 0..8 {
+    lean = feel.leans[place] * strength / 100
+    next_lean = feel.leans[(place + 1) % 8] * strength / 100
+    lean.abs() > 1000 or 1000 + next_lean - lean < 150
+  }
+}
+
 pub fn Groove.lean(self, step: Int) -> Int { @leans[place_of(step)] }
 
 // The tick at which a step is played.
-pub fn Groove.moment(self, step: Int) -> Int { step * ticks_per_step + @lean(step) }
+pub fn Groove.moment(self, step: Int) -> Int {
+  // Every bar has the feel, however long the dance goes on.
+  claim result == step * 1000 + @leans[step.floor_mod(8)]
+
+  step * ticks_per_step + @lean(step)
+}
 
 pub proof fn notes_are_never_reordered(groove: Groove, earlier: i32, later: i32) {
   require earlier < later
 
-  claim groove.moment(earlier) + least_gap <= groove.moment(later)
+  // This doesn't use `least_gap`, so that a change to that can't loosen it.
+  claim 100 * (groove.moment(later) - groove.moment(earlier)) >= 15 * ticks_per_step
 }
 
 pub proof fn bars_keep_their_length(groove: Groove, step: i32) {

@@ -22,3 +22,10 @@ test "a step waits its turn when the groove changes under it, and the next is ba
   _ = playhead.advance(early)
   expect (playhead.step, playhead.tick) == (3, 3000)
 }
+
+test "after the sharpest change there can be, it does take three steps to get back on time" {
+  latest = Groove(Feel { leans: List.filled(8, 1000) }, 100)
+  earliest = Groove(Feel { leans: List.filled(8, -1000) }, 100)
+  var playhead = Playhead(latest)
+  expect List.filled_by(4, _ => playhead.advance(earliest)) == [150, 150, 700, 1000]
+}
