@@ -6,6 +6,7 @@ import ./feel { Feel, Share, blend, stiff }
 import ./groove { Strength }
 import ./pattern { Pattern }
 import ./presets { Preset }
+import ./reading { read_take }
 import ./shoes { Shoes }
 
 pub const slowest_tempo = 60
@@ -37,14 +38,45 @@ pub data Cast { lead: Shoes, partner: Shoes? }
 
 // Shoes can be thrown out while a dance is using them. Grandfather then stands in for the lead.
 pub fn Dance.cast(self, rack: [Shoes]) -> Cast {
+  claim if rack.any(shoes => shoes.id == @lead) {
+    rack.has(result.lead) and result.lead.id == @lead
+  } else {
+    result.lead == grandfather
+  }
+
+  claim match result.partner {
+    some(partner) => rack.has(partner) and partner.id == @partner and partner.id != result.lead.id
+    none => @partner == result.lead.id or not rack.any(shoes => shoes.id == @partner)
+  }
+
   lead = rack.first_where(shoes => shoes.id == @lead) else grandfather
   Cast { lead, partner: rack.first_where(shoes => shoes.id == @partner and shoes.id != lead.id) }
 }
 
 pub fn Cast.feel(self, share: Share) -> Feel {
+  // With no partner it's just what the lead tapped, whatever the share.
+  claim if @partner is none {
+    every place, lean in result.leans { lean == lean_of(@lead, place) }
+  }
+
+  // Otherwise `share` percent of each lean is the partner's, and the rest the lead's, to a tick.
+  claim if @partner is some(partner) {
+    every place, lean in result.leans {
+      mixed = lean_of(@lead, place) * (100 - share) + lean_of(partner, place) * share
+      (lean * 100 - mixed).abs() < 100
+    }
+  }
+
   lead_feel = @lead.feel() else stiff
   partner = @partner else return lead_feel
   blend(lead_feel, partner.feel() else stiff, share)
+}
+
+// Shoes with too few good taps don't lean.
+spec fn lean_of(shoes: Shoes, place: Int) -> Int {
+  require 0 <= place < 8
+
+  if read_take(shoes.tapped).feel is some(feel) { feel.leans[place] } else { 0 }
 }
 
 // How many milliseconds some ticks last. There are two steps to a beat.

@@ -1,4 +1,5 @@
 import ./family { family }
+import ./takes { Take }
 
 fn names(cast: Cast) -> (Text, Text?) { (cast.lead.name, cast.partner?.name) }
 
@@ -16,6 +17,13 @@ test "Grandfather stands in for shoes that have gone, but doesn't partner himsel
 test "a share only counts if there's a partner" {
   expect Dance {}.cast(family).feel(50).leans[1] == 320
   expect Dance { partner: "aunt-rosa" }.cast(family).feel(50).leans[1] == 90
+}
+
+test "the share is the partner's part, and shoes with no feel count as stiff" {
+  expect Dance { partner: "aunt-rosa" }.cast(family).feel(25).leans[1] == 205
+  empty = Shoes { ..grandfather, tapped: Take { pace: :easy, taps: [] } }
+  expect Cast { lead: grandfather, partner: empty }.feel(25).leans[1] == 240
+  expect Cast { lead: empty, partner: grandfather }.feel(25).leans[1] == 80
 }
 
 expect ticks_to_ms(2000, 120) == 500.0
