@@ -1,6 +1,6 @@
 // The whole tune as a sound file.
-import ../rules/bar { steps_per_bar, ticks_per_bar }
-import ../rules/dance { Tempo, ticks_to_ms }
+import ../rules/bar { steps_per_bar, ticks_per_bar, ticks_per_step }
+import ../rules/dance { Tempo }
 import ../rules/groove { Groove }
 import ../rules/pattern { Pattern }
 import ./band { bars_per_tune, sounds_on }
@@ -9,10 +9,11 @@ import ./synth { Sound, band_volume, render, sample_rate }
 // It's exactly eight bars long. What rings on past the end, or leans in ahead of the start, wraps
 // around, so that it loops without a join.
 pub fn mix_down(pattern: Pattern, groove: Groove, tempo: Tempo) -> List<F32> {
+  claim is_nearest_sample(result.size, 64_000, tempo)
+
   var mixed = List.filled(sample_at(bars_per_tune * ticks_per_bar, tempo), F32(0.0))
   var rendered = Map<Sound, List<F32>>()
-  for step in 0..bars_per_tune * steps_per_bar {
-    onset = sample_at(groove.moment(step), tempo)
+  for step, onset in onsets(groove, tempo) {
     for sound in sounds_on(step, pattern) {
       if not rendered.has(sound) { rendered[sound] = render(sound) }
       for i, sample in rendered[sound] {
@@ -24,8 +25,36 @@ pub fn mix_down(pattern: Pattern, groove: Groove, tempo: Tempo) -> List<F32> {
   mixed
 }
 
+// The sample at which each step of the tune begins.
+fn onsets(groove: Groove, tempo: Tempo) -> List<Int> {
+  // All eight bars have the feel.
+  claim result.size == 64
+  claim every step, onset in result {
+    is_nearest_sample(onset, step * 1000 + groove.leans[step % 8], tempo)
+  }
+
+  // Rounding to samples reorders no notes, even across the loop's join, and moves no bar line by
+  // more than a sample.
+  claim every step in 1..64 { result[step - 1] < result[step] }
+  claim result[63] < result[0] + sample_at(64_000, tempo)
+  claim every step in 8..64 {
+    ((result[step] - result[step - 8]) * tempo - 44_100 * 60 * 4).abs() <= tempo
+  }
+
+  List.filled_by(bars_per_tune * steps_per_bar, step => sample_at(groove.moment(step), tempo))
+}
+
+// There are two steps to a beat, so `tempo` steps last 30 seconds.
 fn sample_at(tick: Int, tempo: Tempo) -> Int {
-  (ticks_to_ms(tick, tempo) * F64(sample_rate) / 1000.0).round().to_int_clamped()
+  claim is_nearest_sample(result, tick, tempo)
+
+  ticks_in_30s = ticks_per_step * tempo
+  (tick * 30 * sample_rate + ticks_in_30s / 2).floor_div(ticks_in_30s)
+}
+
+// At one beat a minute, a tick would last 30 milliseconds, which is 1,323 samples.
+spec fn is_nearest_sample(sample: Int, tick: Int, tempo: Int) -> Bool {
+  2 * (sample * tempo - tick * 1323).abs() <= tempo
 }
 
 // One channel of 16-bit samples.

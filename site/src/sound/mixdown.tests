@@ -1,5 +1,5 @@
 import codec
-import ../rules/feel { Feel, stiff }
+import ../rules/feel { Feel, Lean, stiff }
 import ../rules/pattern { silence }
 
 fn is_silent(samples: [F32]) -> Bool { samples.all(it => it == 0.0) }
@@ -14,12 +14,46 @@ test "a note starts where the groove puts it, and the tune's length doesn't chan
   expect mixed.size == 16 * 44_100
 }
 
+// Where each sound of a loop begins, if they're all well apart. A sound's first sample is silent.
+fn starts_of_sounds(samples: [F32]) -> List<Int> {
+  last_heard = samples.find_last_where(it => it != 0.0) else return []
+  var starts = List<Int>(), quiet = samples.size - 1 - last_heard
+  for i, sample in samples {
+    if sample != 0.0 and quiet >= 1000 { starts.push(i - 1) }
+    quiet = if sample == 0.0 { quiet + 1 } else { 0 }
+  }
+
+  starts
+}
+
+test "every step of all eight bars has its own lean" {
+  set_time_limit(120s)
+  leans: List<Lean> = [10, 300, -40, 220, 70, -150, 130, -260]
+  place = each(0..8)
+  var pattern = silence
+  pattern.toggle(:stomp, place)
+  pattern.toggle(:stomp, 8 + place)
+  mixed = mix_down(pattern, Groove(Feel { leans }, 100), 147)
+
+  // At this tempo a tick is just nine samples.
+  expect starts_of_sounds(mixed)
+    == List.filled_by(8, bar => 9 * (bar * 8000 + place * 1000 + leans[place]))
+  expect mixed.size == 9 * 64_000
+}
+
 test "an early first note begins at the end of the loop" {
   var pattern = silence
   pattern.toggle(:stomp, 0)
   mixed = mix_down(pattern, Groove(Feel { leans: [-200, 0, 0, 0, 0, 0, 0, 0] }, 100), 120)
   onset = mixed.size - 2205
   expect is_silent(mixed[onset - 1000..onset]) and not is_silent(mixed[onset..onset + 5])
+}
+
+test "a last note that leans past the end is heard at the start of the loop" {
+  var pattern = silence
+  pattern.toggle(:stomp, 15)
+  mixed = mix_down(pattern, Groove(Feel { leans: List.filled(8, 1000) }, 100), 147)
+  expect starts_of_sounds(mixed) == [0, 9 * 16_000, 9 * 32_000, 9 * 48_000]
 }
 
 test "the whole band on every step doesn't clip" {
