@@ -1,0 +1,122 @@
+// Runs before the page's own script. It gives the page a clock that only moves when a test says so,
+// and an audio device that records what it's given, so that no answer depends on the machine's speed.
+// Times are in milliseconds on the page's clock, unless they're Web Audio's own.
+window.rig = (() => {
+  let now = 5000
+
+  // The clock
+
+  let lastId = 0
+  const timers = new Map()
+  const schedule = (at, run) => (timers.set(++lastId, { at, run }), lastId)
+  const nextFrame = () => (Math.floor(now / 50) + 1) * 50
+  performance.now = () => now
+  window.setTimeout = (run, ms = 0, ...args) => schedule(now + ms, () => run(...args))
+  window.requestAnimationFrame = run => schedule(nextFrame(), () => run(now))
+  window.clearTimeout = window.cancelAnimationFrame = id => timers.delete(id)
+
+  const settle = () => new Promise(resolve => {
+    const { port1, port2 } = new MessageChannel()
+    port1.onmessage = resolve
+    port2.postMessage(null)
+  })
+
+  async function waitUntil(end) {
+    for (;;) {
+      await settle()
+      const [first] = [...timers].filter(([, it]) => it.at <= end).sort((a, b) => a[1].at - b[1].at)
+      if (!first) break
+      const [id, { at, run }] = first
+      timers.delete(id)
+      now = Math.max(now, at)
+      run()
+    }
+
+    now = Math.max(now, end)
+  }
+
+  // The audio device
+
+  // Sound takes `latency` to reach the ear, and each reading of its clock is off by up to `wobble`.
+  const device = { latency: 0, wobble: 0 }
+  const sampleRate = 44100
+  const starts = []
+  let context, began, readings = 0
+  const earTime = seconds => began + seconds * 1000 + device.latency
+
+  // The nodes and the mixing are the browser's own.
+  window.AudioContext = class extends OfflineAudioContext {
+    constructor() {
+      super(1, 30 * sampleRate, sampleRate)
+      context = this
+      began = now
+    }
+
+    get state() { return "running" }
+    get currentTime() { return Math.max(now - began, 0) / 1000 }
+    async resume() {}
+
+    getOutputTimestamp() {
+      const contextTime = Math.max(now - earTime(0), 0) / 1000
+      const error = device.wobble * Math.sin(2.4 * readings++)
+      return { contextTime, performanceTime: earTime(contextTime) + error }
+    }
+  }
+
+  // As on a real device, a sound whose time has passed starts at once.
+  const start = AudioBufferSourceNode.prototype.start
+  AudioBufferSourceNode.prototype.start = function (asked = 0) {
+    const when = Math.max(asked, context.currentTime)
+    starts.push(earTime(when))
+    start.call(this, when)
+  }
+
+  // Plays back the recording, and says when each sound that follows a silence reached the ear.
+  async function heard() {
+    const samples = (await context.startRendering()).getChannelData(0)
+    const times = []
+    let lastLoud = -Infinity
+    samples.forEach((sample, i) => {
+      if (Math.abs(sample) < 0.001) return
+      if (i - lastLoud > sampleRate / 20) times.push(earTime(i / sampleRate))
+      lastLoud = i
+    })
+
+    return times
+  }
+
+  // The person
+
+  const text = element => element.textContent.replace(/\s+/g, " ").trim()
+  const texts = selector => [...document.querySelectorAll(selector)].map(text)
+
+  async function press(label) {
+    const buttons = [...document.querySelectorAll("button")]
+    buttons.find(it => (it.ariaLabel ?? text(it)) === label).click()
+    await waitUntil(now)
+  }
+
+  // The tap is made at `at`, but the page is busy for `busyFor` before it can handle it.
+  async function tap(kind, at, busyFor) {
+    await waitUntil(at)
+    now += busyFor
+    const event = kind === "key"
+      ? new KeyboardEvent("keydown", { key: "j", bubbles: true, cancelable: true })
+      : new PointerEvent("pointerdown", { isPrimary: true, bubbles: true })
+    Object.defineProperty(event, "timeStamp", { value: at })
+    document.querySelector(".pad").dispatchEvent(event)
+  }
+
+  async function load(settings) {
+    Object.assign(device, settings)
+    if (document.readyState !== "complete") await new Promise(done => addEventListener("load", done))
+    await waitUntil(now + 1000)
+  }
+
+  return {
+    load, press, tap, texts, heard,
+    now: () => now,
+    wait: ms => waitUntil(now + ms),
+    starts: () => starts,
+  }
+})()

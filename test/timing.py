@@ -1,0 +1,135 @@
+#!/usr/bin/env python3
+"""Checks when the built page's sounds reach the ear, and how it times a tap, in Chromium.
+
+The tests in site/src put a fake in place of web_audio.stet, and handle each event at once.
+"""
+import contextlib
+import json
+import os
+import pathlib
+import sys
+
+sys.dont_write_bytecode = True
+from rig import chromium
+
+RIG = (pathlib.Path(__file__).parent / "rig" / "rig.js").read_text()
+
+# At 120 beats a minute a step is 250 ms, and Grandfather leans by 0, 80, 0, 90, -1, 80, 0 and 92.5.
+STOMPS = {
+    "bar 1, beat 1": 0,
+    "bar 1, the & of 2": 840,
+    "bar 1, beat 4": 1500,
+    "bar 2, the & of 1": 2330,
+    "bar 2, the & of 3": 3330,
+}
+
+
+class Page:
+    """Each method calls the function of that name in rig.js."""
+
+    def __init__(self, run):
+        self.run = run
+
+    def __getattr__(self, name):
+        return lambda *arguments: self.run(f"rig.{name}(...{json.dumps(arguments)})")
+
+
+@contextlib.contextmanager
+def open_page(browser, **device):
+    with browser.open(RIG) as run:
+        page = Page(run)
+        page.load(device)
+        yield page
+
+
+def expect(found, wanted):
+    if found != wanted:
+        raise AssertionError(f"found {found}, wanted {wanted}")
+
+
+def expect_times(found, wanted):
+    """They have to agree to within a millisecond."""
+    if len(found) != len(wanted) or any(abs(a - b) > 1 for a, b in zip(found, wanted)):
+        raise AssertionError(f"found {[round(time, 1) for time in found]}, wanted {wanted}")
+
+
+def play_stomps(page):
+    page.press("Clear")
+    for step in STOMPS:
+        page.press(f"Stomp, {step}")
+    page.press("Play")
+
+
+def stomp_times(rounds):
+    return [4000 * turn + time for turn in range(rounds) for time in STOMPS.values()]
+
+
+def test_the_band_is_heard_with_the_lilt_though_the_audio_clock_wobbles(browser):
+    for latency in [10, 250]:
+        with open_page(browser, latency=latency, wobble=6) as page:
+            play_stomps(page)
+            page.wait(11_950)
+            heard = page.heard()
+            expect_times([time - heard[0] for time in heard], stomp_times(3))
+
+
+def test_stop_silences_a_note_that_the_device_already_has(browser):
+    with open_page(browser, latency=10) as page:
+        play_stomps(page)
+        page.wait(900)
+        expect(len(page.starts()), 2)
+        page.press("Stop")
+        page.wait(3000)
+        expect(len(page.heard()), 1)
+
+
+def start_the_click(page):
+    """Returns when the first bar begins, for someone who is listening. A step is 300 ms."""
+    page.press("Tap your own")
+    page.press("Brisk 100")
+    page.press("Start the click")
+    page.wait(1500)
+    return page.starts()[0] + 8 * 300
+
+
+def test_the_click_is_heard_evenly(browser):
+    with open_page(browser, latency=40) as page:
+        first_bar = start_the_click(page)
+        page.wait(13_000)
+        expect_times([time - first_bar for time in page.heard()], list(range(-2400, 9600, 600)))
+
+
+def test_a_slow_speaker_and_a_busy_page_make_up_no_delay_and_no_lean(browser):
+    for kind, latency in [("key", 10), ("pointer", 250)]:
+        with open_page(browser, latency=latency) as page:
+            first_bar = start_the_click(page)
+
+            # Each tap is 30 ms after what's heard, and each "&" 75 ms later still. The page is
+            # slow to handle the taps on beats 2 and 4.
+            for step in range(32):
+                at = first_bar + step * 300 + 30 + step % 2 * 75
+                page.tap(kind, at, 55 if step % 4 == 2 else 0)
+            page.wait(2000)
+            expect(page.texts("dialog dd"), ["32 of 32", "30 ms late"])
+            expect(page.texts("dialog .figure"), ["0", "+75"] * 4)
+
+
+def main():
+    if not chromium.find():
+        pathlib.Path(os.environ["SKIP_FILE"]).write_text("Chromium wasn't found.")
+        return 0
+
+    failures = 0
+    with chromium.showing(os.environ["SITE"], time_limit=240) as browser:
+        for name, test in globals().items():
+            if name.startswith("test_"):
+                try:
+                    test(browser)
+                except AssertionError as problem:
+                    failures += 1
+                    print(f"FAILED {name}: {problem}")
+    return 1 if failures else 0
+
+
+if __name__ == "__main__":
+    sys.exit(main())
