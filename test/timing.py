@@ -64,13 +64,36 @@ def stomp_times(rounds):
     return [4000 * turn + time for turn in range(rounds) for time in STOMPS.values()]
 
 
-def test_the_band_is_heard_with_the_lilt_though_the_audio_clock_wobbles(browser):
+def gaps(times):
+    return [later - earlier for earlier, later in zip(times, times[1:])]
+
+
+def test_the_band_is_heard_with_the_lilt(browser):
     for latency in [10, 250]:
-        with open_page(browser, latency=latency, wobble=6) as page:
+        with open_page(browser, latency=latency) as page:
             play_stomps(page)
             page.wait(11_950)
             heard = page.heard()
             expect_times([time - heard[0] for time in heard], stomp_times(3))
+
+
+# The first reading's error is averaged away slowly, so it's the gaps that have to be right.
+def test_a_wobbling_audio_clock_does_not_blur_the_lilt(browser):
+    for latency in [10, 250]:
+        with open_page(browser, latency=latency, wobble=6) as page:
+            play_stomps(page)
+            page.wait(11_950)
+            expect_times(gaps(page.heard()), gaps(stomp_times(3)))
+
+
+def test_a_device_that_is_slow_to_start_only_misses_the_first_notes(browser):
+    with open_page(browser, startup=1500, latency=10) as page:
+        play_stomps(page)
+        page.wait(12_000)
+
+        # A stray note could be hidden in the recording by another, so this looks at each start.
+        starts = sorted(page.starts())
+        expect_times([time - starts[0] + 1500 for time in starts], stomp_times(3)[2:])
 
 
 def test_stop_silences_a_note_that_the_device_already_has(browser):

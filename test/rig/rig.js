@@ -37,8 +37,9 @@ window.rig = (() => {
 
   // The audio device
 
-  // Sound takes `latency` to reach the ear, and each reading of its clock is off by up to `wobble`.
-  const device = { latency: 0, wobble: 0 }
+  // It takes `startup` to begin, and sound takes `latency` to reach the ear. Each reading of its
+  // clock is off by up to `wobble`.
+  const device = { startup: 0, latency: 0, wobble: 0 }
   const sampleRate = 44100
   const starts = []
   let context, began, readings = 0
@@ -49,7 +50,7 @@ window.rig = (() => {
     constructor() {
       super(1, 30 * sampleRate, sampleRate)
       context = this
-      began = now
+      began = now + device.startup
     }
 
     get state() { return "running" }
@@ -57,6 +58,8 @@ window.rig = (() => {
     async resume() {}
 
     getOutputTimestamp() {
+      // Chromium's own gives these zeros too, though it says that it's running.
+      if (now < began) return { contextTime: 0, performanceTime: 0 }
       const contextTime = Math.max(now - earTime(0), 0) / 1000
       const error = device.wobble * Math.sin(2.4 * readings++)
       return { contextTime, performanceTime: earTime(contextTime) + error }
@@ -115,7 +118,6 @@ window.rig = (() => {
 
   return {
     load, press, tap, texts, heard,
-    now: () => now,
     wait: ms => waitUntil(now + ms),
     starts: () => starts,
   }

@@ -47,10 +47,13 @@ fn start_audio() -> Bool {
   true
 }
 
-// Sounds that were given to a suspended context would all go off together when it resumed.
+// Sounds that were given to a suspended context would all go off together when it resumed. A
+// context also says that it's running before its device has begun. Its clock then reads all zeros,
+// and a sound that was timed by that would go off much later, in the middle of the dance.
 fn running_context() -> AudioContext? {
   context = try @audio
-  if context.state == :running { context } else { none }
+  has_begun = context.get_output_timestamp().performance_time != 0.0
+  if context.state == :running and has_begun { context } else { none }
 }
 
 // Each reading of the two clocks is a little off, and that would blur the very leans that the page
