@@ -96,6 +96,22 @@ def test_a_device_that_is_slow_to_start_only_misses_the_first_notes(browser):
         expect_times([time - starts[0] + 1500 for time in starts], stomp_times(3)[2:])
 
 
+def test_after_a_stall_each_note_is_on_time_or_left_out(browser):
+    with open_page(browser, latency=300) as page:
+        page.press("Clear")
+        for step in ["beat 1", "the & of 2", "beat 3", "beat 4"]:
+            page.press(f"Stomp, bar 1, {step}")
+        page.press("Play")
+
+        # The stall ends when the notes at 840 and 1000 are still to be heard, but are too near for
+        # this device.
+        page.wait(100)
+        page.stall(1150)
+        page.wait(2000)
+        starts = page.starts()
+        expect_times([time - starts[0] for time in starts], [0, 1500])
+
+
 def test_stop_silences_a_note_that_the_device_already_has(browser):
     with open_page(browser, latency=10) as page:
         play_stomps(page)
@@ -120,6 +136,17 @@ def test_the_click_is_heard_evenly(browser):
         first_bar = start_the_click(page)
         page.wait(13_000)
         expect_times([time - first_bar for time in page.heard()], list(range(-2400, 9600, 600)))
+
+
+def test_a_click_is_left_out_if_a_stall_would_make_it_late(browser):
+    with open_page(browser, latency=300) as page:
+        first_bar = start_the_click(page)
+
+        # This takes in the third click, and ends too near to the fourth for this device.
+        page.stall(1000)
+        page.wait(13_000)
+        clicks = [time for time in range(-2400, 9600, 600) if time not in [-1200, -600]]
+        expect_times([time - first_bar for time in page.heard()], clicks)
 
 
 def test_a_slow_speaker_and_a_busy_page_make_up_no_delay_and_no_lean(browser):

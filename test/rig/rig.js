@@ -119,6 +119,7 @@ window.rig = (() => {
   return {
     load, press, tap, texts, heard,
     wait: ms => waitUntil(now + ms),
+    stall: ms => { now += ms },
     starts: () => starts,
   }
 })()

@@ -24,6 +24,10 @@ const timer_slack = 120.0
 // The soonest that a sound can be relied on to be heard.
 pub fn soonest() -> F64 { now() + Speaker.latency() + timer_slack }
 
+// Whether a sound that's handed over now can still reach the ear by this time. If not, it would be
+// heard late, perhaps together with the next.
+pub fn is_in_time(heard_at: F64) -> Bool { heard_at >= now() + Speaker.latency() }
+
 // Waits until it's time to hand the speaker a sound that's to be heard at this time.
 pub fn wait_to_play(heard_at: F64) {
   await sleep(Duration.from_ms((heard_at - soonest()).to_int_clamped(0, 60_000)))

@@ -4,7 +4,7 @@ import ../rules/dance { ticks_to_ms }
 import ../rules/pattern { column_of }
 import ../rules/playhead { Playhead }
 import ../sound/band { sounds_on }
-import ../sound/speaker { Speaker, now, soonest, wait_to_play }
+import ../sound/speaker { Speaker, is_in_time, now, soonest, wait_to_play }
 import ./studio
 
 // A step that has been handed to the speaker. It lasts for `length` milliseconds.
@@ -52,7 +52,7 @@ task play_the_band {
     step = playhead.step
 
     // After a stall, the steps that were missed are dropped, and not played all in a heap.
-    if heard_at >= now() {
+    if is_in_time(heard_at) {
       for sound in sounds_on(step, studio.dance.pattern) { Speaker.play(sound, heard_at) }
     }
 

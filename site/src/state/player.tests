@@ -67,6 +67,7 @@ test "after a stall, the missed steps are dropped and the band is still in time"
   wait(300ms)
 
   // This makes the player oversleep by a second, once it has handed over the step at 500 ms.
+  Speaker.latency.answer_next(0.0)
   Speaker.latency.answer_next(-1000.0)
   wait(1800ms)
   expect times_of(:cymbal) == [0, 250, 500, 1750, 2000]

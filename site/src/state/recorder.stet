@@ -1,7 +1,7 @@
 // Plays a click, and takes down someone's taps.
 import ../rules/bar { steps_per_bar }
 import ../rules/takes { Pace, Take, Tap, most_taps, steps_per_take }
-import ../sound/speaker { Speaker, now, soonest, wait_to_play }
+import ../sound/speaker { Speaker, is_in_time, now, soonest, wait_to_play }
 import ./player
 
 pub type Phase = closed | ready(was_interrupted: Bool) | tapping | reviewing(Take)
@@ -76,7 +76,7 @@ task play_the_click {
   for step in -steps_per_bar..steps_per_take by 2 {
     heard_at = start + F64(step) * @step_ms
     await wait_to_play(heard_at)
-    if heard_at >= now() { Speaker.play(:click(step % steps_per_bar == 0), heard_at) }
+    if is_in_time(heard_at) { Speaker.play(:click(step % steps_per_bar == 0), heard_at) }
   }
 
   while not is_over(now() - start) { await sleep(50ms) }
