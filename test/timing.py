@@ -124,11 +124,12 @@ def test_stop_silences_a_note_that_the_device_already_has(browser):
 
 def start_the_click(page):
     """Returns when the first bar begins, for someone who is listening. A step is 300 ms."""
+    earlier_sounds = len(page.starts())
     page.press("Tap your own")
     page.press("Brisk 100")
     page.press("Start the click")
     page.wait(1500)
-    return page.starts()[0] + 8 * 300
+    return page.starts()[earlier_sounds] + 8 * 300
 
 
 def test_the_click_is_heard_evenly(browser):
@@ -162,6 +163,18 @@ def test_a_slow_speaker_and_a_busy_page_make_up_no_delay_and_no_lean(browser):
             page.wait(2000)
             expect(page.texts("dialog dd"), ["32 of 32", "30 ms late"])
             expect(page.texts("dialog .figure"), ["0", "+75"] * 4)
+
+
+def test_headphones_that_are_put_on_before_a_take_make_up_no_delay(browser):
+    with open_page(browser, latency=10) as page:
+        page.press("Play")
+        page.wait(1000)
+        page.change({"latency": 180})
+        first_bar = start_the_click(page)
+        for step in range(32):
+            page.tap("key", first_bar + step * 300 + 30, 0)
+        page.wait(2000)
+        expect(page.texts("dialog dd"), ["32 of 32", "30 ms late"])
 
 
 def main():

@@ -120,6 +120,7 @@ window.rig = (() => {
     load, press, tap, texts, heard,
     wait: ms => waitUntil(now + ms),
     stall: ms => { now += ms },
+    change: settings => { Object.assign(device, settings) },
     starts: () => starts,
   }
 })()

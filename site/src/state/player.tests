@@ -12,6 +12,24 @@ test "on Grandfather's shoes the steps are long and short, and a bar is still tw
   expect times_of(:cymbal) == [0, 330, 500, 840, 999, 1330, 1500, 1843, 2000]
 }
 
+test "an exaggerated blend keeps its lilt and its bar lines for twenty bars" {
+  set_time_limit(120s)
+  tab = open_tab("/")
+  tab.set_frame_rate(4)
+  tab.click("Boogie")
+  tab.type("Blend with", "Aunt Rosa")
+  tab.type("Blend", "20")
+  tab.type("Exaggerate", "200")
+  tab.type("Tempo", "175")
+  tab.click("Play")
+  wait(28s)
+
+  // A step is 1200 / 7 ms, and these leans are in thousandths of one.
+  leans = [0, 456, 4, 480, -6, 456, 0, 488]
+  wanted = List.filled_by(160, step => F64(step * 1000 + leans[step % 8]) * 1.2 / 7.0)
+  expect times_of(:cymbal)[..160] == wanted.map(time => time.round().to_int_clamped())
+}
+
 test "on her own she's stiff, at whatever tempo is chosen" {
   tab = open_tab("/")
   tab.click("Boogie")

@@ -22,6 +22,44 @@ test "a swung take is read as a delay and a habit, without its stumble or its ex
     == ["Bar 1, beat 2: a second tap", "Bar 2, beat 3: a stumble"]
 }
 
+test "at every speed, the click keeps that speed and a take is read by it" {
+  (button, length) = each(("Slow 60", 500), ("Easy 80", 375), ("Quick 120", 250))
+  tab = open_tab("/")
+  tab.set_frame_rate(4)
+  tab.click("Tap your own")
+  tab.click(button)
+  tab.click("Start the click")
+
+  // `tap_at` allows for a count-in of 2400 ms. Each "&" is a fifth of a step late.
+  swing = length / 5
+  times = List.filled_by(32, step => (8 + step) * length - 2400 + 25 + step % 2 * swing)
+  tap_at(times, () => tab.press("space"))
+  wait(2s)
+  expect times_of(:click(true)) == List.filled_by(5, bar => bar * 8 * length)
+  expect findings(tab) == ["32 of 32", "25 ms late"]
+  expect habit(tab) == List.filled(4, "0 +{swing}").join(" ")
+
+  // The chart is 9.1 steps wide, and the bar begins 0.9 steps in, so that "&" is at 2.1 / 9.1.
+  expect tab.count(css("dialog .habit .dot[style*='left: 23.08%']")) == 1
+}
+
+test "every tap from the count-in on is shown, even two at once, and is kept with the shoes" {
+  tab = open_tab("/")
+  tap_a_take(tab, [-2600, -2370, -1170, 30] + swung_times() + [9630])
+  rejected: List<Text> = [
+    "Count-in, the & of 4: too soon",
+    "Count-in, beat 1: too soon",
+    "Count-in, beat 3: too soon",
+    "Bar 1, beat 1: a second tap",
+    "After, beat 1: past the end",
+  ]
+
+  expect findings(tab)[0] == "32 of 37" and tab.texts(css("dialog .rejected li")) == rejected
+  tab.click("Dance on these shoes")
+  tab.reload()
+  expect tab.texts(css(".rejected li")) == rejected
+}
+
 test "the pad can be tapped with a pointer, and the speaker's lag isn't blamed on the person"
     with Speaker = FakeSpeaker { lag: 200.0 } {
   tab = open_tab("/")

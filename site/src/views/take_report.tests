@@ -100,6 +100,27 @@ test "a take that's very late already is offered only the delay that it has room
   expect tab.texts(css("dialog dd")) == ["32 of 32", "187 ms late"]
 }
 
+test "a take that's very early is offered only the delay that it has room for" {
+  tab = open_wearing(Take { pace: :brisk, taps: List.filled_by(32, step => Tap(step * 300 - 100)) })
+
+  // At this pace, the earliest pulse is 112 ms ahead of the click.
+  expect tab.attribute("Delay every tap", "min") == "-12"
+  tab.type("Delay every tap", "-12")
+  expect tab.texts(css(".findings dd")) == ["32 of 32", "112 ms early"]
+}
+
+test "a rejected tap can be seen inside the chart, however far out it is" {
+  set_time_limit(120s)
+
+  // The pulse is near one of its limits, and the stumble is nearly half a step beyond it.
+  (delay, stumble) = each((-100, 2400 - 235), (175, 4500 + 310))
+  taps = (List.filled_by(32, step => step * 300 + delay) + [stumble]).map(time => Tap(time))
+  tab = open_wearing(Take { pace: :brisk, taps })
+  cross = tab.bounding_box(css("[data-bar='1'] .cross"))
+  track = tab.bounding_box(css("[data-bar='1']"))
+  expect cross.width > 8.0 and track.x <= cross.x + cross.width / 2.0 <= track.x + track.width
+}
+
 test "a delay on every tap moves the taps and the steady delay, and nothing else" {
   tab = open_tab("/")
   tab.type("Delay every tap", "60")
