@@ -55,6 +55,7 @@ spec fn is_rising(numbers: [Int]) -> Bool {
   every i in 1..numbers.size { numbers[i - 1] <= numbers[i] }
 }
 
+// The rest proves that if every number moves by the same amount, so do their averages.
 pub spec fn is_moved(moved: [Int], numbers: [Int], shift: Int) -> Bool {
   moved.size == numbers.size and every i in 0..numbers.size { moved[i] == numbers[i] + shift }
 }
@@ -64,7 +65,6 @@ pub proof fn average_moves(numbers: [Int], moved: [Int], shift: Int) {
 
   claim if average(numbers) is some(before) { average(moved) == before + shift }
 
-  prove every n in 0..=numbers.size { moved[..n].sum() == numbers[..n].sum() + n * shift }
   prove moved.sum() == numbers.sum() + numbers.size * shift
 }
 

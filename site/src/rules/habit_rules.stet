@@ -110,8 +110,6 @@ proof fn habits_move(first: Int, before: [MatchedTap], after: [MatchedTap], dela
     delay,
   )
 
-  prove is_moved(habits_from(first, after), habits_from(first, before), delay)
-
   middle_moves(habits_from(first, before), habits_from(first, after), delay)
   average_moves(habits_from(first, before), habits_from(first, after), delay)
 }

@@ -52,7 +52,8 @@ pub fn rows_of(marks: [Mark]) -> List<Row> {
 
   // No bar has two rows, and a row has just its own bar's marks, so no tap is drawn twice.
   claim every i, row in result {
-    row.bar == result[0].bar + i and row.marks == marks.filter(mark => bar_of(mark.step) == row.bar)
+    row.bar == result[0].bar + i
+      and row.marks == marks.filter(mark => mark.step.floor_div(8) == row.bar)
   }
 
   var first = 0, last = bars_per_take - 1

@@ -4,8 +4,8 @@ import ./bar { Place, place_of, steps_per_bar }
 import ./pulse { nearest_step }
 import ./takes { Pace, bars_per_take, steps_per_take }
 import ./verdict_rules {
-  are_reasons_true, has_nearest_steps, has_no_shared_step, has_true_reasons, holds_its_step,
-  is_beaten, is_repeated, miss, offset_of, offsets_at, step_near,
+  has_nearest_steps, has_no_shared_step, has_true_reasons, holds_its_step, is_beaten, is_repeated,
+  miss, offset_of, offsets_at, step_near,
 }
 
 // A lean is only a habit if it's there in this many bars.
@@ -45,6 +45,7 @@ pub fn match_taps(times: [Int], pace: Pace) -> List<Verdict> {
     rejection: rejection_of(i, landings[i], usual, chosen, pace),
   })
 
+  // The rest is the proof of the reasons. First, a stumble is measured as verdict_rules.stet says.
   spec misses = times.map(time => miss(time, times, pace))
   prove every i, landing in landings {
     landing.step == step_near(times[i], pace) and landing.offset == offset_of(times[i], pace)
@@ -61,6 +62,8 @@ pub fn match_taps(times: [Int], pace: Pace) -> List<Verdict> {
   }
 
   prove every i, landing in landings { misses[i] == distance_from_usual(landing, usual) }
+
+  // Then `chosen` has the tap that beat each second tap, and tells which steps are repeated.
   prove lists_the_holders(chosen, verdicts)
   prove every i, verdict in verdicts {
     if verdict.rejection == :double { is_beaten(verdict.step, misses[i], verdicts, misses) }
@@ -187,23 +190,4 @@ proof fn repeats_are_counted(chosen: [Int?], verdicts: [Verdict], step: Int) {
   require lists_the_holders(chosen, verdicts) and 0 <= step < 32 and chosen[step] is not none
 
   claim is_repeated(step, verdicts) == (bars_tapped(chosen, step % 8) >= 2)
-
-  place = step % 8
-  prove every other in 0..32 {
-    if other != step and other % 8 == place and chosen[other] is not none {
-      is_repeated(step, verdicts)
-    }
-  }
-
-  prove every other in 0..32 {
-    if other % 8 == place {
-      other == place or other == 8 + place or other == 16 + place or other == 24 + place
-    }
-  }
-
-  prove bars_tapped(chosen, place)
-    == (if chosen[place] is none { 0 } else { 1 })
-      + (if chosen[8 + place] is none { 0 } else { 1 })
-      + (if chosen[16 + place] is none { 0 } else { 1 })
-      + (if chosen[24 + place] is none { 0 } else { 1 })
 }

@@ -127,6 +127,7 @@ fn feel_of(habits: [Int?], delay: Int, pace: Pace) -> Feel {
   Feel { leans }
 }
 
+// `habits_from`, for a list of habits that has been worked out already.
 spec fn like(first: Int, habits: [Int?]) -> [Int] {
   require habits.size == 8 and 0 <= first <= 1
 

@@ -26,7 +26,7 @@ pub spec fn has_true_reasons(verdicts: [Verdict], times: [Int], pace: Pace) -> B
   are_reasons_true(verdicts, times.map(time => miss(time, times, pace)), pace)
 }
 
-pub spec fn are_reasons_true(verdicts: [Verdict], misses: [Int], pace: Pace) -> Bool {
+spec fn are_reasons_true(verdicts: [Verdict], misses: [Int], pace: Pace) -> Bool {
   verdicts.size == misses.size and every i, verdict in verdicts {
     is_inside = 0 <= verdict.step < 32
     is_steady = is_inside and 5 * misses[i] <= pace.step_ms
