@@ -14,7 +14,7 @@ It's written in Stet, whose pages are experimental. It has only been tried in Ch
 The browser keeps your shoes and your dance, and nothing is sent anywhere. `?` lists the keyboard's shortcuts. The taps of Grandfather, Aunt Rosa and Uncle Theo are made up, and are read just as yours are.
 
     stet run --watch    # serves it at http://127.0.0.1:8080, and needs Node 22.15 or later
-    stet test           # some of the tests need Chromium
+    stet test --scripts # some of the tests need Chromium, and the script needs Python too
     stet prove
     stet release        # writes the site to site/dist
 
@@ -22,9 +22,10 @@ The browser keeps your shoes and your dance, and nothing is sent anywhere. `?` l
 
 A bar has eight steps, "1 & 2 & 3 & 4 &".
 
+- Taps are taken down from a step before the count-in, and a take ends if it reaches 400 of them.
 - The taps' own pulse is found from the gaps between them, and each tap goes to the nearest step of that pulse. So a hard swing isn't mistaken for an early next beat.
 - A tap is rejected if it's outside the four bars, if it's over a fifth of a step from where that step usually falls, if a better tap has its step, or if no other bar has a good tap there. It takes eight matched taps to make a feel.
-- A step's habit is the average of its matched taps. The steady delay is the median of the beats' habits, or of the "&"s' if no beat was tapped. What's left is the feel.
+- A step's habit is the average of its matched taps. The steady delay is the median of the beats' habits, or of the "&"s' if no beat was tapped. Both are rounded to the nearest millisecond. What's left is the feel.
 - A beat or an "&" that wasn't tapped leans as the others of its kind do.
 
 ## The rules that it keeps
@@ -32,25 +33,30 @@ A bar has eight steps, "1 & 2 & 3 & 4 &".
 The proofs are about calls that return, so they don't rule out a panic.
 
 **Each tap is matched to at most one step, and rejected taps are shown.**
-- Proved: every tap gets exactly one verdict, no two taps are matched to the same step, and a matched tap is within half a step of its step by the take's own pulse. Every tap, rejected or not, has a mark in the rows that the chart is given.
-- Only tested: that the right taps are rejected, that the delay and the habits are the right numbers, and that the chart and the list draw them.
+- Proved: every tap gets exactly one verdict, no two taps are matched to the same step, and a matched tap is within half a step of its step by the take's own pulse. A tap is rejected only for one of the reasons above, and the reason that's given is true of it. None of them is true of a matched tap.
+- Proved: the steady delay and the feel are worked out from the matched taps just as it says above. So two takes at one speed with the same matched taps have the same feel, whatever was rejected. A rejected tap does still help to set the pulse and where its step usually falls, and so can affect which others are matched.
+- Proved: every tap has one mark, in its own bar's row of those that the chart is given. The list is given every rejected tap with its reason, and no other.
+- Only tested: that the pulse is found where the taps really are, that a tap is taken down at the time that it was made even if the page is busy, and that the chart and the list draw what they're given.
 
 **Adding the same small delay to every tap leaves the feel unchanged.** You can try this with the slider "Delay every tap".
 - Proved: the feel and every verdict stay exactly the same, and the steady delay moves by just that much. "Small" means that the take's pulse stays between 3/8 of a step early and 5/8 late, which at the Easy speed is 140 ms early to 234 ms late. There has to be a limit, since a tap that's a whole step late is on time for the next step. Past it, the taps are read as belonging one step over.
-- Only tested: that the pulse is found where the taps really are, and so that a take which is on the click, with a swing of up to 45% of a step, has room for any delay from 50 ms early to 80 ms late.
+- Only tested: that a take which is on the click, with a swing of up to 45% of a step, has room for any delay from 50 ms early to 80 ms late, even with a few gaps and stray taps. Also that a slow speaker isn't blamed on the person.
 
 **Applying a feel never reorders notes or changes the bar's length.**
-- Proved, for any feel, blend and exaggeration: each step comes at least 15% of a step after the one before, across bar lines too, and exactly one bar before the same step of the next bar. If the feel is changed in the middle of a bar, the steps still keep that order and never drift more than a step from the beat. A note that leans early on beat 1 does sound just ahead of its bar line.
-- Proved: a blend is the weighted average of its two feels. An exaggeration scales every lean alike. It's held below what was asked for only if steps would crowd each other or lean by more than a whole step.
-- Only tested: turning those steps into milliseconds for the speaker and samples for the WAV.
+- Proved, for any feel, blend and exaggeration: each step comes at least 15% of a step after the one before, across bar lines too, and exactly one bar before the same step of the next bar. If the feel is changed in the middle of a bar, the steps still keep that order and never drift more than a step from the beat, and from the third step on they're exactly where the new feel puts them. A note that leans early on beat 1 does sound just ahead of its bar line.
+- Proved: the shoes that are used are the ones that the dance names, with Grandfather standing in for a lead that has gone. The feel that's lent is the lead's, or with a partner, the weighted average of the two. An exaggeration scales every lean alike. It's held below what was asked for only if steps would crowd each other or lean by more than a whole step.
+- Proved: the WAV is eight bars long, and each of its 64 steps is given the nearest sample to where the feel puts it, in order.
+- Only tested: that the player and the WAV are handed the feel that was chosen, that sounds are mixed in at those samples, and that the speaker plays each step at its time. A note that can't be played on time, after a stall or before the audio device has begun, is left out.
 
-It's also proved that adding or removing a note changes no other note. Recording, saving, links, the synthesizer and all that's drawn are only tested. The tests of timing use a fake speaker. The real one's timing was checked once in Chromium, by reading the times that it gave to Web Audio, and nobody has yet judged the band by ear.
+It's also proved that adding or removing a note changes no other note. Recording, saving, links, the synthesizer and all that's drawn are only tested.
+
+Most tests of timing use a fake speaker. test/timing.py runs the built page in Chromium, with the real Web Audio code, and finds when each sound begins in what that renders. Its clock and its audio device are simulated, so it says nothing about a device that misreports its own latency. Nobody has yet judged the band by ear.
 
 ## The code
 
 | In site/src | |
 |-|-|
-| rules/ | Plain values and functions, with the claims. Start at reading.stet and groove.stet |
+| rules/ | Plain values and functions, with the claims. Start at reading.stet and groove.stet. verdict_rules.stet and habit_rules.stet say what a reading has to be, and are only for claims |
 | sound/ | The synthesizer, the tune, the speaker and the WAV |
 | state/ | The dance, the rack, the player and the recorder |
 | scene/ | The picture of the dancers |
