@@ -57,3 +57,16 @@ test "a damaged link is reported, and changes nothing" {
   tab.visit("/#dance=eyJkYW5j")
   expect tab.has_text(css(".toast"), "That link is damaged") and is_on(tab, "March")
 }
+
+test "a link that's opened in a tab of its own, which is then closed, doesn't cost someone their dance" {
+  sender = open_tab("/")
+  sender.click("March")
+  friend = open_tab("/", browser: "friend")
+  friend.click("Boogie")
+  friend.click(role(:button, "Uncle Theo"))
+  open_tab(share(sender), browser: "friend").close()
+  expect is_on(friend, "March")
+  friend.reload()
+  friend.click("Back to mine")
+  expect is_on(friend, "Boogie") and is_on(friend, role(:button, "Uncle Theo"))
+}
