@@ -70,3 +70,39 @@ test "a link that's opened in a tab of its own, which is then closed, doesn't co
   friend.click("Back to mine")
   expect is_on(friend, "Boogie") and is_on(friend, role(:button, "Uncle Theo"))
 }
+
+type Move = write | open_a_friends(is_slow: Bool) | share_own | open_own | reload | go_back
+
+// Each dance is known by its tempo.
+test "whatever links are opened, every dance that someone wrote can be had back" (
+  moves: [Move; 10],
+) {
+  set_time_limit(120s)
+  tab = open_tab("/")
+  var written = Set<Text>(), own_link = "/"
+  for i, move in moves {
+    match move {
+      :write => {
+        _ = written.swap_remove(tab.value("Tempo"))
+        tab.type("Tempo", "{100 + i}")
+        written.add("{100 + i}")
+      }
+      :open_a_friends(is_slow) => {
+        dance = Dance { tempo: if is_slow { 60 } else { 180 } }
+        tab.visit("/#dance={Parcel { dance, shoes: [] }.pack()}")
+      }
+      :share_own => own_link = share(tab)
+      :open_own => tab.visit(own_link)
+      :reload => tab.reload()
+      :go_back => if tab.is_visible("Back to mine") { tab.click("Back to mine") }
+    }
+  }
+
+  tab.reload()
+  for _ in moves {
+    _ = written.swap_remove(tab.value("Tempo"))
+    if tab.is_visible("Back to mine") { tab.click("Back to mine") }
+  }
+
+  expect written.is_empty()
+}
