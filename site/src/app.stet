@@ -6,7 +6,7 @@ import ./sound/web_audio { WebAudio }
 import ./views/keys { KeysButton }
 import ./views/origin { Origin }
 import ./views/rack { Rack }
-import ./views/share { Share }
+import ./views/share { BackToMine, Share }
 import ./views/stage { Stage }
 import ./views/step_grid { StepGrid }
 import ./views/tap_dialog { TapDialog }
@@ -25,7 +25,7 @@ view Page() {
           "Tap a few bars with your own lilt, and lend that feel to any stiff pattern you write."
         </p>
       </hgroup>
-      <div class="row"><KeysButton/><Share/></div>
+      <div class="row"><BackToMine/><KeysButton/><Share/></div>
     </header>
     <main>
       <Stage/>

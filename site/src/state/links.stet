@@ -1,13 +1,17 @@
 // Links to a dance. It goes after the "#", which a browser doesn't send to any server.
 import browser
 import router
+import storage
 import widgets/toasts
-import ../rules/dance { Dance }
 import ../rules/parcel { Parcel, unpack }
+import ../rules/shelf { Shelf }
 import ./closet
 import ./studio
 
 const prefix = "dance="
+
+live shelf = storage.slot("shelf", Shelf {})
+pub live can_go_back = not @shelf.value.dances.is_empty()
 
 pub fn link_to_dance() -> Text {
   here = "{window.location.origin}{window.location.pathname}"
@@ -29,16 +33,16 @@ task open_links {
   router.replace("./")
 }
 
-action receive(parcel: Parcel) {
-  overlap if running
-
-  own = copy studio.dance
+fn receive(parcel: Parcel) {
+  current = copy studio.dance
+  @shelf.change(it => it.make_way(current, parcel.dance))
   for shoes in parcel.shoes { closet.add(shoes) }
   studio.load(parcel.dance)
-  news = "Someone has sent you a dance. Press Play to hear it."
-  if own == Dance {} or own == parcel.dance {
-    toasts.show(news)
-  } else if await toasts.show_with_button(news, "Back to mine", duration: 0s) {
-    studio.load(own)
-  }
+  aside = if @can_go_back { " “Back to mine” brings back your own." } else { "" }
+  toasts.show("Someone has sent you a dance. Press Play to hear it.{aside}", duration: 10s)
+}
+
+pub fn go_back() {
+  current = copy studio.dance
+  if @shelf.change(it => it.take_back(current)) is some(own) { studio.load(own) }
 }

@@ -1,5 +1,6 @@
 import test_tabs { BrowserTab, css, open_tab, role }
 import ../helpers { FakeSpeaker, is_on, leans_shown, swung_times, tap_a_take }
+import ../rules/dance { Dance }
 import ../sound/speaker { Speaker }
 
 with test_tabs, Speaker = FakeSpeaker {}
@@ -46,9 +47,10 @@ test "someone who had a dance of their own can go back to it" {
   friend.click("Boogie")
   friend.click(role(:button, "Uncle Theo"))
   friend.visit(share(tab))
-  expect is_on(friend, "March")
+  expect is_on(friend, "March") and friend.has_text(css(".toast"), "brings back your own")
   friend.click("Back to mine")
   expect is_on(friend, "Boogie") and is_on(friend, role(:button, "Uncle Theo"))
+  expect not friend.is_visible(role(:button, "Back to mine"))
 }
 
 test "a damaged link is reported, and changes nothing" {
@@ -71,15 +73,16 @@ test "a link that's opened in a tab of its own, which is then closed, doesn't co
   expect is_on(friend, "Boogie") and is_on(friend, role(:button, "Uncle Theo"))
 }
 
-type Move = write | open_a_friends(is_slow: Bool) | share_own | open_own | reload | go_back
+type Move = write | open_slow | open_fast | share_own | open_own | reload | go_back
 
-// Each dance is known by its tempo.
-test "whatever links are opened, every dance that someone wrote can be had back" (
-  moves: [Move; 10],
-) {
+// Each dance is known by its tempo. Longer runs are in shelf.tests, where they cost less.
+test "whatever links are opened, every dance that someone wrote can be had back" {
   set_time_limit(120s)
+  moves = [Move.all[each(0..7)], Move.all[each(0..7)]]
   tab = open_tab("/")
+  tab.type("Tempo", "99")
   var written = Set<Text>(), own_link = "/"
+  written.add("99")
   for i, move in moves {
     match move {
       :write => {
@@ -87,21 +90,21 @@ test "whatever links are opened, every dance that someone wrote can be had back"
         tab.type("Tempo", "{100 + i}")
         written.add("{100 + i}")
       }
-      :open_a_friends(is_slow) => {
-        dance = Dance { tempo: if is_slow { 60 } else { 180 } }
+      :open_slow | :open_fast => {
+        dance = Dance { tempo: if move == :open_slow { 60 } else { 180 } }
         tab.visit("/#dance={Parcel { dance, shoes: [] }.pack()}")
       }
       :share_own => own_link = share(tab)
       :open_own => tab.visit(own_link)
       :reload => tab.reload()
-      :go_back => if tab.is_visible("Back to mine") { tab.click("Back to mine") }
+      :go_back => if tab.is_visible(role(:button, "Back to mine")) { tab.click("Back to mine") }
     }
   }
 
   tab.reload()
-  for _ in moves {
+  for _ in 0..=moves.size {
     _ = written.swap_remove(tab.value("Tempo"))
-    if tab.is_visible("Back to mine") { tab.click("Back to mine") }
+    if tab.is_visible(role(:button, "Back to mine")) { tab.click("Back to mine") }
   }
 
   expect written.is_empty()

@@ -1,10 +1,18 @@
-// Ways to take the dance away.
+// Ways to take the dance away, and to get one's own back after opening someone else's.
 import icons { Icon }
 import widgets/dialog { Dialog }
 import widgets/toasts
 import ../sound/mixdown { mix_down, wav_file }
 import ../state/links
 import ../state/studio
+
+pub view BackToMine() {
+  if links.can_go_back {
+    <button data-tip="A dance of yours was set aside for a link" on.click={links.go_back()}>
+      "Back to mine"
+    </button>
+  }
+}
 
 pub view Share() {
   var link: Text? = none
