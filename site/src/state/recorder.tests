@@ -114,6 +114,18 @@ test "taps past the end are set aside, and don't press anything" {
   expect findings(tab) == ["32 of 37", "30 ms late"]
 }
 
+// The review's buttons, Discard among them, are drawn where the pad was.
+test "two slow beats too many still land on the pad" {
+  tab = open_tab("/")
+  tab.set_frame_rate(4)
+  tab.click("Tap your own")
+  tab.click("Slow 60")
+  tab.click("Start the click")
+  tap_at(List.filled_by(18, beat => (4 + beat) * 1000 - 2400), () => tab.click("Tap here"))
+  wait(2s)
+  expect findings(tab) == ["16 of 18", "None"]
+}
+
 test "someone who taps only on the clicks is told where the lilt is" {
   tab = open_tab("/")
   tap_a_take(tab, List.filled_by(16, beat => beat * 600 - 20))
