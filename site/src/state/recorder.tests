@@ -126,6 +126,25 @@ test "two slow beats too many still land on the pad" {
   expect findings(tab) == ["16 of 18", "None"]
 }
 
+test "the pad stays for as long as someone goes on tapping, and then their take is shown" {
+  set_time_limit(120s)
+  speed = Pace.all[each(0..4)]
+
+  // The last of these is more taps than a take can hold.
+  (bars, taps_a_bar) = each((5, 4), (8, 4), (8, 8), (3, 150))
+  tab = open_tab("/")
+  tab.set_frame_rate(4)
+  tab.click("Tap your own")
+  tab.click("{speed.label} {speed.beats_a_minute}")
+  tab.click("Start the click")
+  bar = 8 * speed.step_ms
+  times = List.filled_by(bars * taps_a_bar, i => bar - 2400 + i * bar / taps_a_bar)
+  tap_at(times, () => tab.click("Tap here"))
+  expect tab.is_visible("That’s it. You can stop.")
+  wait(1500ms)
+  expect tab.is_visible("Dance on these shoes")
+}
+
 test "someone who taps only on the clicks is told where the lilt is" {
   tab = open_tab("/")
   tap_a_take(tab, List.filled_by(16, beat => beat * 600 - 20))
