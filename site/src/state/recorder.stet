@@ -9,9 +9,9 @@ pub type Phase = closed | ready(was_interrupted: Bool) | tapping | reviewing(Tak
 // These are in milliseconds. The first is time to get a finger ready before the count-in.
 const pause_before = 400.0
 
-// A take doesn't end until the tapping has stopped for this long, so that a few taps too many don't
-// land on whatever is shown next.
-const pause_after = 800.0
+// The pad stays until the tapping has stopped for this long, so that taps too many don't land on
+// the buttons that are shown next. It's longer than the slowest beat.
+const pause_after = 1200.0
 
 // A tap's own sound would put the person off if it came back any later than this.
 const longest_echo = 60.0
@@ -19,9 +19,11 @@ const longest_echo = 60.0
 pub var phase = Phase.closed
 pub var pace = Pace.easy
 pub var taps: List<Tap> = []
+pub live is_full = @taps.size == most_taps
 
-// When the first bar begins, on the page's clock.
+// When the first bar begins, and when the pad was last tapped, on the page's clock.
 var first_bar_at: F64? = none
+var last_tap_at = 0.0
 
 // How many steps have gone by since then. It's negative during the count-in.
 pub var elapsed: F64? = none
@@ -55,10 +57,17 @@ pub fn start_over(was_interrupted: Bool = false) {
 // `time` is the event's own, since a busy page may run its handler a good while later.
 pub fn tap(time: F64) {
   start = @first_bar_at else return
-  if @phase != :tapping or time < start - F64(steps_per_bar + 1) * @step_ms { return }
-  @taps.push(Tap.of((time - start).round().to_int_clamped()) else return)
+  if @phase != :tapping { return }
+  @last_tap_at = time
+
+  // Taps are taken down from a step before the count-in until two bars after the end.
+  steps = (time - start) / @step_ms
+  if @is_full or not (-F64(steps_per_bar + 1) <= steps <= F64(steps_per_take + 2 * steps_per_bar)) {
+    return
+  }
+
+  @taps.push(Tap((time - start).round().to_int_clamped()))
   if Speaker.latency() < longest_echo { Speaker.play(:tap, now()) }
-  if @taps.size == most_taps { finish() }
 }
 
 fn finish() {
@@ -76,18 +85,13 @@ task play_the_click {
   for step in -steps_per_bar..steps_per_take by 2 {
     heard_at = start + F64(step) * @step_ms
     await wait_to_play(heard_at)
+    if @is_full { break }
     if is_in_time(heard_at) { Speaker.play(:click(step % steps_per_bar == 0), heard_at) }
   }
 
-  while not is_over(now() - start) { await sleep(50ms) }
+  end = if @is_full { @last_tap_at } else { start + F64(steps_per_take) * @step_ms }
+  while now() <= max(end, @last_tap_at) + pause_after { await sleep(50ms) }
   finish()
-}
-
-// Someone who never stops is cut off two bars after the end.
-fn is_over(time: F64) -> Bool {
-  end = F64(steps_per_take) * @step_ms
-  last_tap = F64(@taps.last() else 0)
-  time > min(max(end, last_tap) + pause_after, end + F64(2 * steps_per_bar) * @step_ms)
 }
 
 task follow_the_click {

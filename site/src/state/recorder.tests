@@ -129,9 +129,7 @@ test "two slow beats too many still land on the pad" {
 test "the pad stays for as long as someone goes on tapping, and then their take is shown" {
   set_time_limit(120s)
   speed = Pace.all[each(0..4)]
-
-  // The last of these is more taps than a take can hold.
-  (bars, taps_a_bar) = each((5, 4), (8, 4), (8, 8), (3, 150))
+  (bars, taps_a_bar) = each((5, 4), (8, 4), (8, 8))
   tab = open_tab("/")
   tab.set_frame_rate(4)
   tab.click("Tap your own")
@@ -196,6 +194,10 @@ test "Start over can be pressed by keyboard, though other keys are taps" {
 test "drumming on the keys ends the take once it's full" {
   set_time_limit(120s)
   tab = open_tab("/")
-  tap_a_take(tab, List.filled_by(most_taps + 5, i => i * 20))
+  tab.set_frame_rate(4)
+  start_the_click(tab)
+  tap_at(List.filled_by(most_taps + 5, i => i * 10), () => tab.press("space"))
+  expect tab.is_visible("That’s it. You can stop.")
+  wait(1500ms)
   expect findings(tab)[0].ends_with(" of {most_taps}")
 }

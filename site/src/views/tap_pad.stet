@@ -5,16 +5,17 @@ import ../scene/shoe { Shoe }
 import ../state/recorder
 
 live step = recorder.elapsed.map(it => it.floor().to_int_clamped()) else (-steps_per_bar - 1)
-live is_clicking = -steps_per_bar <= @step < steps_per_take
+live is_over = recorder.is_full or @step >= steps_per_take
+live is_clicking = @step >= -steps_per_bar and not @is_over
 
-live progress = if @step < -steps_per_bar {
+live progress = if @is_over {
+  "That’s it. You can stop."
+} else if @step < -steps_per_bar {
   "Get ready…"
 } else if @step < 0 {
   "Counting in…"
-} else if @step < steps_per_take {
-  "Bar {@step / steps_per_bar + 1} of {bars_per_take}"
 } else {
-  "That’s it. You can stop."
+  "Bar {@step / steps_per_bar + 1} of {bars_per_take}"
 }
 
 pub view TapPad() {
