@@ -170,6 +170,17 @@ test "a take is dropped if the page is left, and the next begins empty" {
   expect findings(tab) == ["32 of 32", "30 ms late"]
 }
 
+test "a take that's finished isn't dropped if the page is left" {
+  tab = open_tab("/")
+  start_the_click(tab)
+  tap_at(swung_times(), () => tab.press("space"))
+  wait(500ms)
+  expect tab.is_visible("That’s it. You can stop.")
+  tab.hide()
+  tab.show()
+  expect findings(tab) == ["32 of 32", "30 ms late"]
+}
+
 test "the band stops for a take, and Escape stops the click" {
   tab = open_tab("/")
   tab.click("Play")
