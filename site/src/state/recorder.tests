@@ -181,6 +181,20 @@ test "a take that's finished isn't dropped if the page is left" {
   expect findings(tab) == ["32 of 32", "30 ms late"]
 }
 
+test "leaving the page drops a take only while there are still steps to tap" {
+  // The fourth bar ends at 9600 ms.
+  left_at = each(-1000, 5000, 9300, 9590, 9610, 10_300, 12_000)
+  tab = open_tab("/")
+  tab.set_frame_rate(4)
+  start_the_click(tab)
+  tap_at([-2400] + swung_times().filter(time => time < left_at) + [left_at], () => tab.press("j"))
+  tab.hide()
+  wait(5s)
+  tab.show()
+  expect tab.has_text(css("dialog"), "That take was dropped") == (left_at < 9600)
+  expect tab.is_visible("Dance on these shoes") == (left_at > 9600)
+}
+
 test "the band stops for a take, and Escape stops the click" {
   tab = open_tab("/")
   tab.click("Play")
