@@ -89,9 +89,13 @@ task play_the_click {
     if is_in_time(heard_at) { Speaker.play(:click(step % steps_per_bar == 0), heard_at) }
   }
 
-  end = if @is_full { @last_tap_at } else { start + F64(steps_per_take) * @step_ms }
-  while now() <= max(end, @last_tap_at) + pause_after { await sleep(50ms) }
+  while now() <= max(end_of_take(start), @last_tap_at) + pause_after { await sleep(50ms) }
   finish()
+}
+
+// After this time there's nothing left to tap.
+fn end_of_take(start: F64) -> F64 {
+  if @is_full { @last_tap_at } else { start + F64(steps_per_take) * @step_ms }
 }
 
 task follow_the_click {
@@ -103,10 +107,14 @@ task follow_the_click {
   }
 }
 
-// Taps that go to another window are lost, and the take would be full of holes.
-task give_up_if_left {
+// Taps that go to another window are lost, so an unfinished take would be full of holes.
+task stop_if_left {
   run while @phase == :tapping
 
   await Window.wait_for(["blur", "visibilitychange"])
-  start_over(was_interrupted: true)
+  if @first_bar_at is some(start) and now() >= end_of_take(start) {
+    finish()
+  } else {
+    start_over(was_interrupted: true)
+  }
 }
