@@ -65,6 +65,16 @@ test "one's own shoes can be thrown out and put back, but not the family's" {
   expect is_on(tab, role(:button, "Nana")) and leans_shown(tab) == own_leans
 }
 
+test "a blend that ended when shoes were thrown out doesn't come back by itself" {
+  tab = open_tab("/")
+  keep_a_take(tab, "Nana")
+  tab.type("Blend with", "Grandfather")
+  tab.click("Throw these out")
+  expect tab.is_visible("all Grandfather")
+  tab.click(role(:button, "Aunt Rosa"))
+  expect tab.is_visible("all Aunt Rosa")
+}
+
 test "two tabs share the rack and the dance, and Undo in one doesn't erase the other's work" {
   first = open_tab("/")
   second = open_tab("/")
