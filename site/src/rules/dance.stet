@@ -28,7 +28,15 @@ pub data Dance {
 pub Dance is Json
 
 // Choosing the partner's shoes makes the two change places.
-pub fn Dance.wear(edit self, id: Str) {
+pub fn Dance.wear(edit self, id: Str, rack: [Shoes]) {
+  // It neither starts a blend nor ends one, and brings in no shoes but those that were chosen.
+  claim if rack.has(grandfather) and rack.any(shoes => shoes.id == id) {
+    (before, after) = ((old self).cast(rack), @cast(rack))
+    after.lead.id == id
+      and (after.partner is none) == (before.partner is none)
+      and (after.partner?.id == before.partner?.id or after.partner?.id == before.lead.id)
+  }
+
   if @partner == id { @partner = @lead }
   @lead = id
 }

@@ -31,7 +31,10 @@ pub fn load(loaded: Dance) {
   change_lilt(it => it = loaded)
 }
 
-pub fn wear(id: Str) { change_lilt(it => it.wear(id)) }
+pub fn wear(id: Str) {
+  rack = copy closet.rack
+  change_lilt(it => it.wear(id, rack))
+}
 
 // New shoes are first heard just as they were tapped.
 pub fn wear_alone(id: Str) {
