@@ -37,7 +37,8 @@ pub fn Dance.wear(edit self, id: Str, rack: [Shoes]) {
       and (after.partner?.id == before.partner?.id or after.partner?.id == before.lead.id)
   }
 
-  if @partner == id { @partner = @lead }
+  in_use = @cast(rack)
+  @partner = if in_use.partner?.id == id { in_use.lead.id } else { in_use.partner?.id }
   @lead = id
 }
 
