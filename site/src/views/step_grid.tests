@@ -53,3 +53,23 @@ test "the arrow keys go round the grid, and Enter changes a note" {
   expect is_on(tab, "Piano, bar 2, the & of 4")
   expect tab.count(css(".cell[tabindex='0']")) == 1
 }
+
+// Clicks whatever is on top at the middle of this element of the grid.
+fn click_over(tab: BrowserTab, selector: Str) {
+  (spot, grid) = (tab.bounding_box(css(selector)), tab.bounding_box(css(".bars")))
+  (x, y) = (spot.x + spot.width / 2.0, spot.y + spot.height / 2.0)
+  tab.point_at(css(".bars"), x - grid.x, y - grid.y)
+  tab.pointer_down()
+  tab.pointer_up()
+}
+
+test "on a phone, a peg can be clicked though the last note leans over it" {
+  set_time_limit(120s)
+  tab = open_tab("/")
+  tab.resize(390, 800)
+  tab.click("Clear")
+  tab.type("Exaggerate", "250")
+  tab.click("Bell, bar 1, the & of 2")
+  click_over(tab, "#cell-bell-4")
+  expect is_on(tab, "Bell, bar 1, the & of 2") and is_on(tab, "Bell, bar 1, beat 3")
+}
