@@ -1,4 +1,4 @@
-import test_tabs { BrowserTab, css, open_tab }
+import test_tabs { BrowserTab, css, open_tab, role }
 import ../helpers { is_on }
 
 with test_tabs
@@ -72,4 +72,31 @@ test "on a phone, a peg can be clicked though the last note leans over it" {
   tab.click("Bell, bar 1, the & of 2")
   click_over(tab, "#cell-bell-4")
   expect is_on(tab, "Bell, bar 1, the & of 2") and is_on(tab, "Bell, bar 1, beat 3")
+}
+
+test "each peg adds and removes its own note, however far the others lean" {
+  set_time_limit(120s)
+  tab = open_tab("/")
+  tab.resize(each(340, 1280), 800)
+  tab.click("Clear")
+  tab.click(role(:button, each("Grandfather", "Aunt Rosa")))
+  tab.type("Exaggerate", "250")
+  for is_adding in [true, false] {
+    for column in 0..9 {
+      click_over(tab, "#cell-bell-{column}")
+      expect is_on(tab, css("#cell-bell-{column}")) == is_adding
+      expect note_count(tab) == if is_adding { column + 1 } else { 8 - column }
+    }
+  }
+}
+
+test "a note that leans into the next cell can still be clicked away" {
+  set_time_limit(120s)
+  tab = open_tab("/")
+  tab.resize(each(340, 1280), 800)
+  tab.click("Clear")
+  tab.type("Exaggerate", "200")
+  tab.click("Bell, bar 1, the & of 2")
+  click_over(tab, ".note")
+  expect note_count(tab) == 0
 }
