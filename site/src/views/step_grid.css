@@ -61,6 +61,9 @@
   background: color-mix(in srgb, var(--voice) 60%, var(--muted-foreground));
 }
 
+/* A click on a peg is for its own step, even if a neighbor's note leans over it. */
+.cell::after { content: ""; position: absolute; inset: 0 calc(50% - 4px); z-index: 2; }
+
 .tail, .note { z-index: 1; background: var(--voice); transition: left 0.25s, width 0.25s, scale 0.3s; }
 .tail { height: 3px; translate: 0 -50%; }
 .note { width: 0.85rem; height: 1.4rem; border: 1px solid var(--sheet); translate: -50% -50%; }
