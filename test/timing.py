@@ -112,6 +112,29 @@ def test_after_a_stall_each_note_is_on_time_or_left_out(browser):
         expect_times([time - starts[0] for time in starts], [0, 1500])
 
 
+def test_a_note_that_takes_too_long_to_make_is_left_out(browser):
+    with open_page(browser, latency=10, synthesis=200) as page:
+        play_stomps(page)
+        page.wait(3500)
+        expect_times(gaps(page.starts()), gaps(stomp_times(1)[1:]))
+
+
+def test_a_jump_in_latency_does_not_reorder_notes(browser):
+    with open_page(browser, latency=10) as page:
+        page.press("Clear")
+        page.slide("Exaggerate", 250)
+        for step in ["beat 1", "the & of 2", "beat 3"]:
+            page.press(f"Stomp, bar 1, {step}")
+        page.press("Play")
+
+        # The notes at 956 and 998 are handed to the device on either side of the jump.
+        page.wait(1020)
+        expect(len(page.starts()), 2)
+        page.change({"latency": 90})
+        page.wait(1000)
+        expect(page.starts(), sorted(page.starts()))
+
+
 def test_stop_silences_a_note_that_the_device_already_has(browser):
     with open_page(browser, latency=10) as page:
         play_stomps(page)

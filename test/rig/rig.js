@@ -38,8 +38,8 @@ window.rig = (() => {
   // The audio device
 
   // It takes `startup` to begin, and sound takes `latency` to reach the ear. Each reading of its
-  // clock is off by up to `wobble`.
-  const device = { startup: 0, latency: 0, wobble: 0 }
+  // clock is off by up to `wobble`. The page is busy for `synthesis` over each sound that it makes.
+  const device = { startup: 0, latency: 0, wobble: 0, synthesis: 0 }
   const sampleRate = 44100
   const starts = []
   let context, began, readings = 0
@@ -57,6 +57,11 @@ window.rig = (() => {
     get currentTime() { return Math.max(now - began, 0) / 1000 }
     async resume() {}
 
+    createBuffer(...size) {
+      now += device.synthesis
+      return super.createBuffer(...size)
+    }
+
     getOutputTimestamp() {
       // Chromium's own gives these zeros too, though it says that it's running.
       if (now < began) return { contextTime: 0, performanceTime: 0 }
@@ -70,7 +75,7 @@ window.rig = (() => {
   const start = AudioBufferSourceNode.prototype.start
   AudioBufferSourceNode.prototype.start = function (asked = 0) {
     const when = Math.max(asked, context.currentTime)
-    starts.push(earTime(when))
+    starts.push(when)
     start.call(this, when)
   }
 
@@ -99,6 +104,13 @@ window.rig = (() => {
     await waitUntil(now)
   }
 
+  async function slide(label, value) {
+    const slider = document.querySelector(`input[aria-label="${label}"]`)
+    slider.value = value
+    slider.dispatchEvent(new Event("input", { bubbles: true }))
+    await waitUntil(now)
+  }
+
   // The tap is made at `at`, but the page is busy for `busyFor` before it can handle it.
   async function tap(kind, at, busyFor) {
     await waitUntil(at)
@@ -117,10 +129,10 @@ window.rig = (() => {
   }
 
   return {
-    load, press, tap, texts, heard,
+    load, press, slide, tap, texts, heard,
     wait: ms => waitUntil(now + ms),
     stall: ms => { now += ms },
     change: settings => { Object.assign(device, settings) },
-    starts: () => starts,
+    starts: () => starts.map(earTime),
   }
 })()
