@@ -7,6 +7,7 @@ import contextlib
 import json
 import os
 import pathlib
+import random
 import sys
 
 sys.dont_write_bytecode = True
@@ -133,6 +134,31 @@ def test_a_jump_in_latency_does_not_reorder_notes(browser):
         page.change({"latency": 90})
         page.wait(1000)
         expect(page.starts(), sorted(page.starts()))
+
+
+def test_whatever_goes_wrong_the_notes_that_are_played_keep_their_order(browser):
+    for seed in range(8):
+        draw = random.Random(seed)
+        with open_page(browser, latency=10, synthesis=draw.choice([0, 60, 200])) as page:
+            page.press("Clear")
+            page.slide("Exaggerate", 250)
+            for bar in [1, 2]:
+                for beat in range(1, 5):
+                    page.press(f"Bell, bar {bar}, beat {beat}")
+                    page.press(f"Bell, bar {bar}, the & of {beat}")
+            page.press("Play")
+            for _ in range(60):
+                page.wait(draw.randrange(400))
+                if draw.random() < 0.2:
+                    page.stall(draw.randrange(400))
+                else:
+                    page.change({"latency": draw.randrange(10, 200)})
+
+            expect([gap for gap in gaps(page.starts()) if gap <= 0], [])
+            expect(page.overdue(), 0)
+
+            # About 58 steps have gone by, and leaving them all out won't do.
+            expect(len(page.starts()) > 30, True)
 
 
 def test_stop_silences_a_note_that_the_device_already_has(browser):

@@ -42,7 +42,7 @@ window.rig = (() => {
   const device = { startup: 0, latency: 0, wobble: 0, synthesis: 0 }
   const sampleRate = 44100
   const starts = []
-  let context, began, readings = 0
+  let context, began, readings = 0, overdue = 0
   const earTime = seconds => began + seconds * 1000 + device.latency
 
   // The nodes and the mixing are the browser's own.
@@ -75,6 +75,7 @@ window.rig = (() => {
   const start = AudioBufferSourceNode.prototype.start
   AudioBufferSourceNode.prototype.start = function (asked = 0) {
     const when = Math.max(asked, context.currentTime)
+    if (when > asked) overdue++
     starts.push(when)
     start.call(this, when)
   }
@@ -133,6 +134,7 @@ window.rig = (() => {
     wait: ms => waitUntil(now + ms),
     stall: ms => { now += ms },
     change: settings => { Object.assign(device, settings) },
+    overdue: () => overdue,
     starts: () => starts.map(earTime),
   }
 })()
