@@ -213,6 +213,9 @@ def test_a_slow_speaker_and_a_busy_page_make_up_no_delay_and_no_lean(browser):
             expect(page.texts("dialog dd"), ["32 of 32", "30 ms late"])
             expect(page.texts("dialog .figure"), ["0", "+75"] * 4)
 
+            # There are 20 clicks, and only a quick speaker echoes the taps.
+            expect(len(page.starts()), 20 + 32 if latency == 10 else 20)
+
 
 def test_headphones_that_are_put_on_before_a_take_make_up_no_delay(browser):
     with open_page(browser, latency=10) as page:

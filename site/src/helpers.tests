@@ -8,6 +8,7 @@ pub FakeSpeaker is Speaker {
   fn wake(self) -> Speaker.wake { :ready }
   fn latency(self) -> F64 { @lag }
   fn play(self, _sound: Sound, _heard_at: F64) {}
+  fn echo_tap(self) {}
   fn hush(self) {}
 }
 

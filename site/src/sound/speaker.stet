@@ -10,7 +10,11 @@ pub port Speaker {
   // How many milliseconds a sound takes to reach the ear, and so how much notice `play` needs.
   latency() -> F64
 
+  // A sound that would be late, or ahead of one that's due before it, is left out.
   play(sound: Sound, heard_at: F64)
+
+  // Plays the sound of a tap, as soon as it can.
+  echo_tap()
 
   // Cuts off all that's sounding, and all that's waiting to.
   hush()

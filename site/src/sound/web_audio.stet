@@ -12,6 +12,10 @@ var bus: GainNode? = none
 // The audio clock less the page's, in seconds.
 var clock_gap = 0.0
 
+// When the last sound that was played is due, on the page's clock and on the audio clock.
+var last_heard_at = 0.0
+var last_start = 0.0
+
 pub data WebAudio {}
 
 pub WebAudio is Speaker {
@@ -26,9 +30,12 @@ pub WebAudio is Speaker {
 
   fn play(self, sound: Sound, heard_at: F64) {
     context = running_context() else return
-    source = AudioBufferSourceNode(context, buffer: buffer_for(context, sound))
-    source.connect(open_bus(context))
-    source.start(max(audio_time(context, heard_at), 0.0))
+    start_on_time(context, source_for(context, sound), heard_at)
+  }
+
+  fn echo_tap(self) {
+    context = running_context() else return
+    source_for(context, :tap).start(context.current_time)
   }
 
   fn hush(self) { close_bus() }
@@ -65,6 +72,22 @@ fn audio_time(context: AudioContext, page_time: F64) -> F64 {
   error = reading - @clock_gap
   @clock_gap += if error.abs() > 0.03 { error } else { error * 0.01 }
   page_time / 1000.0 + @clock_gap
+}
+
+// Making the sound may have used up its notice, and the audio clock may have jumped since the last.
+fn start_on_time(context: AudioContext, source: AudioBufferSourceNode, heard_at: F64) {
+  start = audio_time(context, heard_at)
+  is_out_of_turn = heard_at > @last_heard_at and start <= @last_start
+  if start < context.current_time or is_out_of_turn { return }
+  source.start(start)
+  @last_heard_at = heard_at
+  @last_start = start
+}
+
+fn source_for(context: AudioContext, sound: Sound) -> AudioBufferSourceNode {
+  source = AudioBufferSourceNode(context, buffer: buffer_for(context, sound))
+  source.connect(open_bus(context))
+  source
 }
 
 fn buffer_for(context: AudioContext, sound: Sound) -> AudioBuffer {

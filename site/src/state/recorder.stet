@@ -67,7 +67,7 @@ pub fn tap(time: F64) {
   }
 
   @taps.push(Tap((time - start).round().to_int_clamped()))
-  if Speaker.latency() < longest_echo { Speaker.play(:tap, now()) }
+  if Speaker.latency() < longest_echo { Speaker.echo_tap() }
 }
 
 fn finish() {

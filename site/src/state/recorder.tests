@@ -67,7 +67,7 @@ test "the pad can be tapped with a pointer, and the speaker's lag isn't blamed o
   tap_at(swung_times().map(time => time + 200), () => tab.click("Tap here"))
   wait(2s)
   expect findings(tab) == ["32 of 32", "30 ms late"]
-  expect times_of(:tap).is_empty()
+  expect Speaker.echo_tap.calls.size == 0
 }
 
 test "the click counts in for a bar and plays for four, and the pad counts along" {
