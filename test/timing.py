@@ -113,6 +113,19 @@ def test_after_a_stall_each_note_is_on_time_or_left_out(browser):
         expect_times([time - starts[0] for time in starts], [0, 1500])
 
 
+def test_the_band_is_back_at_once_however_long_the_page_was_frozen(browser):
+    for minutes in [0.05, 1, 60, 8 * 60]:
+        with open_page(browser, latency=10, reading=0.02) as page:
+            page.press("Play")
+            page.wait(1000)
+            before = len(page.starts())
+            page.stall(minutes * 60_000)
+            woke_at = page.now()
+            page.wait(1000)
+            is_back = any(time < woke_at + 500 for time in page.starts()[before:])
+            expect((minutes, is_back), (minutes, True))
+
+
 def test_a_note_that_takes_too_long_to_make_is_left_out(browser):
     with open_page(browser, latency=10, synthesis=200) as page:
         play_stomps(page)

@@ -38,8 +38,9 @@ window.rig = (() => {
   // The audio device
 
   // It takes `startup` to begin, and sound takes `latency` to reach the ear. Each reading of its
-  // clock is off by up to `wobble`. The page is busy for `synthesis` over each sound that it makes.
-  const device = { startup: 0, latency: 0, wobble: 0, synthesis: 0 }
+  // clock is off by up to `wobble`. The page is busy for `reading` over each of those, and for
+  // `synthesis` over each sound that it makes.
+  const device = { startup: 0, latency: 0, wobble: 0, reading: 0, synthesis: 0 }
   const sampleRate = 44100
   const starts = []
   let context, began, readings = 0, overdue = 0
@@ -63,6 +64,8 @@ window.rig = (() => {
     }
 
     getOutputTimestamp() {
+      now += device.reading
+
       // Chromium's own gives these zeros too, though it says that it's running.
       if (now < began) return { contextTime: 0, performanceTime: 0 }
       const contextTime = Math.max(now - earTime(0), 0) / 1000
@@ -132,6 +135,7 @@ window.rig = (() => {
   return {
     load, press, slide, tap, texts, heard,
     wait: ms => waitUntil(now + ms),
+    now: () => now,
     stall: ms => { now += ms },
     change: settings => { Object.assign(device, settings) },
     overdue: () => overdue,
