@@ -13,6 +13,10 @@ data Cue { step: Int, heard_at: F64, length: F64 }
 // The step that's being heard, and how far it is toward the next, from 0 to 1.
 pub data Position { step: Int, progress: F64 }
 
+// After a stall of more milliseconds than this, as when a laptop has slept, nobody is keeping the
+// beat any more. The band then goes on from where it was.
+const longest_stall = 5000.0
+
 pub var is_playing = false
 pub var position: Position? = none
 var cues: List<Cue> = []
@@ -50,6 +54,7 @@ task play_the_band {
   loop {
     await wait_to_play(heard_at)
     step = playhead.step
+    if now() - heard_at > longest_stall { heard_at = soonest() }
 
     // After a stall, the steps that were missed are dropped, and not played all in a heap.
     if is_in_time(heard_at) {
