@@ -64,6 +64,17 @@ test "the whole band on every step doesn't clip" {
   expect 0.5 < (mixed.map(it => F64(it).abs()).max() else 0.0) <= 1.0
 }
 
+fn peak_of_whole_band(groove: Groove, tempo: Tempo) -> F64 {
+  mixed = mix_down(Pattern { rows: List.filled(6, u16.max_value()) }, groove, tempo)
+  mixed.map(it => F64(it).abs()).max() else 0.0
+}
+
+test "the whole band doesn't clip on Grandfather's shoes at their most exaggerated" {
+  set_time_limit(120s)
+  his = Feel { leans: [0, 320, 0, 360, -3, 320, 0, 370] }
+  expect 0.5 < peak_of_whole_band(Groove(his, 250), 179) <= 1.0
+}
+
 test "a file has the usual header, and then its samples" {
   file = wav_file([0.5, -1.0])
   expect file[..4] == "RIFF".bytes and file.le32(4) == 40
