@@ -56,23 +56,33 @@ test "a last note that leans past the end is heard at the start of the loop" {
   expect starts_of_sounds(mixed) == [0, 9 * 16_000, 9 * 32_000, 9 * 48_000]
 }
 
-test "the whole band on every step doesn't clip" {
-  set_time_limit(120s)
-  everything = Pattern { rows: List.filled(6, u16.max_value()) }
-  crowded = Feel { leans: [0, 850, 0, 850, 0, 850, 0, 850] }
-  mixed = mix_down(everything, Groove(each(stiff, crowded), 100), each(120, 163, 180))
-  expect 0.5 < (mixed.map(it => F64(it).abs()).max() else 0.0) <= 1.0
-}
-
 fn peak_of_whole_band(groove: Groove, tempo: Tempo) -> F64 {
   mixed = mix_down(Pattern { rows: List.filled(6, u16.max_value()) }, groove, tempo)
   mixed.map(it => F64(it).abs()).max() else 0.0
+}
+
+test "the whole band on every step doesn't clip" {
+  set_time_limit(120s)
+  crowded = Feel { leans: [0, 850, 0, 850, 0, 850, 0, 850] }
+  expect 0.5 < peak_of_whole_band(Groove(each(stiff, crowded), 100), each(120, 163, 180)) <= 1.0
 }
 
 test "the whole band doesn't clip on Grandfather's shoes at their most exaggerated" {
   set_time_limit(120s)
   his = Feel { leans: [0, 320, 0, 360, -3, 320, 0, 370] }
   expect 0.5 < peak_of_whole_band(Groove(his, 250), 179) <= 1.0
+}
+
+// Three steps is the most that a groove can crowd together. A search of every tempo found them
+// loudest at about 147.
+test "the whole band doesn't clip with its steps as crowded as they can be" {
+  set_time_limit(120s)
+  leans: List<Lean> = each(
+    [850, 0, -850, 0, 850, 0, -850, 0],
+    [1000, 150, -700, 0, 1000, 150, -700, 0],
+    [0, 1000, 150, -700, 0, 1000, 150, -700],
+  )
+  expect 0.5 < peak_of_whole_band(Groove(Feel { leans }, 100), each(143..152)) <= 1.0
 }
 
 test "a file has the usual header, and then its samples" {
