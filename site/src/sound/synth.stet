@@ -19,7 +19,7 @@ pub const sample_rate = 44_100
 const rate = F64(sample_rate)
 
 // At this volume, the whole band can play at once without clipping.
-pub const band_volume = 0.45
+pub const band_volume = 0.36
 
 // One of the sine waves in a struck sound. Its frequency is `ratio` times the note's, and it falls
 // to about a third of its `gain` in `fade` seconds.
