@@ -109,6 +109,23 @@ test "a real take has room for a delay from 50 ms early to 80 ms late" (
   expect read_take(later) == Reading { ..read_take(tapped), delay: read_take(tapped).delay + delay }
 }
 
+// README.md has these figures. `swing` is in sixths of a step, so 2 is a triplet and 3 is dotted.
+test "the feel holds up to the delay that's promised, and a little later is read a step over" {
+  (pace, limits) = each(
+    (Pace.slow, [310, 225, 185]),
+    (Pace.easy, [230, 170, 135]),
+    (Pace.brisk, [185, 135, 110]),
+    (Pace.quick, [155, 115, 95]),
+  )
+  (swing, column) = each((0, 0), (2, 1), (3, 2))
+  taps = List.filled_by(32, step => Tap((6 * step + step % 2 * swing) * pace.step_ms / 6))
+  at_limit = Take { pace, taps: taps.map(tap => Tap(tap + limits[column])) }
+  expect summary(at_limit) == (limits[column], summary(Take { pace, taps }).1)
+
+  past_limit = Take { pace, taps: taps.map(tap => Tap(tap + limits[column] + 10)) }
+  expect read_take(past_limit).verdicts[0].step == 1
+}
+
 type TakeStep = Int where 0 <= it < 32
 type Stray = Int where -3000 <= it <= 12_000
 
