@@ -43,7 +43,7 @@ fn since_first(tapped: Take) -> List<Int> {
 // Where to put a grid of steps so that it fits these times best.
 fn best_phase(times: [Int], step_ms: Int) -> Int {
   phases = List.filled_by(step_ms / search_stride, i => i * search_stride)
-  phases.min_by(phase => misfit(times, phase, step_ms)) else 0
+  phases.min_by(phase => misfit(times, phase, step_ms)) else panic("a step is longer than a stride")
 }
 
 // Each tap costs the square of its distance from a step. One that has to share its step costs as
