@@ -4,12 +4,27 @@ Tap a few bars with your own lilt, and the page finds that feel and lends it to 
 
 It's written in Stet, whose pages are experimental. It has only been tried in Chromium.
 
+## Open questions
+
+**How much delay is "small"?** A swing that's late enough can't be told from the opposite lean, a little early and one step over. Past these steady delays, in milliseconds, the page reads it that way with no warning, so "An easy swing" becomes "Snatches each &". A touch screen and wireless headphones that don't report their lag could add up to this much. Close to the limit, even one rejected tap can tip it.
+
+| Speed | No swing | Triplet swing | Dotted swing |
+|-|-|-|-|
+| Slow | 310 | 225 | 185 |
+| Easy | 230 | 170 | 135 |
+| Brisk | 185 | 135 | 110 |
+| Quick | 155 | 115 | 95 |
+
+The page could go by where the take begins and ends instead, but would then misread someone who misses the first step and adds one at the end. Or the review could offer "These taps are a step out".
+
+**Should it ask before losing work?** Escape or a reload drops a take that hasn't been kept. Shoes that are thrown out can be put back for ten seconds, and a preset or Clear can be undone until a reload. A browser that's killed can lose its last minute of saves.
+
 ## Using it
 
 1. Press **Play**, and switch between **On her own** and **On the shoes** to hear the same steps stiff and swung.
 2. Press **Tap your own**. After a bar of count-in, tap on each click and once in between, for four bars. The page shows which taps it matched and which it rejected, your steady delay, and the habit that's left. Name the shoes and dance on them.
 3. **Blend** two people's feels, **Exaggerate** one, or write new steps in the grid while it plays.
-4. **Share** gives a link that holds the dance and its shoes, or eight bars as a WAV that loops.
+4. **Share** gives a link that holds the dance and its shoes, or eight bars of what's playing as a WAV that loops. Opening someone's link sets your own dance aside, and **Back to mine** brings it back, even on a later visit. If you've changed theirs by then, the two change places.
 
 The browser keeps your shoes and your dance, and nothing is sent anywhere. `?` lists the keyboard's shortcuts. The taps of Grandfather, Aunt Rosa and Uncle Theo are made up, and are read just as yours are.
 
@@ -22,7 +37,7 @@ The browser keeps your shoes and your dance, and nothing is sent anywhere. `?` l
 
 A bar has eight steps, "1 & 2 & 3 & 4 &".
 
-- Taps are taken down from a step before the count-in, and a take ends if it reaches 400 of them.
+- Taps are taken down from a step before the count-in until two bars after the end, and a take ends if it reaches 400 of them. The pad stays until the tapping has stopped. Leaving the page before the end drops the take.
 - The taps' own pulse is found from the gaps between them, and each tap goes to the nearest step of that pulse. So a hard swing isn't mistaken for an early next beat.
 - A tap is rejected if it's outside the four bars, if it's over a fifth of a step from where that step usually falls, if a better tap has its step, or if no other bar has a good tap there. It takes eight matched taps to make a feel.
 - A step's habit is the average of its matched taps. The steady delay is the median of the beats' habits, or of the "&"s' if no beat was tapped. Both are rounded to the nearest millisecond. What's left is the feel.
@@ -34,21 +49,21 @@ The proofs are about calls that return, so they don't rule out a panic.
 
 **Each tap is matched to at most one step, and rejected taps are shown.**
 - Proved: every tap gets exactly one verdict, no two taps are matched to the same step, and a matched tap is within half a step of its step by the take's own pulse. A tap is rejected only for one of the reasons above, and the reason that's given is true of it. None of them is true of a matched tap.
-- Proved: the steady delay and the feel are worked out from the matched taps just as it says above. So two takes at one speed with the same matched taps have the same feel, whatever was rejected. A rejected tap does still help to set the pulse and where its step usually falls, and so can affect which others are matched.
+- Proved: the steady delay and the feel are worked out from the matched taps just as it says above. So two takes at one speed with the same matched taps have the same feel, whatever was rejected. A rejected tap does still help to set the pulse and where its step usually falls, and so can affect which others are matched. Two like stumbles on one step of the bar can get its two good taps rejected as well.
 - Proved: every tap has one mark, in its own bar's row of those that the chart is given. The list is given every rejected tap with its reason, and no other.
 - Only tested: that the pulse is found where the taps really are, that a tap is taken down at the time that it was made even if the page is busy, and that the chart and the list draw what they're given.
 
 **Adding the same small delay to every tap leaves the feel unchanged.** You can try this with the slider "Delay every tap".
-- Proved: the feel and every verdict stay exactly the same, and the steady delay moves by just that much. "Small" means that the take's pulse stays between 3/8 of a step early and 5/8 late, which at the Easy speed is 140 ms early to 234 ms late. There has to be a limit, since a tap that's a whole step late is on time for the next step. Past it, the taps are read as belonging one step over.
-- Only tested: that a take which is on the click, with a swing of up to 45% of a step, has room for any delay from 50 ms early to 80 ms late, even with a few gaps and stray taps. Also that a slow speaker isn't blamed on the person.
+- Proved: the feel and every verdict stay exactly the same, and the steady delay moves by just that much. "Small" means that the take's pulse stays between 3/8 of a step early and 5/8 late, which at the Easy speed is 140 ms early to 234 ms late. The pulse lies between the beats and the "&"s, so a swing uses up some of that room. There has to be a limit, since a tap that's a whole step late is on time for the next step. Past it, the taps are read as belonging one step over.
+- Only tested: that a take which is on the click, with a swing of up to 45% of a step, has room for any delay from 50 ms early to 80 ms late, even with a few gaps and stray taps. Also the table under Open questions, and that a slow speaker isn't blamed on the person.
 
 **Applying a feel never reorders notes or changes the bar's length.**
 - Proved, for any feel, blend and exaggeration: each step comes at least 15% of a step after the one before, across bar lines too, and exactly one bar before the same step of the next bar. If the feel is changed in the middle of a bar, the steps still keep that order and never drift more than a step from the beat, and from the third step on they're exactly where the new feel puts them. A note that leans early on beat 1 does sound just ahead of its bar line.
-- Proved: the shoes that are used are the ones that the dance names, with Grandfather standing in for a lead that has gone. The feel that's lent is the lead's, or with a partner, the weighted average of the two. An exaggeration scales every lean alike. It's held below what was asked for only if steps would crowd each other or lean by more than a whole step.
-- Proved: the WAV is eight bars long, and each of its 64 steps is given the nearest sample to where the feel puts it, in order.
-- Only tested: that the player and the WAV are handed the feel that was chosen, that sounds are mixed in at those samples, and that the speaker plays each step at its time. A note that can't be played on time, after a stall or before the audio device has begun, is left out.
+- Proved: the shoes that are used are the ones that the dance names, with Grandfather standing in for a lead that has gone. Choosing another pair neither starts a blend nor ends one. The feel that's lent is the lead's, or with a partner, the weighted average of the two. An exaggeration scales every lean alike. It's held below what was asked for only if steps would crowd each other or lean by more than a whole step.
+- Proved: the sound that's mixed for the WAV is eight bars long, and each of its 64 steps is given the nearest sample to where the feel puts it, in order.
+- Only tested: that the player and the WAV are handed the feel that was chosen, that sounds are mixed in at those samples without clipping, that the file holds them, and that the speaker plays each step at its time. A note that can't be played on time and in its turn is left out. If the device's latency jumps, a note that it already has is heard that much out of place. After a stall of over five seconds, the band goes on from where it was.
 
-It's also proved that adding or removing a note changes no other note. Recording, saving, links, the synthesizer and all that's drawn are only tested.
+It's also proved that adding or removing a note changes no other note, and that opening a link or going back sets aside the dance that was showing and drops none that's waiting. That leaves out the dance that the page starts with, and one that's still just as the last link had it. Recording, saving, the rest of links, the synthesizer and all that's drawn are only tested.
 
 Most tests of timing use a fake speaker. test/timing.py runs the built page in Chromium, with the real Web Audio code, and finds when each sound begins in what that renders. Its clock and its audio device are simulated, so it says nothing about a device that misreports its own latency. Nobody has yet judged the band by ear.
 
