@@ -32,5 +32,6 @@ pub fn guest_name(rack: [Shoes]) -> Name {
 
 // The color that the fewest pairs have.
 pub fn spare_leather(rack: [Shoes]) -> Leather {
-  Leather.all.min_by(leather => rack.count(shoes => shoes.leather == leather)) else panic("there are colors")
+  Leather.all.min_by(leather => rack.count(shoes => shoes.leather == leather))
+    else panic("there are colors")
 }

@@ -25,7 +25,7 @@ pub live is_full = @taps.size == most_taps
 var first_bar_at: F64? = none
 var last_tap_at = 0.0
 
-// How many steps have gone by since then. It's negative during the count-in.
+// How many steps have gone by since the first bar began. It's negative during the count-in.
 pub var elapsed: F64? = none
 
 live step_ms = F64(@pace.step_ms)
