@@ -4,29 +4,16 @@ Tap a few bars with your own lilt, and the page finds that feel and lends it to 
 
 It's written in Stet, whose pages are experimental. It has only been tried in Chromium.
 
-## Open questions
-
-**How much delay is "small"?** A swing that's late enough can't be told from the opposite lean, a little early and one step over. Past these steady delays, in milliseconds, the page reads it that way with no warning, so "An easy swing" becomes "Snatches each &". A touch screen and wireless headphones that don't report their lag could add up to this much. Close to the limit, even one rejected tap can tip it.
-
-| Speed | No swing | Triplet swing | Dotted swing |
-|-|-|-|-|
-| Slow | 310 | 225 | 185 |
-| Easy | 230 | 170 | 135 |
-| Brisk | 185 | 135 | 110 |
-| Quick | 155 | 115 | 95 |
-
-The page could go by where the take begins and ends instead, but would then misread someone who misses the first step and adds one at the end. Or the review could offer "These taps are a step out".
-
-**Should it ask before losing work?** Escape or a reload drops a take that hasn't been kept. Shoes that are thrown out can be put back for ten seconds, and a preset or Clear can be undone until a reload. A browser that's killed can lose its last minute of saves.
-
 ## Using it
 
 1. Press **Play**, and switch between **On her own** and **On the shoes** to hear the same steps stiff and swung.
-2. Press **Tap your own**. After a bar of count-in, tap on each click and once in between, for four bars. The page shows which taps it matched and which it rejected, your steady delay, and the habit that's left. Name the shoes and dance on them.
+2. Press **Tap your own**. After a bar of count-in, tap on each click and once in between, for four bars. The page shows which taps it matched and which it rejected, your steady delay, and the habit that's left. If that isn't how it felt, try **Step before** or **Step after**. Name the shoes and dance on them.
 3. **Blend** two people's feels, **Exaggerate** one, or write new steps in the grid while it plays.
 4. **Share** gives a link that holds the dance and its shoes, or eight bars of what's playing as a WAV that loops. Opening someone's link sets your own dance aside, and **Back to mine** brings it back, even on a later visit. If you've changed theirs by then, the two change places.
 
-The browser keeps your shoes and your dance, and nothing is sent anywhere. `?` lists the keyboard's shortcuts. The taps of Grandfather, Aunt Rosa and Uncle Theo are made up, and are read just as yours are.
+The browser keeps your shoes and your dance, and nothing is sent anywhere. A browser that's killed can lose its last minute of saves. **Throw these out** asks first, naming the pair, and they can then be put back for ten seconds. Escape or a reload drops a take that hasn't been kept, without asking. A preset or Clear can be undone until a reload.
+
+`?` lists the keyboard's shortcuts. The taps of Grandfather, Aunt Rosa and Uncle Theo are made up, and are read just as yours are.
 
     stet run --watch    # serves it at http://127.0.0.1:8080, and needs Node 22.15 or later
     stet test --scripts # some of the tests need Chromium, and the script needs Python too
@@ -43,6 +30,24 @@ A bar has eight steps, "1 & 2 & 3 & 4 &".
 - A step's habit is the average of its matched taps. The steady delay is the median of the beats' habits, or of the "&"s' if no beat was tapped. Both are rounded to the nearest millisecond. What's left is the feel.
 - A beat or an "&" that wasn't tapped leans as the others of its kind do.
 
+### A take that's a step out
+
+A swing that's late enough can't be told from the opposite lean, a little early and one step over. Past these steady delays, in milliseconds, the first reading takes it that way, so "An easy swing" becomes "Snatches each &". A touch screen and wireless headphones that don't report their lag could add up to this much. Close to the limit, even one rejected tap can tip it.
+
+| Speed | No swing | Triplet swing | Dotted swing |
+|-|-|-|-|
+| Slow | 310 | 225 | 185 |
+| Easy | 230 | 170 | 135 |
+| Brisk | 185 | 135 | 110 |
+| Quick | 155 | 115 | 95 |
+
+The taps alone can't settle this, so the person does.
+
+- The review of any take with taps offers two other readings: every tap goes to the step before, or to the step after. **First guess** goes back. Nothing goes further than one step from the first reading.
+- A chosen reading follows all the rules above, with the taps still timed from the click that was played. "Delay every tap" has the same range in all three, and stays where it was put.
+- If another reading would match more taps, then while the first is showing, the review says that the taps may be a step out, and offers that reading by its name. One with too few matched taps to have a name is offered as "Step before" or "Step after". If both would match more, it offers the one that matches most, and on a tie the step before. It never switches by itself.
+- The shoes keep the reading that was showing. Each new take starts on its first reading, and so do saves and links from before there was a choice.
+
 ## The rules that it keeps
 
 The proofs are about calls that return, so they don't rule out a panic.
@@ -55,7 +60,7 @@ The proofs are about calls that return, so they don't rule out a panic.
 
 **Adding the same small delay to every tap leaves the feel unchanged.** You can try this with the slider "Delay every tap".
 - Proved: the feel and every verdict stay exactly the same, and the steady delay moves by just that much. "Small" means that the take's pulse stays between 3/8 of a step early and 5/8 late, which at the Easy speed is 140 ms early to 234 ms late. The pulse lies between the beats and the "&"s, so a swing uses up some of that room. There has to be a limit, since a tap that's a whole step late is on time for the next step. Past it, the taps are read as belonging one step over.
-- Only tested: that a take which is on the click, with a swing of up to 45% of a step, has room for any delay from 50 ms early to 80 ms late, even with a few gaps and stray taps. Also the table under Open questions, and that a slow speaker isn't blamed on the person.
+- Only tested: that a take which is on the click, with a swing of up to 45% of a step, has room for any delay from 50 ms early to 80 ms late, even with a few gaps and stray taps. Also the table of the first reading's limits, and that a slow speaker isn't blamed on the person.
 
 **Applying a feel never reorders notes or changes the bar's length.**
 - Proved, for any feel, blend and exaggeration: each step comes at least 15% of a step after the one before, across bar lines too, and exactly one bar before the same step of the next bar. If the feel is changed in the middle of a bar, the steps still keep that order and never drift more than a step from the beat, and from the third step on they're exactly where the new feel puts them. A note that leans early on beat 1 does sound just ahead of its bar line.
