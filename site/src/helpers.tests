@@ -1,4 +1,5 @@
 import test_tabs { BrowserTab, css, wait }
+import ./rules/takes { Pace }
 import ./sound/speaker { Speaker }
 import ./sound/synth { Sound }
 
@@ -25,10 +26,10 @@ pub fn is_on(tab: BrowserTab, control: Str) -> Bool {
   tab.attribute(control, "aria-pressed") == "true"
 }
 
-// Starts a take at 100 beats a minute, where a step is 300 ms.
-pub fn start_the_click(tab: BrowserTab) {
+// At the Brisk speed, a step is 300 ms.
+pub fn start_the_click(tab: BrowserTab, pace: Pace = :brisk) {
   tab.click("Tap your own")
-  tab.click("Brisk 100")
+  tab.click("{pace.label} {pace.beats_a_minute}")
   tab.click("Start the click")
 }
 
@@ -50,9 +51,11 @@ pub fn tap_at(times: [Int], tap: fn()) {
 // Four bars that are 30 ms late, with each "&" 75 ms later still.
 pub fn swung_times() -> List<Int> { List.filled_by(32, step => step * 300 + 30 + step % 2 * 75) }
 
-pub fn tap_a_take(tab: BrowserTab, times: [Int]) {
+pub fn tap_a_take(tab: BrowserTab, times: [Int], pace: Pace = :brisk) {
   tab.set_frame_rate(4)
-  start_the_click(tab)
-  tap_at(times, () => tab.press("space"))
+  start_the_click(tab, pace: pace)
+
+  // `tap_at` allows for a count-in of 2400 ms.
+  tap_at(times.map(time => time + 8 * pace.step_ms - 2400), () => tab.press("space"))
   wait(13s)
 }

@@ -1,6 +1,8 @@
 import test_tabs { BrowserTab, css, open_tab }
 import ../helpers { FakeSpeaker, tap_a_take }
+import ../rules/takes { Pace }
 import ../sound/speaker { Speaker }
+import ./wording { early_or_late }
 
 with test_tabs, Speaker = FakeSpeaker {}
 
@@ -29,4 +31,16 @@ test "a swing that's tapped 150 ms late comes with a warning, and can be set rig
   tab.type(css("dialog input[type=range]"), "40")
   expect summary(tab) == ["An easy swing", "32 of 32", "190 ms late"]
   expect habit(tab) == "0 +100 0 +100 0 +100 0 +100"
+}
+
+test "whoever taps every step, up to a step early or late, is shown their own lilt or is offered it" {
+  set_time_limit(120s)
+  pace = Pace.all[each(0..4)]
+  (fifths, name) = each((-1, "Snatches each &"), (2, "An easy swing"))
+  delay = each(-5, -3, 1, 4) * pace.step_ms / 5
+  swing = fifths * pace.step_ms / 5
+  tab = open_tab("/")
+  tap_a_take(tab, steady_times(delay, swing, step_ms: pace.step_ms), pace: pace)
+  if not warnings(tab).is_empty() { tab.click("Try “{name}”") }
+  expect summary(tab) == [name, "32 of 32", early_or_late(delay)]
 }
