@@ -1,5 +1,5 @@
 import ./family { grandfather }
-import ./takes { Take }
+import ./takes { Shift, Take }
 
 const nana = Shoes { ..grandfather, id: "nana", name: "Nana ❤ & co?" }
 const stranger = Shoes { ..grandfather, id: "stranger" }
@@ -18,4 +18,13 @@ test "a link that's cut short, or has shoes with no feel, is refused" {
   expect unpack(packed.first_bytes(packed.size - 8)) is none
   empty = Shoes { ..nana, tapped: Take { pace: :slow, taps: [] } }
   expect unpack(Parcel { dance: Dance {}, shoes: [empty] }.pack()) is none
+}
+
+test "a link holds the reading that was chosen" (shift: Shift) {
+  parcel = Parcel {
+    dance: Dance {},
+    shoes: [Shoes { ..nana, tapped: nana.tapped.with_shift(shift) }],
+  }
+
+  expect unpack(parcel.pack()) == parcel
 }

@@ -13,8 +13,14 @@ const search_stride = 5
 pub fn earliest_pulse(pace: Pace) -> Int { -(pace.step_ms * 3 / 8) }
 pub fn latest_pulse(pace: Pace) -> Int { earliest_pulse(pace) + pace.step_ms - 1 }
 
-// How many milliseconds the pulse is behind the click.
+// How many milliseconds the pulse is behind the click. Taps that are given to the step before are
+// a step later than they first seemed.
 pub fn pulse_of(tapped: Take) -> Int {
+  first_pulse(tapped) - tapped.shift.steps * tapped.pace.step_ms
+}
+
+// The pulse of the first reading.
+fn first_pulse(tapped: Take) -> Int {
   claim earliest_pulse(tapped.pace) <= result <= latest_pulse(tapped.pace)
 
   first = tapped.taps.first() else return 0
@@ -62,11 +68,11 @@ fn misfit(times: [Int], phase: Int, step_ms: Int) -> Int {
 
 // Whether the taps could all be this much later, and still be taken for the same steps.
 pub fn has_room_for(tapped: Take, delay: i16) -> Bool {
-  // The pulse has to stay from 3/8 of a step early to 5/8 late.
-  spec eighths = 8 * (pulse_of(tapped) + delay)
+  // The first reading's pulse has to stay from 3/8 of a step early to 5/8 late.
+  spec eighths = 8 * (first_pulse(tapped) + delay)
   claim result == (-3 * tapped.pace.step_ms <= eighths < 5 * tapped.pace.step_ms)
 
-  earliest_pulse(tapped.pace) <= pulse_of(tapped) + delay <= latest_pulse(tapped.pace)
+  earliest_pulse(tapped.pace) <= first_pulse(tapped) + delay <= latest_pulse(tapped.pace)
 }
 
 // The least and the most delay that there's room for.
@@ -75,7 +81,7 @@ pub fn room_for_delay(tapped: Take) -> (Int, Int) {
     has_room_for(tapped, delay) == (result.0 <= delay <= result.1)
   }
 
-  pulse = pulse_of(tapped)
+  pulse = first_pulse(tapped)
   (earliest_pulse(tapped.pace) - pulse, latest_pulse(tapped.pace) - pulse)
 }
 

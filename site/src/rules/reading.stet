@@ -56,6 +56,17 @@ pub proof fn a_delay_leaves_the_feel_unchanged(original: Take, later: Take, dela
   pulse_absorbs_a_delay(original, later, delay)
 }
 
+// The other readings give every tap to the step before its first one, or to the step after.
+pub proof fn a_shift_moves_every_tap_one_step(tapped: Take) {
+  claim if read_take(tapped.with_shift(:unshifted)) returns first
+      and read_take(tapped.with_shift(:step_before)) returns before
+      and read_take(tapped.with_shift(:step_after)) returns after {
+    every i, verdict in first.verdicts {
+      before.verdicts[i].step == verdict.step - 1 and after.verdicts[i].step == verdict.step + 1
+    }
+  }
+}
+
 // Two takes with the same matched taps have the same feel, whatever else was tapped in either.
 pub proof fn rejected_taps_leave_no_trace(one: Take, other: Take) {
   require one.pace == other.pace

@@ -1,4 +1,4 @@
-import ./takes { Tap, most_taps }
+import ./takes { Shift, Tap, most_taps }
 
 // Four bars at 100 beats a minute, where a step is 300 ms. `lates` has a lateness for each place in
 // the bar, or none for one that isn't tapped.
@@ -126,6 +126,34 @@ test "the feel holds up to the delay that's promised, and a little later is read
   expect read_take(past_limit).verdicts[0].step == 1
 }
 
+// The taps are a whole step from where the first reading has room for them.
+test "a take that's a step out has its own steps and feel again in the right reading" (
+  pace: Pace,
+  swing: Swing,
+  wobbles: [Wobble; 32],
+  delay: SmallDelay,
+) {
+  (shift, out_by) = each((Shift.step_before, pace.step_ms), (Shift.step_after, -pace.step_ms))
+  tapped = by_hand(pace, swing, wobbles)
+  out = tapped.with_shift(shift).delayed(i16(out_by + delay)) else panic("it's off the clock")
+  in_time = read_take(tapped)
+  expect read_take(out) == Reading { ..in_time, delay: in_time.delay + out_by + delay }
+}
+
+test "another reading rejects taps by the usual rules, from the steps that it gives them" {
+  var tapped = tapped_as([0, none, 0, none, 0, none, 0, none])
+  tapped.taps.extend([-300, 2100, 9300, 9600])
+  rejections = Shift.all.map(shift => {
+    read_take(tapped.with_shift(shift)).verdicts.filter(it => not it.is_matched())
+  })
+
+  expect rejections == [
+    [Verdict { step: -1, rejection: :too_soon }, Verdict { step: -2, rejection: :too_soon }],
+    [Verdict { step: -1, rejection: :too_soon }, Verdict { step: 32, rejection: :too_late }],
+    [Verdict { step: 32, rejection: :too_late }, Verdict { step: 33, rejection: :too_late }],
+  ]
+}
+
 type TakeStep = Int where 0 <= it < 32
 type Stray = Int where -3000 <= it <= 12_000
 
@@ -161,18 +189,21 @@ test "any taps at all can be read" (tapped: Take) {
   expect read_take(tapped).verdicts.size == tapped.taps.size
 }
 
-test "the longest take that a link can hold is read, at either end of the clock" (pace: Pace) {
+test "the longest take that a link can hold is read, at either end of the clock" (
+  pace: Pace,
+  shift: Shift,
+) {
   taps = List.filled_by(most_taps, i => Tap(if i % 2 == 0 { i - 60_000 } else { 60_000 - i }))
-  reasons = read_take(Take { pace, taps }).verdicts.map(it => it.rejection)
+  reasons = read_take(Take { pace, taps, shift }).verdicts.map(it => it.rejection)
   expect reasons.count(it => it == :too_soon) == 200 and reasons.count(it => it == :too_late) == 200
 }
 
-test "a flurry of taps can be read" (pace: Pace, gaps: [u8; 120]) {
+test "a flurry of taps can be read" (pace: Pace, shift: Shift, gaps: [u8; 120]) {
   var time = -500
   taps = gaps.map(gap => {
     time += gap
     Tap(time)
   })
 
-  expect read_take(Take { pace, taps }).matched_count() <= 32
+  expect read_take(Take { pace, taps, shift }).matched_count() <= 32
 }

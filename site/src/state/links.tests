@@ -1,4 +1,5 @@
-import test_tabs { BrowserTab, css, open_tab, role }
+import codec
+import test_tabs { BrowserTab, css, open_blank_tab, open_tab, role }
 import ../helpers { FakeSpeaker, is_on, leans_shown, swung_times, tap_a_take }
 import ../rules/dance { Dance }
 import ../sound/speaker { Speaker }
@@ -30,6 +31,23 @@ test "a friend who opens the link gets the steps, the blend and the shoes" {
   expect leans_shown(friend) == "0 +86 0 +92 0 +86 0 +93"
   friend.visit(address)
   expect friend.count(css(".pair")) == 4
+}
+
+// Another reading would match more of these taps.
+test "a save or a link that names no reading has its first" {
+  taps = List.filled_by(32, step => "{step * 300 + 150 + step % 2 * 100}").join(",")
+  shoes =
+    `[{"id":"nana","name":"Nana","leather":"gold","tapped":{"pace":"brisk","taps":[` + "{taps}]}}]"
+  dance = `{"lead":"nana"}`
+  tab = open_blank_tab()
+  tab.store(:local, "shoes", shoes)
+  tab.store(:local, "dance", dance)
+  tab.visit("/")
+  packed = codec.base64_url("\{\"dance\":{dance},\"shoes\":{shoes}}")
+  for it in [tab, open_tab("/#dance={packed}", browser: "friend")] {
+    expect it.texts(css(".findings dd")) == ["31 of 32", "50 ms early"]
+    expect leans_shown(it) == "0 −83 0 −83 0 −83 0 −83"
+  }
 }
 
 test "a reload doesn't open the link again" {
