@@ -6,7 +6,7 @@ import ../rules/reading { read_take }
 import ../rules/shoes { Leather }
 import ../rules/takes { Take }
 import ./slider { Slider }
-import ./take_chart { TakeChart }
+import ./take_chart { Scale, TakeChart }
 import ./wording { bar_name, early_or_late, signed }
 
 const least_trial_delay = -50
@@ -26,7 +26,7 @@ pub view TakeReport(tapped: Take, leather: Leather) {
         rows={rows_of(@marks)}
         delay={@reading.delay}
         feel={@reading.feel}
-        pace={tapped.pace}
+        scale={Scale { pace: tapped.pace, shift: tapped.shift }}
         leather={leather}
       />
     </div>

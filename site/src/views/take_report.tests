@@ -3,7 +3,7 @@ import test_tabs { BrowserTab, css, open_blank_tab, open_tab, role }
 import ../helpers { FakeSpeaker, leans_shown, swung_times, tap_a_take }
 import ../rules/dance { Dance }
 import ../rules/shoes { Shoes }
-import ../rules/takes { Pace, Tap }
+import ../rules/takes { Pace, Shift, Tap }
 import ../sound/speaker { Speaker }
 
 with test_tabs, Speaker = FakeSpeaker {}
@@ -63,11 +63,12 @@ fn open_wearing(tapped: Take) -> BrowserTab {
 
 test "however someone taps, each tap is drawn once, and each that isn't matched is listed" (
   pace: Pace,
+  shift: Shift,
   nudges: [i8; 60],
 ) {
   set_time_limit(120s)
   taps = List.filled_by(60, i => Tap((i * 3 / 4 - 6) * pace.step_ms + nudges[i]))
-  tab = open_wearing(Take { pace, taps })
+  tab = open_wearing(Take { pace, taps, shift })
   matched = tab.count(css("[data-bar] .dot"))
   expect tab.texts(css(".findings dd"))[0] == "{matched} of 60"
   expect tab.count(css("[data-bar] .cross")) == 60 - matched
@@ -109,13 +110,16 @@ test "a take that's very early is offered only the delay that it has room for" {
   expect tab.texts(css(".findings dd")) == ["32 of 32", "112 ms early"]
 }
 
-test "a rejected tap can be seen inside the chart, however far out it is" {
+test "a rejected tap can be seen inside the chart, however far out it is, in every reading" {
   set_time_limit(120s)
 
   // The pulse is near one of its limits, and the stumble is nearly half a step beyond it.
-  (delay, stumble) = each((-100, 2400 - 235), (175, 4500 + 310))
+  // It's on the step that this reading makes the first or the last of bar 2.
+  (delay, unshifted) = each((-100, 2400 - 235), (175, 4500 + 310))
+  shift = Shift.all[each(0..3)]
+  stumble = unshifted - shift.steps * 300
   taps = (List.filled_by(32, step => step * 300 + delay) + [stumble]).map(time => Tap(time))
-  tab = open_wearing(Take { pace: :brisk, taps })
+  tab = open_wearing(Take { pace: :brisk, taps, shift })
   cross = tab.bounding_box(css("[data-bar='1'] .cross"))
   track = tab.bounding_box(css("[data-bar='1']"))
   expect cross.width > 8.0 and track.x <= cross.x + cross.width / 2.0 <= track.x + track.width
