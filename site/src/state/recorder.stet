@@ -1,6 +1,6 @@
 // Plays a click, and takes down someone's taps.
 import ../rules/bar { steps_per_bar }
-import ../rules/takes { Pace, Take, Tap, most_taps, steps_per_take }
+import ../rules/takes { Pace, Shift, Take, Tap, most_taps, steps_per_take }
 import ../sound/speaker { Speaker, is_in_time, now, soonest, wait_to_play }
 import ./player
 
@@ -73,6 +73,10 @@ pub fn tap(time: F64) {
 fn finish() {
   Speaker.hush()
   @phase = :reviewing(Take { pace: @pace, taps: @taps })
+}
+
+pub fn choose_reading(shift: Shift) {
+  if @phase is :reviewing(tapped) { @phase = :reviewing(tapped.with_shift(shift)) }
 }
 
 // Only the beats are clicked, which leaves the person free to put each "&" where they like.

@@ -1,6 +1,13 @@
 h2 { outline: none; }
 footer { display: flex; flex-wrap: wrap; gap: 0.5rem; justify-content: end; }
 
+.step-out, .readings { display: flex; flex-wrap: wrap; gap: 0.4rem 1rem; align-items: center; }
+.step-out p, .readings p { flex: 1 1 18rem; }
+@container (width <= 38rem) {
+  .readings .segmented { display: grid; grid-template-columns: repeat(3, minmax(0, 1fr)); width: 100%; }
+  .readings button { padding-inline: 0; }
+}
+
 form {
   display: flex;
   flex-flow: row wrap;

@@ -5,7 +5,8 @@ import ../rules/bar { is_beat }
 import ../rules/character { character_of }
 import ../rules/reading { least_matched, read_take }
 import ../rules/shoes { Leather, Name, Shoes, guest_name, longest_name, spare_leather }
-import ../rules/takes { Take }
+import ../rules/step_out { better_shift }
+import ../rules/takes { Shift, Take }
 import ../state/closet
 import ../state/player
 import ../state/recorder
@@ -15,10 +16,13 @@ import ./take_report { TakeReport }
 pub view Review(tapped: Take) {
   live reading = read_take(tapped)
   live has_only_beats = @reading.verdicts.all(it => is_beat(it.step) or not it.is_matched())
+
+  // These outlast the form, which goes while a reading with too few matched taps is showing.
+  var typed = ""
   var leather = spare_leather(closet.rack)
 
   // The focus starts here, where one more tap on the space bar can't press anything.
-  <h2 tabindex="-1" autofocus>
+  <h2 id="review-title" tabindex="-1" autofocus>
     if @reading.feel is some(feel) { {character_of(feel)} } else { "Not enough to go on" }
   </h2>
   if tapped.taps.is_empty() {
@@ -35,6 +39,7 @@ pub view Review(tapped: Take) {
         "You tapped only on the clicks. Most of a lilt is in between them, so try tapping there too."
       </p>
     }
+    <Readings tapped={tapped}/>
     <TakeReport tapped={tapped} leather={@leather}/>
   }
   if @reading.feel is none {
@@ -43,12 +48,44 @@ pub view Review(tapped: Take) {
       <button class="primary" on.click={recorder.start_over()}>"Tap again"</button>
     </footer>
   } else {
-    <KeepForm leather={edit @leather} on.keep={keep(value, @leather, tapped)}/>
+    <KeepForm typed={edit @typed} leather={edit @leather} on.keep={keep(value, @leather, tapped)}/>
   }
 }
 
-view KeepForm(edit leather: Leather, on.keep: Name) {
-  var typed = ""
+// Lets the person say which steps they meant.
+view Readings(tapped: Take) {
+  live suggested = if tapped.shift == :unshifted { better_shift(tapped) } else { none }
+
+  if @suggested is some(shift) { <StepOut offered={tapped.with_shift(shift)}/> }
+  <div class="readings">
+    <p id="readings-hint">"Not how it felt? Try giving every tap to the step before or after."</p>
+    <div class="segmented" role="group" aria-labelledby="readings-hint">
+      for shift in Shift.all {
+        <button aria-pressed={tapped.shift == shift} on.click={recorder.choose_reading(shift)}>
+          {shift.label}
+        </button>
+      }
+    </div>
+  </div>
+}
+
+view StepOut(offered: Take) {
+  live name = read_take(offered).feel.map(feel => character_of(feel)) else offered.shift.label
+
+  fn accept() {
+    recorder.choose_reading(offered.shift)
+
+    // The button is about to go, and the heading says what came of pressing it.
+    Window.focus("review-title")
+  }
+
+  <div class="alert warning step-out" role="alert">
+    <p>"Your taps may be a step out. More of them fit another way."</p>
+    <button on.click={accept()}>"Try “{@name}”"</button>
+  </div>
+}
+
+view KeepForm(edit typed: Text, edit leather: Leather, on.keep: Name) {
   live guest = guest_name(closet.rack)
 
   <form on.submit={on.keep(Name.of(unicode.trim(@typed)) else @guest)}>

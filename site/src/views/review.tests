@@ -1,5 +1,5 @@
-import test_tabs { BrowserTab, css, open_tab }
-import ../helpers { FakeSpeaker, tap_a_take }
+import test_tabs { BrowserTab, css, open_tab, wait }
+import ../helpers { FakeSpeaker, is_on, leans_shown, swung_times, tap_a_take, tap_at }
 import ../rules/takes { Pace }
 import ../sound/speaker { Speaker }
 import ./wording { early_or_late }
@@ -13,7 +13,7 @@ fn habit(tab: BrowserTab) -> Text { tab.texts(css("dialog .figure")).join(" ") }
 
 fn warnings(tab: BrowserTab) -> List<Text> { tab.texts(css("dialog .step-out p")) }
 
-const step_out = "Your taps may be a step out. More of them fit another way."
+const warning = "Your taps may be a step out. More of them fit another way."
 
 // All 32 steps are `delay` milliseconds late, and each "&" is `swing` later still.
 fn steady_times(delay: Int, swing: Int, step_ms: Int = 300) -> List<Int> {
@@ -24,7 +24,7 @@ test "a swing that's tapped 150 ms late comes with a warning, and can be set rig
   tab = open_tab("/")
   tap_a_take(tab, steady_times(150, 100))
   expect summary(tab) == ["Snatches each &", "31 of 32", "50 ms early"]
-  expect warnings(tab) == [step_out]
+  expect warnings(tab) == [warning]
   tab.click("Try “An easy swing”")
   expect summary(tab) == ["An easy swing", "32 of 32", "150 ms late"] and warnings(tab) == []
   expect habit(tab) == "0 +100 0 +100 0 +100 0 +100"
@@ -43,4 +43,99 @@ test "whoever taps every step, up to a step early or late, is shown their own li
   tap_a_take(tab, steady_times(delay, swing, step_ms: pace.step_ms), pace: pace)
   if not warnings(tab).is_empty() { tab.click("Try “{name}”") }
   expect summary(tab) == [name, "32 of 32", early_or_late(delay)]
+}
+
+test "snatched &s that are tapped early are offered the step after" {
+  tab = open_tab("/")
+  tap_a_take(tab, steady_times(-70, -60, step_ms: 250), pace: :quick)
+  expect summary(tab) == ["An easy swing", "31 of 32", "120 ms late"]
+  tab.click("Try “Snatches each &”")
+  expect summary(tab) == ["Snatches each &", "32 of 32", "70 ms early"]
+  expect habit(tab) == "0 −60 0 −60 0 −60 0 −60"
+  expect is_on(tab, "Step after") and tab.is_focused(css("dialog h2"))
+
+  // The warning belongs to the first reading alone.
+  tab.click("Step before")
+  expect summary(tab) == ["Snatches each &", "30 of 32", "430 ms late"] and warnings(tab) == []
+  tab.click("First guess")
+  expect summary(tab) == ["An easy swing", "31 of 32", "120 ms late"]
+  expect warnings(tab) == [warning]
+}
+
+test "a take with no warning can be read a step over too, and no further, and then as at first" {
+  set_time_limit(120s)
+  tab = open_tab("/")
+  tap_a_take(tab, swung_times())
+  expect summary(tab) == ["An easy swing", "32 of 32", "30 ms late"] and warnings(tab) == []
+  tab.click("Step before")
+  tab.click("Step before")
+  expect summary(tab) == ["Snatches each &", "31 of 32", "405 ms late"]
+  expect tab.texts(css("dialog .rejected li")) == ["Count-in, the & of 4: too soon"]
+  track = tab.bounding_box(css("dialog [data-bar='0']"))
+  marks = tab.bounding_boxes(css("dialog [data-bar] :is(.dot, .cross)"))
+  expect marks.size == 32
+  expect marks.all(it => track.x <= it.x and it.x + it.width <= track.x + track.width)
+  tab.click("First guess")
+  expect summary(tab) == ["An easy swing", "32 of 32", "30 ms late"]
+  expect habit(tab) == "0 +75 0 +75 0 +75 0 +75" and tab.count(css("dialog .rejected")) == 0
+}
+
+test "one tap too many brings no warning" {
+  tab = open_tab("/")
+  tap_a_take(tab, swung_times() + [9630])
+  expect summary(tab) == ["An easy swing", "32 of 33", "30 ms late"] and warnings(tab) == []
+}
+
+test "someone who misses the first step and adds one is warned, and keeps their swing" {
+  tab = open_tab("/")
+  tap_a_take(tab, swung_times()[1..] + [9630])
+  expect summary(tab) == ["An easy swing", "31 of 32", "30 ms late"]
+  expect warnings(tab) == [warning] and tab.is_visible("Try “Snatches each &”")
+  tab.click("Dance on these shoes")
+  expect leans_shown(tab) == "0 +63 0 +63 0 +63 0 +63"
+}
+
+test "each new take starts on its first reading" {
+  tab = open_tab("/")
+  tap_a_take(tab, swung_times())
+  tab.click("Step after")
+  ending = each("Tap again", "Discard", "Dance on these shoes")
+  tab.click(ending)
+  if ending != "Tap again" { tab.click("Tap your own") }
+  tab.click("Start the click")
+  tap_at(swung_times(), () => tab.press("space"))
+  wait(2s)
+  expect summary(tab) == ["An easy swing", "32 of 32", "30 ms late"] and is_on(tab, "First guess")
+}
+
+// Beats 1 and 3 of each bar, which are just enough. Step 0 is too soon if it goes to the step
+// before.
+test "a reading with too few matched taps can't be kept, and trying it doesn't lose the name" {
+  tab = open_tab("/")
+  tap_a_take(tab, List.filled_by(8, i => i * 1200))
+  tab.type("Who tapped?", "Nana")
+  tab.click("Step before")
+  expect summary(tab) == ["Not enough to go on", "7 of 8"]
+  expect not tab.is_visible("Dance on these shoes")
+  tab.click("First guess")
+  expect tab.value("Who tapped?") == "Nana" and tab.is_visible("Dance on these shoes")
+}
+
+test "a take with too few matched taps is offered a reading that has more" {
+  (taps, offer, heading) = each(
+    (8, "Try “Steady as a clock”", "Steady as a clock"),
+    (7, "Try “Step before”", "Not enough to go on"),
+  )
+  tab = open_tab("/")
+  tap_a_take(tab, List.filled_by(taps, i => (9 - taps + i) * 1200))
+  expect summary(tab) == ["Not enough to go on", "{taps - 1} of {taps}"]
+  tab.click(offer)
+  expect summary(tab)[..2] == [heading, "{taps} of {taps}"]
+}
+
+test "a take with no taps has no other readings" {
+  tab = open_tab("/")
+  tap_a_take(tab, [])
+  wait(2s)
+  expect tab.texts(css("dialog button")) == ["Close", "Tap again"]
 }
