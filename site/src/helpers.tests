@@ -48,8 +48,13 @@ pub fn tap_at(times: [Int], tap: fn()) {
   }
 }
 
+// All 32 steps are `delay` milliseconds late, and each "&" is `swing` later still.
+pub fn steady_times(delay: Int, swing: Int, step_ms: Int = 300) -> List<Int> {
+  List.filled_by(32, step => step * step_ms + delay + step % 2 * swing)
+}
+
 // Four bars that are 30 ms late, with each "&" 75 ms later still.
-pub fn swung_times() -> List<Int> { List.filled_by(32, step => step * 300 + 30 + step % 2 * 75) }
+pub fn swung_times() -> List<Int> { steady_times(30, 75) }
 
 pub fn tap_a_take(tab: BrowserTab, times: [Int], pace: Pace = :brisk) {
   tab.set_frame_rate(4)
@@ -58,4 +63,12 @@ pub fn tap_a_take(tab: BrowserTab, times: [Int], pace: Pace = :brisk) {
   // `tap_at` allows for a count-in of 2400 ms.
   tap_at(times.map(time => time + 8 * pace.step_ms - 2400), () => tab.press("space"))
   wait(13s)
+}
+
+// Keeps a swing whose "&"s are a third of a step late, which was first read as snatching them.
+pub fn keep_a_take_set_right(tab: BrowserTab) {
+  tap_a_take(tab, steady_times(150, 100))
+  tab.click("Try “An easy swing”")
+  tab.type("Who tapped?", "Nana")
+  tab.click("Dance on these shoes")
 }

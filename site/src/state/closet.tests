@@ -1,5 +1,8 @@
 import test_tabs { BrowserTab, css, open_blank_tab, open_tab, role, wait }
-import ../helpers { FakeSpeaker, is_on, leans_shown, swung_times, tap_a_take, times_of }
+import ../helpers {
+  FakeSpeaker, is_on, keep_a_take_set_right, leans_shown, swung_times, tap_a_take, times_of,
+}
+import ../rules/takes { Shift }
 import ../sound/speaker { Speaker }
 
 with test_tabs, Speaker = FakeSpeaker {}
@@ -26,6 +29,35 @@ test "a take that's kept is danced on at once, just as it was tapped" {
   wait(900ms)
   expect is_on(tab, role(:button, "Nana")) and tab.is_visible("How Nana tapped")
   expect times_of(:cymbal) == [0, 250, 400, 650, 800]
+}
+
+test "the reading that was chosen is heard in the band, and in a blend" {
+  tab = open_tab("/")
+  tab.click("Boogie")
+  keep_a_take_set_right(tab)
+  wait(1100ms)
+  expect times_of(:cymbal) == [0, 333, 500, 833, 1000]
+
+  // Nana's "&"s lean by 333 ticks, and Aunt Rosa's by −140, −240, −140 and −260.
+  tab.click(role(:button, "Aunt Rosa"))
+  tab.type("Blend with", "Nana")
+  expect leans_shown(tab) == "0 +24 +2 +12 0 +24 0 +9"
+}
+
+// At 100 beats a minute, the grid's figures are in the same milliseconds as the review's.
+test "in every reading, the shoes give the feel that was showing when they were kept" {
+  tab = open_tab("/")
+  tab.type("Tempo", "100")
+  lates = [30, 120, 45, 90, 30, 105, 15, 150]
+  tap_a_take(tab, List.filled_by(32, step => step * 300 + lates[step % 8]))
+  tab.click(Shift.all[each(0..3)].label)
+  (name, habit) = (tab.texts(css("dialog h2")), tab.texts(css("dialog .figure")).join(" "))
+  findings = tab.texts(css("dialog dd, dialog .rejected li"))
+  tab.type(css("dialog input[type=range]"), "-40")
+  tab.click("Dance on these shoes")
+  tab.reload()
+  expect leans_shown(tab) == habit and tab.texts(css(".pair[aria-pressed=true] small")) == name
+  expect tab.texts(css(".findings dd, .rejected li")) == findings
 }
 
 test "the shoes and the dance are still there after a reload" {

@@ -1,6 +1,8 @@
 import codec
 import test_tabs { BrowserTab, css, open_blank_tab, open_tab, role }
-import ../helpers { FakeSpeaker, is_on, leans_shown, swung_times, tap_a_take }
+import ../helpers {
+  FakeSpeaker, is_on, keep_a_take_set_right, leans_shown, swung_times, tap_a_take,
+}
 import ../rules/dance { Dance }
 import ../sound/speaker { Speaker }
 
@@ -31,6 +33,18 @@ test "a friend who opens the link gets the steps, the blend and the shoes" {
   expect leans_shown(friend) == "0 +86 0 +92 0 +86 0 +93"
   friend.visit(address)
   expect friend.count(css(".pair")) == 4
+}
+
+test "the reading that was chosen is there after a reload, and in another browser" {
+  tab = open_tab("/")
+  keep_a_take_set_right(tab)
+  expect leans_shown(tab) == "0 +83 0 +83 0 +83 0 +83"
+  tab.reload()
+  for it in [tab, open_tab(share(tab), browser: "friend")] {
+    expect leans_shown(it) == "0 +83 0 +83 0 +83 0 +83"
+    expect it.texts(css(".findings dd")) == ["32 of 32", "150 ms late"]
+    expect it.texts(css(".pair[aria-pressed=true] small")) == ["An easy swing"]
+  }
 }
 
 // Another reading would match more of these taps.

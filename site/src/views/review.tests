@@ -1,5 +1,5 @@
 import test_tabs { BrowserTab, css, open_tab, wait }
-import ../helpers { FakeSpeaker, is_on, leans_shown, swung_times, tap_a_take, tap_at }
+import ../helpers { FakeSpeaker, is_on, leans_shown, steady_times, swung_times, tap_a_take, tap_at }
 import ../rules/takes { Pace }
 import ../sound/speaker { Speaker }
 import ./wording { early_or_late }
@@ -14,11 +14,6 @@ fn habit(tab: BrowserTab) -> Text { tab.texts(css("dialog .figure")).join(" ") }
 fn warnings(tab: BrowserTab) -> List<Text> { tab.texts(css("dialog .step-out p")) }
 
 const warning = "Your taps may be a step out. More of them fit another way."
-
-// All 32 steps are `delay` milliseconds late, and each "&" is `swing` later still.
-fn steady_times(delay: Int, swing: Int, step_ms: Int = 300) -> List<Int> {
-  List.filled_by(32, step => step * step_ms + delay + step % 2 * swing)
-}
 
 test "a swing that's tapped 150 ms late comes with a warning, and can be set right" {
   tab = open_tab("/")

@@ -1,4 +1,6 @@
 import test_tabs { open_tab }
+import ../helpers { FakeSpeaker, keep_a_take_set_right }
+import ../sound/speaker { Speaker }
 
 test "the sound file has the pattern, with the lilt and at the tempo" with test_tabs {
   set_time_limit(120s)
@@ -35,4 +37,20 @@ test "the sound file has the blend and the exaggeration too, in its last two bar
   samples = file.body[44 + 2 * 423_360..]
   first_sound = samples.find_where(byte => byte != 0) else panic("the last bars are silent")
   expect first_sound / 2 * 1000 / 44_100 == 282
+}
+
+test "the sound file has the reading that was chosen" with test_tabs, Speaker = FakeSpeaker {} {
+  set_time_limit(120s)
+  tab = open_tab("/")
+  tab.click("Clear")
+  tab.click("Brush, bar 1, the & of 1")
+  tab.type("Tempo", "150")
+  keep_a_take_set_right(tab)
+  tab.click("Share")
+  tab.click("Save eight bars as a WAV")
+  [file] = tab.downloads() else panic("there should be one download")
+
+  // The note comes 1.333 steps of 200 ms in.
+  first_sound = file.body[44..].find_where(byte => byte != 0) else panic("the file is silent")
+  expect first_sound / 2 * 1000 / 44_100 == 266
 }
