@@ -1,8 +1,10 @@
 import site
+import widgets/dialog { ConfirmDialog }
 import widgets/toasts { ToastList }
 import widgets/tooltips { Tooltips }
 import ./sound/speaker { Speaker }
 import ./sound/web_audio { WebAudio }
+import ./state/closet
 import ./views/keys { KeysButton }
 import ./views/origin { Origin }
 import ./views/rack { Rack }
@@ -15,6 +17,9 @@ import ./views/tap_dialog { TapDialog }
 const config = site.Config { base: "./" }
 
 with Speaker = WebAudio {}
+
+// A visitor's taps can't be had again.
+claim before closet.remove(_) { dialog.confirm returned true }
 
 view Page() {
   <div class="page" on.keydown={keys.press(event)}>
@@ -36,6 +41,7 @@ view Page() {
       </div>
     </main>
     <TapDialog/>
+    <ConfirmDialog/>
     <ToastList/>
     <Tooltips/>
   </div>

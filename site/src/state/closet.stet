@@ -1,5 +1,6 @@
 // The shoes that have been tapped in this browser, or sent to it.
 import storage
+import widgets/dialog
 import widgets/toasts
 import ../rules/family { family }
 import ../rules/shoes { Shoes }
@@ -20,6 +21,17 @@ pub fn add(shoes: Shoes) {
 pub action throw_out(shoes: Shoes) {
   overlap if running
 
-  @saved.change(own => own.retain(other => other.id != shoes.id))
+  is_sure = await dialog.confirm(
+    "Throw out {shoes.name}’s shoes?",
+    detail: "The taps that made them will go too.",
+    accept: "Yes, throw them out",
+    decline: "No, keep them",
+    is_destructive: true,
+  )
+
+  if not is_sure { return }
+  remove(shoes.id)
   if await toasts.show_with_button("{shoes.name}’s shoes are gone.", "Put them back") { add(shoes) }
 }
+
+pub fn remove(id: Str) { @saved.change(own => own.retain(other => other.id != id)) }

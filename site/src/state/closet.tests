@@ -92,9 +92,42 @@ test "one's own shoes can be thrown out and put back, but not the family's" {
   expect not tab.is_visible("Throw these out")
   keep_a_take(tab, "Nana")
   tab.click("Throw these out")
+  tab.click("Yes, throw them out")
   expect names(tab).size == 3 and is_on(tab, role(:button, "Grandfather"))
   tab.click("Put them back")
   expect is_on(tab, role(:button, "Nana")) and leans_shown(tab) == own_leans
+}
+
+test "throwing shoes out asks first, by name, and they stay in use without a yes" {
+  tab = open_tab("/")
+  keep_a_take(tab, "Nana")
+  tab.click("Throw these out")
+  expect tab.has_text(css("dialog"), "Throw out Nana’s shoes?") and names(tab).size == 4
+
+  // Enter presses whichever button has the focus.
+  answer = each("No, keep them", "escape", "enter")
+  if answer == "No, keep them" { tab.click(answer) } else { tab.press(answer) }
+  expect tab.count(css("dialog")) == 0 and not tab.is_visible("Put them back")
+  expect is_on(tab, role(:button, "Nana")) and leans_shown(tab) == own_leans
+  tab.reload()
+  expect is_on(tab, role(:button, "Nana"))
+}
+
+test "a yes throws out the pair that was named, though another tab has changed shoes since" {
+  (first, second) = (open_tab("/"), open_tab("/"))
+  keep_a_take(first, "Papa")
+  keep_a_take(first, "Nana")
+  first.click("Throw these out")
+  second.click(role(:button, "Papa"))
+  first.click("Yes, throw them out")
+  expect names(first)[3..] == ["Papa"] and names(second) == names(first)
+}
+
+test "Escape or a reload drops a take that hasn't been kept, without asking" {
+  tab = open_tab("/")
+  tap_a_take(tab, swung_times())
+  if each(true, false) { tab.press("escape") } else { tab.reload() }
+  expect tab.count(css("dialog")) == 0 and names(tab).size == 3
 }
 
 test "a blend that ended when shoes were thrown out doesn't come back by itself" {
@@ -102,6 +135,7 @@ test "a blend that ended when shoes were thrown out doesn't come back by itself"
   keep_a_take(tab, "Nana")
   tab.type("Blend with", "Grandfather")
   tab.click("Throw these out")
+  tab.click("Yes, throw them out")
   expect tab.is_visible("all Grandfather")
   tab.click(role(:button, "Aunt Rosa"))
   expect tab.is_visible("all Aunt Rosa")
