@@ -134,3 +134,22 @@ test "a take with no taps has no other readings" {
   wait(2s)
   expect tab.texts(css("dialog button")) == ["Close", "Tap again"]
 }
+
+// Whether each of these is wholly inside the dialog, and the dialog inside a window of this height.
+fn are_in_view(tab: BrowserTab, selector: Str, window_height: F64) -> Bool {
+  sheet = tab.bounding_box(css("dialog"))
+  boxes = tab.bounding_boxes(css("dialog :is({selector})"))
+  not boxes.is_empty()
+    and 0.0 <= sheet.y
+    and sheet.y + sheet.height <= window_height
+    and boxes.all(it => sheet.y <= it.y and it.y + it.height <= sheet.y + sheet.height)
+    and boxes.all(it => sheet.x <= it.x and it.x + it.width <= sheet.x + sheet.width)
+}
+
+test "on a phone, the buttons are in view under a review with a warning" {
+  set_time_limit(120s)
+  tab = open_tab("/")
+  tab.resize(390, 700)
+  tap_a_take(tab, steady_times(150, 100))
+  expect are_in_view(tab, "button", 700.0)
+}
