@@ -153,3 +153,28 @@ test "on a phone, the buttons are in view under a review with a warning" {
   tap_a_take(tab, steady_times(150, 100))
   expect are_in_view(tab, "button", 700.0)
 }
+
+test "however much the review has to say, its buttons are in view" {
+  set_time_limit(120s)
+
+  // Both have a row for every bar that can be tapped in, a long list of rejected taps and a
+  // warning. The first can be kept, and the second has too few matched taps.
+  outside = [
+    -2670, -2400, -2100, -1800, -1500, 9600, 10_200, 10_500, 11_400, 12_000, 13_200, 14_370,
+  ]
+  inside = List.filled_by(7, i => (i + 1) * 1200) + each([600, 3000], [])
+  tab = open_tab("/")
+  tap_a_take(tab, (outside + inside).sorted())
+  expect warnings(tab) == [warning]
+  for shift in [Shift.unshifted, :step_before, :step_after] {
+    if shift != :unshifted { tab.click(shift.label) }
+    for (width, height) in [(390, 700), (340, 700), (1280, 700)] {
+      tab.resize(width, height)
+      expect are_in_view(tab, "button", F64(height))
+    }
+
+    // On its side, a phone has room only for the buttons that end the review.
+    tab.resize(700, 340)
+    expect are_in_view(tab, "footer button", 340.0)
+  }
+}
