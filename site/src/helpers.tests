@@ -1,4 +1,4 @@
-import test_tabs { BrowserTab, css, wait }
+import test_tabs { BoundingBox, BrowserTab, css, wait }
 import ./rules/takes { Pace }
 import ./sound/speaker { Speaker }
 import ./sound/synth { Sound }
@@ -24,6 +24,11 @@ pub fn leans_shown(tab: BrowserTab) -> Text { tab.texts(css(".bar:first-child .l
 
 pub fn is_on(tab: BrowserTab, control: Str) -> Bool {
   tab.attribute(control, "aria-pressed") == "true"
+}
+
+pub fn is_inside(inner: BoundingBox, outer: BoundingBox) -> Bool {
+  outer.x <= inner.x <= outer.x + outer.width - inner.width
+    and outer.y <= inner.y <= outer.y + outer.height - inner.height
 }
 
 // At the Brisk speed, a step is 300 ms.

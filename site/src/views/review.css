@@ -1,5 +1,21 @@
+/* Only this scrolls, so the buttons below it stay in view. It reaches to the dialog's edges, which
+   leaves room for a scroll bar and for focus rings. */
+.account {
+  display: grid;
+  grid-template-columns: minmax(0, 1fr);
+  gap: 0.9rem;
+  overflow-y: auto;
+  margin-inline: calc(-1 * var(--inset));
+  padding: 0 var(--inset) 0.9rem;
+
+  /* A shadow along the bottom says that there's more. It's covered once the end is reached. */
+  background:
+    linear-gradient(var(--sheet), var(--sheet)) bottom / 100% 1rem no-repeat local,
+    linear-gradient(transparent, color-mix(in srgb, var(--foreground) 22%, transparent)) bottom / 100% 1rem no-repeat;
+}
+
 h2 { outline: none; }
-footer { display: flex; flex-wrap: wrap; gap: 0.5rem; justify-content: end; }
+footer { display: flex; flex-wrap: wrap; gap: 0.5rem; justify-content: end; padding-top: 0.9rem; }
 
 .step-out, .readings { display: flex; flex-wrap: wrap; gap: 0.4rem 1rem; align-items: center; }
 .step-out p, .readings p { flex: 1 1 18rem; }
@@ -17,7 +33,7 @@ form {
   padding-top: 0.9rem;
   border-top: 1px solid var(--rule);
 }
-form label { flex: 1 1 9rem; gap: 0.15rem; font-weight: 600; }
+form label { flex: 1 1 8rem; gap: 0.15rem; font-weight: 600; }
 form input { width: 100%; font-weight: 400; }
 form footer { margin: 0 0 0 auto; padding: 0; border: 0; }
 

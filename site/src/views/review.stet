@@ -21,27 +21,29 @@ pub view Review(tapped: Take) {
   var typed = ""
   var leather = spare_leather(closet.rack)
 
-  // The focus starts here, where one more tap on the space bar can't press anything.
-  <h2 id="review-title" tabindex="-1" autofocus>
-    if @reading.feel is some(feel) { {character_of(feel)} } else { "Not enough to go on" }
-  </h2>
-  if tapped.taps.is_empty() {
-    <p>"No taps came through. Once the click starts, tap the green pad or any letter key."</p>
-  } else {
-    if @reading.feel is none {
-      <p>
-        "It takes {least_matched} matched taps to find a habit. Aim for two taps to each click."
-      </p>
-    } else if @reading.matched_count() * 2 < tapped.taps.size {
-      <p>"Most of these taps were rejected, so this habit may be only chance."</p>
-    } else if @has_only_beats {
-      <p>
-        "You tapped only on the clicks. Most of a lilt is in between them, so try tapping there too."
-      </p>
+  <div class="account">
+    // The focus starts here, where one more tap on the space bar can't press anything.
+    <h2 id="review-title" tabindex="-1" autofocus>
+      if @reading.feel is some(feel) { {character_of(feel)} } else { "Not enough to go on" }
+    </h2>
+    if tapped.taps.is_empty() {
+      <p>"No taps came through. Once the click starts, tap the green pad or any letter key."</p>
+    } else {
+      if @reading.feel is none {
+        <p>
+          "It takes {least_matched} matched taps to find a habit. Aim for two taps to each click."
+        </p>
+      } else if @reading.matched_count() * 2 < tapped.taps.size {
+        <p>"Most of these taps were rejected, so this habit may be only chance."</p>
+      } else if @has_only_beats {
+        <p>
+          "You tapped only on the clicks. Most of a lilt is in between them, so try tapping there too."
+        </p>
+      }
+      <Readings tapped={tapped}/>
+      <TakeReport tapped={tapped} leather={@leather}/>
     }
-    <Readings tapped={tapped}/>
-    <TakeReport tapped={tapped} leather={@leather}/>
-  }
+  </div>
   if @reading.feel is none {
     <footer>
       <button on.click={recorder.close()}>"Close"</button>

@@ -1,5 +1,7 @@
 import test_tabs { BrowserTab, css, open_tab, wait }
-import ../helpers { FakeSpeaker, is_on, leans_shown, steady_times, swung_times, tap_a_take, tap_at }
+import ../helpers {
+  FakeSpeaker, is_inside, is_on, leans_shown, steady_times, swung_times, tap_a_take, tap_at,
+}
 import ../rules/takes { Pace }
 import ../sound/speaker { Speaker }
 import ./wording { early_or_late }
@@ -135,15 +137,16 @@ test "a take with no taps has no other readings" {
   expect tab.texts(css("dialog button")) == ["Close", "Tap again"]
 }
 
-// Whether each of these is wholly inside the dialog, and the dialog inside a window of this height.
-fn are_in_view(tab: BrowserTab, selector: Str, window_height: F64) -> Bool {
-  sheet = tab.bounding_box(css("dialog"))
-  boxes = tab.bounding_boxes(css("dialog :is({selector})"))
-  not boxes.is_empty()
-    and 0.0 <= sheet.y
-    and sheet.y + sheet.height <= window_height
-    and boxes.all(it => sheet.y <= it.y and it.y + it.height <= sheet.y + sheet.height)
-    and boxes.all(it => sheet.x <= it.x and it.x + it.width <= sheet.x + sheet.width)
+// Whether each of these is wholly inside the part that holds it, and that's inside the window.
+fn are_in_view(tab: BrowserTab, part: Str, selector: Str, window_height: F64) -> Bool {
+  holder = tab.bounding_box(css(part))
+  0.0 <= holder.y <= window_height - holder.height
+    and tab.bounding_boxes(css("{part} {selector}")).all(it => is_inside(it, holder))
+}
+
+// Those in the part that scrolls can be cut off by that, as well as by the dialog.
+fn are_buttons_in_view(tab: BrowserTab) -> Bool {
+  ["dialog", ".account"].all(part => are_in_view(tab, part, "button", 700.0))
 }
 
 test "on a phone, the buttons are in view under a review with a warning" {
@@ -151,7 +154,12 @@ test "on a phone, the buttons are in view under a review with a warning" {
   tab = open_tab("/")
   tab.resize(390, 700)
   tap_a_take(tab, steady_times(150, 100))
-  expect are_in_view(tab, "button", 700.0)
+  expect are_buttons_in_view(tab)
+
+  // The rest is reached by scrolling, and the buttons that end the review stay where they are.
+  tab.scroll_by(css(".account"), 0.0, 1000.0)
+  expect are_in_view(tab, ".account", ".findings", 700.0)
+  expect are_in_view(tab, "dialog", "footer button", 700.0)
 }
 
 test "however much the review has to say, its buttons are in view" {
@@ -168,13 +176,13 @@ test "however much the review has to say, its buttons are in view" {
   expect warnings(tab) == [warning]
   for shift in [Shift.unshifted, :step_before, :step_after] {
     if shift != :unshifted { tab.click(shift.label) }
-    for (width, height) in [(390, 700), (340, 700), (1280, 700)] {
-      tab.resize(width, height)
-      expect are_in_view(tab, "button", F64(height))
+    for width in [390, 340, 1280] {
+      tab.resize(width, 700)
+      expect are_buttons_in_view(tab)
     }
 
     // On its side, a phone has room only for the buttons that end the review.
     tab.resize(700, 340)
-    expect are_in_view(tab, "footer button", 340.0)
+    expect are_in_view(tab, "dialog", "footer button", 340.0)
   }
 }

@@ -1,5 +1,11 @@
-.tap-dialog { width: min(36rem, 100vw - 1rem); max-width: none; padding: clamp(0.9rem, 3vw, 1.5rem); }
-.tap-dialog.roomy { width: min(56rem, 100vw - 1rem); }
+.tap-dialog {
+  --inset: clamp(0.9rem, 3vw, 1.5rem);
+  width: min(36rem, 100vw - 1rem);
+  max-width: none;
+  padding: var(--inset);
+}
+.tap-dialog.roomy { display: flex; flex-direction: column; width: min(56rem, 100vw - 1rem); max-height: calc(100dvh - 1rem); }
+.roomy .sheet { grid-template-rows: minmax(0, 1fr) auto; gap: 0; min-height: 0; }
 
 .sheet { container-type: inline-size; display: grid; grid-template-columns: minmax(0, 1fr); gap: 0.9rem; }
 footer { display: flex; gap: 0.5rem; justify-content: end; }
