@@ -100,3 +100,23 @@ test "a note that leans into the next cell can still be clicked away" {
   click_over(tab, ".note")
   expect note_count(tab) == 0
 }
+
+// The grid is the band of color that each voice has across a bar, or across both.
+fn are_notes_on_the_grid(tab: BrowserTab) -> Bool {
+  Voice.all.all(voice => {
+    band = tab.bounding_boxes(css(".bar > .{voice.name}"))
+    tab.bounding_boxes(css(".{voice.name} .note")).all(note => {
+      row = band.filter(it => it.y <= note.y + note.height / 2.0 <= it.y + it.height)
+      [note.x, note.x + note.width].all(x => row.any(it => it.x <= x <= it.x + it.width))
+    })
+  })
+}
+
+test "on Grandfather's shoes at 250%, the last notes lie on the grid" {
+  set_time_limit(120s)
+  tab = open_tab("/")
+  tab.resize(1280, 800)
+  tab.click("Boogie")
+  tab.type("Exaggerate", "250")
+  expect are_notes_on_the_grid(tab)
+}
