@@ -1,5 +1,8 @@
-import test_tabs { BoundingBox, BrowserTab, css, wait }
-import ./rules/takes { Pace }
+import json
+import test_tabs { BoundingBox, BrowserTab, css, open_blank_tab, wait }
+import ./rules/dance { Dance }
+import ./rules/shoes { Shoes }
+import ./rules/takes { Pace, Take }
 import ./sound/speaker { Speaker }
 import ./sound/synth { Sound }
 
@@ -76,4 +79,13 @@ pub fn keep_a_take_set_right(tab: BrowserTab) {
   tab.click("Try “An easy swing”")
   tab.type("Who tapped?", "Nana")
   tab.click("Dance on these shoes")
+}
+
+pub fn open_wearing(tapped: Take, dance: Dance = Dance {}) -> BrowserTab {
+  own: List<Shoes> = [Shoes { id: "own", name: "Own", leather: :gold, tapped }]
+  tab = open_blank_tab()
+  tab.store(:local, "shoes", json.encode(own))
+  tab.store(:local, "dance", json.encode(Dance { ..dance, lead: "own" }))
+  tab.visit("/")
+  tab
 }

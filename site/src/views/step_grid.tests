@@ -1,5 +1,8 @@
 import test_tabs { BrowserTab, css, open_tab, role }
-import ../helpers { is_on }
+import ../helpers { is_on, leans_shown, open_wearing }
+import ../rules/dance { Dance }
+import ../rules/pattern { Pattern }
+import ../rules/takes { Take, Tap }
 
 with test_tabs
 
@@ -119,4 +122,21 @@ test "on Grandfather's shoes at 250%, the last notes lie on the grid" {
   tab.click("Boogie")
   tab.type("Exaggerate", "250")
   expect are_notes_on_the_grid(tab)
+}
+
+// No groove leans by more than a step, which at this tempo is 250 ms.
+test "every note lies on the grid, even a whole step before the first peg or after the last" {
+  set_time_limit(120s)
+  (lates, leans) = each(
+    ([-120, -60, 0, 0, 0, 0, 0, -60], "−250 −125 0 0 0 0 0 −125"),
+    ([60, 0, 0, 0, 0, 0, 0, 120], "+125 0 0 0 0 0 0 +250"),
+  )
+  taps = List.filled_by(32, step => Tap(step * 300 + lates[step % 8]))
+  full = Dance { pattern: Pattern { rows: List.filled(6, u16.max_value()) }, strength: 250 }
+  tab = open_wearing(Take { pace: :brisk, taps }, dance: full)
+  expect leans_shown(tab) == leans and note_count(tab) == 96
+  for width in [340, 390, 640, 700, 900, 1280, 1920] {
+    tab.resize(width, 800)
+    expect are_notes_on_the_grid(tab) and not tab.overflows_horizontally(css("html"))
+  }
 }

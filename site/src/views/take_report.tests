@@ -1,8 +1,5 @@
-import json
-import test_tabs { BrowserTab, css, open_blank_tab, open_tab, role }
-import ../helpers { FakeSpeaker, leans_shown, swung_times, tap_a_take }
-import ../rules/dance { Dance }
-import ../rules/shoes { Shoes }
+import test_tabs { BrowserTab, css, open_tab, role }
+import ../helpers { FakeSpeaker, leans_shown, open_wearing, swung_times, tap_a_take }
 import ../rules/takes { Pace, Shift, Tap }
 import ../sound/speaker { Speaker }
 
@@ -50,15 +47,6 @@ test "a clean take says that nothing was rejected" {
   tap_a_take(tab, swung_times())
   expect tab.has_text(css("dialog"), "Not a single tap was rejected.")
   expect tab.count(css("dialog .rejected")) == 0
-}
-
-fn open_wearing(tapped: Take) -> BrowserTab {
-  own: List<Shoes> = [Shoes { id: "own", name: "Own", leather: :gold, tapped }]
-  tab = open_blank_tab()
-  tab.store(:local, "shoes", json.encode(own))
-  tab.store(:local, "dance", json.encode(Dance { lead: "own" }))
-  tab.visit("/")
-  tab
 }
 
 test "however someone taps, each tap is drawn once, and each that isn't matched is listed" (
