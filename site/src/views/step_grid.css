@@ -3,35 +3,38 @@
   .listen { display: none; }
 }
 
-/* The padding is for a last note that leans a long way. */
-.bars { display: grid; grid-template-columns: 4rem 1fr 1fr; padding-inline-end: 0.5rem; }
+.bars { display: grid; grid-template-columns: 4rem 1fr 1fr; }
 
 /* The first bar has the voices' names, and the second shares them. */
 .bar {
   display: grid;
-  grid-template-columns: repeat(8, minmax(0, 1fr));
+  grid-template-columns: repeat(9, minmax(0, 1fr));
   row-gap: 2px;
   align-items: center;
   text-align: center;
 }
-.bar:first-child { grid-column: span 2; grid-template-columns: 4rem repeat(8, minmax(0, 1fr)); }
+.bar:first-child { grid-column: span 2; grid-template-columns: 4rem repeat(9, minmax(0, 1fr)); }
 
 @container (width > 38rem) {
   .bar + .bar { border-inline-start: 2px solid var(--rule); }
-  .bar + .bar .voice { display: none; }
+  .bar + .bar :is(.voice, .before), .bar:first-child .after { display: none; }
 }
 
 @container (width <= 38rem) {
   .bars { display: flex; flex-direction: column; gap: 1rem; }
-  .bar, .bar:first-child { grid-template-columns: 3.5rem repeat(8, minmax(0, 1fr)); }
+  .bar, .bar:first-child { grid-template-columns: 3.5rem repeat(10, minmax(0, 1fr)); }
 }
 
 .voice { text-align: start; font-size: 0.85rem; font-weight: 600; }
 .count { color: var(--muted-foreground); font-family: var(--font-heading); border-radius: 6px; }
 .count.beat { color: var(--foreground); font-weight: 700; }
 .count.now { background: var(--primary); color: var(--primary-foreground); }
-.lean, .unit { color: var(--muted-foreground); font-size: 0.75rem; font-weight: 400; }
+.lean, .unit { color: var(--muted-foreground); font-size: min(0.75rem, 3.2cqi); font-weight: 400; }
 .lean { font-variant-numeric: tabular-nums; }
+
+/* A note can lean by a whole step, so each row goes on for a step past its first and last pegs. */
+.margin { align-self: stretch; background: color-mix(in srgb, var(--voice) 6%, transparent); }
+.margin.after { background: color-mix(in srgb, var(--voice) 13%, transparent); }
 
 .cell {
   position: relative;

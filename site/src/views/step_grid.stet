@@ -81,16 +81,21 @@ view Bar(bar: Int) {
 
   <div class="bar" role="group" aria-label="Bar {bar + 1}">
     <span class="voice"></span>
+    <span class="margin before"></span>
     for column in @columns {
       <span class="count" class.beat={is_beat(column)} class.now={player.column == column}>
         {count_mark(column)}
       </span>
     }
+    <span class="margin after"></span>
     for voice in Voice.all {
       <span class="voice">{voice.label}</span>
+      <span class="margin before {voice.name}"></span>
       for column in @columns { <Cell voice={voice} column={column}/> }
+      <span class="margin after {voice.name}"></span>
     }
     <span class="voice unit">"Lean"</span>
+    <span class="margin before"></span>
     for column in @columns {
       <span class="lean">
         {signed(ticks_to_ms(studio.groove.lean(column), studio.dance.tempo))}

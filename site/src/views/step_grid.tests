@@ -140,3 +140,14 @@ test "every note lies on the grid, even a whole step before the first peg or aft
     expect are_notes_on_the_grid(tab) and not tab.overflows_horizontally(css("html"))
   }
 }
+
+test "on a small phone, the longest figures don't run into each other" {
+  set_time_limit(120s)
+  tab = open_tab("/")
+  tab.resize(340, 800)
+  tab.click(role(:button, "Uncle Theo"))
+  tab.type("Exaggerate", "250")
+  tab.type("Tempo", "60")
+  expect leans_shown(tab).contains("+142 +224 −142")
+  expect not tab.overflows_horizontally(css(".bar:first-child .lean", text: "+224"))
+}
