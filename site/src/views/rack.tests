@@ -1,5 +1,6 @@
 import test_tabs { BrowserTab, css, open_tab, role }
-import ../helpers { is_on, leans_shown }
+import ../helpers { is_inside, is_on, leans_shown, open_wearing, steady_times }
+import ../rules/takes { Take, Tap }
 
 with test_tabs
 
@@ -66,4 +67,13 @@ test "touching the lilt puts her back on the shoes" {
   expect tab.has_text(css(".mixer + p"), "on her own")
   tab.type("Exaggerate", "50")
   expect is_on(tab, "On the shoes") and leans_shown(tab) == "0 +40 0 +45 0 +40 0 +46"
+}
+
+test "a last footprint that leans a long way is drawn whole" {
+  set_time_limit(120s)
+  tab = open_wearing(Take { pace: :brisk, taps: steady_times(0, 190).map(time => Tap(time)) })
+  tab.resize(390, 800)
+  strip = ".pair[aria-pressed=true] .footprints"
+  expect tab.bounding_boxes(css("{strip} circle"))
+    .all(it => is_inside(it, tab.bounding_box(css(strip))))
 }
