@@ -48,8 +48,9 @@ view Pair(shoes: Shoes) {
 }
 
 // One bar, with a line where each step would be if it were stiff, and a dot where it falls.
+// There's room at each end for a dot that leans by a whole step.
 view Footprints(feel: Feel) {
-  <svg class="footprints" viewBox="-10 0 164 14" aria-hidden="true">
+  <svg class="footprints" viewBox="-24 0 188 14" aria-hidden="true">
     for place in 0..steps_per_bar {
       <path d="M{place * 20} 0 v14"/>
       <circle cx={place * 20 + feel.leans[place] * 20 / ticks_per_step} cy="7" r="3.6"/>
