@@ -133,3 +133,16 @@ test "the report follows the shoes, and forgets the delay that was tried" {
   expect tab.texts(css(".findings dd")) == ["31 of 33", "15 ms early"]
   expect tab.texts(css(".chart .name")) == ["Bar 1", "Bar 2", "Bar 3", "Bar 4", "After", "Habit"]
 }
+
+// How many pixels there are between the longest of the rows' names and the band of the habit.
+fn room_after_names(tab: BrowserTab) -> F64 {
+  ends = tab.bounding_boxes(css(".chart .name")).map(it => it.x + it.width)
+  tab.bounding_box(css(".track.habit")).x - (ends.max() else panic("the rows have names"))
+}
+
+test "the word Habit doesn't touch its band when there's no row for the count-in" {
+  set_time_limit(120s)
+  tab = open_tab("/")
+  tab.click(role(:button, "Uncle Theo"))
+  expect not tab.is_visible("Count-in") and room_after_names(tab) >= 6.0
+}
