@@ -146,3 +146,15 @@ test "the word Habit doesn't touch its band when there's no row for the count-in
   tab.click(role(:button, "Uncle Theo"))
   expect not tab.is_visible("Count-in") and room_after_names(tab) >= 6.0
 }
+
+test "whichever rows the chart has, their names stand clear of it, on a phone and a laptop" {
+  set_time_limit(120s)
+  tab = open_tab("/")
+  for name in ["Grandfather", "Aunt Rosa", "Uncle Theo"] {
+    tab.click(role(:button, name))
+    for width in [340, 1280] {
+      tab.resize(width, 800)
+      expect room_after_names(tab) >= 6.0
+    }
+  }
+}
