@@ -1,4 +1,4 @@
-.chart { display: grid; grid-template-columns: auto minmax(0, 1fr); align-items: center; padding-bottom: 1.2rem; }
+.chart { display: grid; grid-template-columns: auto minmax(0, 1fr); column-gap: 0.5rem; align-items: center; padding-bottom: 1.2rem; }
 .name { font-size: 0.8rem; white-space: nowrap; }
 span.name { color: var(--muted-foreground); }
 
