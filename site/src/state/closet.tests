@@ -113,6 +113,16 @@ test "throwing shoes out asks first, by name, and they stay in use without a yes
   expect is_on(tab, role(:button, "Nana"))
 }
 
+test "the longest name fits a phone, in the question and on the page" {
+  set_time_limit(120s)
+  tab = open_tab("/")
+  tab.resize(340, 700)
+  keep_a_take(tab, "W".repeat(24))
+  expect not tab.overflows_horizontally(css("html"))
+  tab.click("Throw these out")
+  expect not tab.overflows_horizontally(css("dialog"))
+}
+
 test "a yes throws out the pair that was named, though another tab has changed shoes since" {
   (first, second) = (open_tab("/"), open_tab("/"))
   keep_a_take(first, "Papa")
