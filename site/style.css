@@ -13,7 +13,7 @@
 html, body { background: var(--paper); }
 :root:has(:modal) { overflow: hidden; }
 p { margin: 0; }
-h2, h3 { margin: 0; font-family: var(--font-heading); }
+h2, h3 { margin: 0; font-family: var(--font-heading); overflow-wrap: anywhere; }
 
 .page { max-width: 82rem; margin-inline: auto; padding: 1rem clamp(0.6rem, 2vw, 1.5rem) 3rem; }
 
