@@ -24,6 +24,8 @@ STOMPS = {
     "bar 2, the & of 3": 3330,
 }
 
+VOICES = ["Bell", "Piano", "Bass", "Cymbal", "Brush", "Stomp"]
+
 
 class Page:
     """Each method calls the function of that name in rig.js."""
@@ -76,6 +78,33 @@ def test_the_band_is_heard_with_the_lilt(browser):
             page.wait(11_950)
             heard = page.heard()
             expect_times([time - heard[0] for time in heard], stomp_times(3))
+
+
+def test_three_voices_on_one_step_start_together(browser):
+    with open_page(browser, latency=10) as page:
+        page.press("Clear")
+        for voice in ["Bell", "Cymbal", "Stomp"]:
+            page.press(f"{voice}, bar 1, beat 1")
+        page.press("Play")
+        page.wait(2000)
+        starts = page.starts()
+        expect_times([time - starts[0] for time in starts], [0, 0, 0])
+
+
+def test_every_voice_that_has_a_note_on_a_step_is_heard(browser):
+    for seed, wobble in enumerate([0, 0, 1]):
+        draw = random.Random(seed)
+        with open_page(browser, latency=draw.choice([10, 250]), wobble=wobble) as page:
+            page.press("Clear")
+            wanted = []
+            for step, time in STOMPS.items():
+                for voice in draw.sample(VOICES, draw.randint(2, len(VOICES))):
+                    page.press(f"{voice}, {step}")
+                    wanted.append(time)
+            page.press("Play")
+            page.wait(3800)
+            starts = page.starts()
+            expect_times([time - starts[0] for time in starts], wanted)
 
 
 # The first reading's error is averaged away slowly, so it's the gaps that have to be right.
