@@ -3,7 +3,7 @@ import test_tabs { BrowserTab, css, open_blank_tab, open_tab, role }
 import ../helpers {
   FakeSpeaker, is_on, keep_a_take_set_right, leans_shown, swung_times, tap_a_take,
 }
-import ../rules/dance { Dance }
+import ../rules/dance { Dance, Tempo }
 import ../sound/speaker { Speaker }
 
 with test_tabs, Speaker = FakeSpeaker {}
@@ -105,6 +105,33 @@ test "a link that's opened in a tab of its own, which is then closed, doesn't co
   expect is_on(friend, "Boogie") and is_on(friend, role(:button, "Uncle Theo"))
 }
 
+fn open_link_at(tab: BrowserTab, tempo: Tempo) {
+  tab.visit("/#dance={Parcel { dance: Dance { tempo }, shoes: [] }.pack()}")
+}
+
+// Presses "Back to mine", and says which tempo that gives.
+fn tempo_back(tab: BrowserTab) -> Text {
+  tab.click("Back to mine")
+  tab.value("Tempo")
+}
+
+test "a link's dance that has been changed takes turns with one's own" {
+  tab = open_tab("/")
+  tab.type("Tempo", "99")
+  open_link_at(tab, 60)
+  tab.type("Tempo", "70")
+  expect List.filled_by(3, _ => tempo_back(tab)) == ["99", "70", "99"]
+}
+
+test "a link's dance that has been changed is set aside for the next link too" {
+  tab = open_tab("/")
+  tab.type("Tempo", "99")
+  open_link_at(tab, 60)
+  tab.type("Tempo", "70")
+  open_link_at(tab, 180)
+  expect List.filled_by(3, _ => tempo_back(tab)) == ["70", "99", "70"]
+}
+
 type Move = write | open_slow | open_fast | share_own | open_own | reload | go_back
 
 // Each dance is known by its tempo. Longer runs are in shelf.tests, where they cost less.
@@ -122,10 +149,8 @@ test "whatever links are opened, every dance that someone wrote can be had back"
         tab.type("Tempo", "{100 + i}")
         written.add("{100 + i}")
       }
-      :open_slow | :open_fast => {
-        dance = Dance { tempo: if move == :open_slow { 60 } else { 180 } }
-        tab.visit("/#dance={Parcel { dance, shoes: [] }.pack()}")
-      }
+      :open_slow => open_link_at(tab, 60)
+      :open_fast => open_link_at(tab, 180)
       :share_own => own_link = share(tab)
       :open_own => tab.visit(own_link)
       :reload => tab.reload()
@@ -133,10 +158,11 @@ test "whatever links are opened, every dance that someone wrote can be had back"
     }
   }
 
+  // The dance that's showing doesn't count until it has been left and has come back.
   tab.reload()
   for _ in 0..=moves.size {
-    _ = written.swap_remove(tab.value("Tempo"))
     if tab.is_visible(role(:button, "Back to mine")) { tab.click("Back to mine") }
+    _ = written.swap_remove(tab.value("Tempo"))
   }
 
   expect written.is_empty()
