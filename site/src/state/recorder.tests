@@ -114,6 +114,26 @@ test "taps past the end are set aside, and don't press anything" {
   expect findings(tab) == ["32 of 37", "30 ms late"]
 }
 
+test "someone who taps on for nearly two bars is shown each of those taps" {
+  tab = open_tab("/")
+  tap_a_take(tab, List.filled_by(47, step => step * 300 + 30 + step % 2 * 75))
+  expect findings(tab) == ["32 of 47", "30 ms late"]
+  rejected = tab.texts(css("dialog .rejected li"))
+  expect rejected.size == 15 and rejected.all(it => it.ends_with(": past the end"))
+  expect [4, 5].map(bar => tab.count(css("dialog [data-bar='{bar}'] .cross"))) == [8, 7]
+}
+
+test "at every speed, taps are shown from a step before the count-in to two bars after the end" {
+  speed = Pace.all[each(0..4)]
+  (first, last) = (-9 * speed.step_ms, 48 * speed.step_ms)
+  beats = List.filled_by(24, beat => 2 * beat * speed.step_ms)
+  tab = open_tab("/")
+  tap_a_take(tab, [first - 5, first + 5] + beats + [last - 5, last + 5], pace: speed)
+  expect findings(tab) == ["16 of 26", "None"]
+  expect tab.count(css("dialog .rejected li")) == 10
+    and tab.count(css("dialog .track .cross")) == 10
+}
+
 // The review's buttons, Discard among them, are drawn where the pad was.
 test "two slow beats too many still land on the pad" {
   tab = open_tab("/")
