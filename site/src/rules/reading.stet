@@ -9,7 +9,7 @@ import ./habit_rules {
 import ./matching { Verdict, match_taps }
 import ./pulse { has_room_for, pulse_absorbs_a_delay, pulse_of, steadied }
 import ./takes { Pace, Take, is_delayed }
-import ./verdict_rules { has_nearest_steps, has_no_shared_step, has_true_reasons }
+import ./verdict_rules { has_nearest_steps, has_no_shared_step, has_true_reasons, step_near }
 
 // Fewer matched taps than this are too little to go on.
 pub const least_matched = 8
@@ -23,6 +23,10 @@ pub fn Reading.matched_count(self) -> Int { @verdicts.count(it => it.is_matched(
 pub fn read_take(tapped: Take) -> Reading {
   claim result.verdicts.size == tapped.taps.size
   claim has_nearest_steps(result.verdicts, by_own_pulse(tapped), tapped.pace)
+  claim every i, verdict in result.verdicts {
+    verdict.step == step_near(tapped.taps[i] - pulse_of(tapped), tapped.pace)
+  }
+
   claim has_no_shared_step(result.verdicts)
   claim has_true_reasons(result.verdicts, by_own_pulse(tapped), tapped.pace)
   claim (result.feel is none) == (result.verdicts.count(it => it.rejection is none) < 8)
@@ -64,6 +68,15 @@ pub proof fn a_shift_moves_every_tap_one_step(tapped: Take) {
     every i, verdict in first.verdicts {
       before.verdicts[i].step == verdict.step - 1 and after.verdicts[i].step == verdict.step + 1
     }
+  }
+
+  pulse = pulse_of(tapped.with_shift(:unshifted))
+  prove pulse_of(tapped.with_shift(:step_before)) == pulse + tapped.pace.step_ms
+  prove pulse_of(tapped.with_shift(:step_after)) == pulse - tapped.pace.step_ms
+  prove every tap in tapped.taps {
+    step = step_near(tap - pulse, tapped.pace)
+    step_near(tap - (pulse + tapped.pace.step_ms), tapped.pace) == step - 1
+      and step_near(tap - (pulse - tapped.pace.step_ms), tapped.pace) == step + 1
   }
 }
 
