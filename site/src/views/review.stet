@@ -58,7 +58,6 @@ pub view Review(tapped: Take) {
 view Readings(tapped: Take) {
   live suggested = if tapped.shift == :unshifted { better_shift(tapped) } else { none }
 
-  if @suggested is some(shift) { <StepOut offered={tapped.with_shift(shift)}/> }
   <div class="readings">
     <p id="readings-hint">"Not how it felt? Try giving every tap to the step before or after."</p>
     <div class="segmented" role="group" aria-labelledby="readings-hint">
@@ -69,6 +68,7 @@ view Readings(tapped: Take) {
       }
     </div>
   </div>
+  if @suggested is some(shift) { <StepOut offered={tapped.with_shift(shift)}/> }
 }
 
 view StepOut(offered: Take) {

@@ -186,3 +186,16 @@ test "however much the review has to say, its buttons are in view" {
     expect are_in_view(tab, "dialog", "footer button", 340.0)
   }
 }
+
+test "pressing the offer twice doesn't land on another button" {
+  set_time_limit(120s)
+  tab = open_tab("/")
+  tap_a_take(tab, steady_times(150, 100))
+  for (width, height) in [(390, 700), (1280, 800)] {
+    tab.resize(width, height)
+    offer = tab.bounding_box("Try “An easy swing”")
+    tab.click("Try “An easy swing”")
+    expect not tab.bounding_boxes(css("dialog button")).any(it => it.overlaps(offer))
+    tab.click("First guess")
+  }
+}

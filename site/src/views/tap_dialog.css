@@ -4,7 +4,16 @@
   max-width: none;
   padding: var(--inset);
 }
-.tap-dialog.roomy { display: flex; flex-direction: column; width: min(56rem, 100vw - 1rem); max-height: calc(100dvh - 1rem); }
+
+/* The review's top stays put, so the choice of readings doesn't move when its height changes. */
+.tap-dialog.roomy {
+  --top: max(0.5rem, min(25dvh - 6rem, 10vw - 2rem));
+  display: flex;
+  flex-direction: column;
+  width: min(56rem, 100vw - 1rem);
+  max-height: calc(100dvh - var(--top) - 0.5rem);
+  margin-top: var(--top);
+}
 .roomy .sheet { grid-template-rows: minmax(0, 1fr) auto; gap: 0; min-height: 0; }
 
 .sheet { container-type: inline-size; display: grid; grid-template-columns: minmax(0, 1fr); gap: 0.9rem; }
