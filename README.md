@@ -50,7 +50,7 @@ The taps alone can't settle this, so the person does.
 
 ## The rules that it keeps
 
-The proofs are about calls that return, so they don't rule out a panic.
+The proofs are about calls that return, so they don't rule out a panic. All that's proved of a take holds in each of its three readings.
 
 **Each tap is matched to at most one step, and rejected taps are shown.**
 - Proved: every tap gets exactly one verdict, no two taps are matched to the same step, and a matched tap is within half a step of its step by the take's own pulse. A tap is rejected only for one of the reasons above, and the reason that's given is true of it. None of them is true of a matched tap.
@@ -59,16 +59,21 @@ The proofs are about calls that return, so they don't rule out a panic.
 - Only tested: that the pulse is found where the taps really are, that a tap is taken down at the time that it was made even if the page is busy, and that the chart and the list draw what they're given.
 
 **Adding the same small delay to every tap leaves the feel unchanged.** You can try this with the slider "Delay every tap".
-- Proved: the feel and every verdict stay exactly the same, and the steady delay moves by just that much. "Small" means that the take's pulse stays between 3/8 of a step early and 5/8 late, which at the Easy speed is 140 ms early to 234 ms late. The pulse lies between the beats and the "&"s, so a swing uses up some of that room. There has to be a limit, since a tap that's a whole step late is on time for the next step. Past it, the taps are read as belonging one step over.
+- Proved: the feel and every verdict stay exactly the same, and the steady delay moves by just that much. "Small" means that the first reading's pulse stays between 3/8 of a step early and 5/8 late, which at the Easy speed is 140 ms early to 234 ms late. The pulse lies between the beats and the "&"s, so a swing uses up some of that room. There has to be a limit, since a tap that's a whole step late is on time for the next step. Past it, the first reading puts the taps one step over, and so the other two move with it.
 - Only tested: that a take which is on the click, with a swing of up to 45% of a step, has room for any delay from 50 ms early to 80 ms late, even with a few gaps and stray taps. Also the table of the first reading's limits, and that a slow speaker isn't blamed on the person.
+
+**The person can set right a take that's a step out, and shoes always give the feel that was showing when they were kept.**
+- Proved: the other two readings give every tap to just the step before its first one, or the step after. One of them is suggested exactly when it would match more taps than the first. It's the one that matches most, and on a tie the step before.
+- Proved: the feel that shoes lend is that of the reading which they hold.
+- Only tested: that the review shows the reading that was chosen and the suggestion, and that the shoes hold that reading when they're kept, saved or sent.
 
 **Applying a feel never reorders notes or changes the bar's length.**
 - Proved, for any feel, blend and exaggeration: each step comes at least 15% of a step after the one before, across bar lines too, and exactly one bar before the same step of the next bar. If the feel is changed in the middle of a bar, the steps still keep that order and never drift more than a step from the beat, and from the third step on they're exactly where the new feel puts them. A note that leans early on beat 1 does sound just ahead of its bar line.
 - Proved: the shoes that are used are the ones that the dance names, with Grandfather standing in for a lead that has gone. Choosing another pair neither starts a blend nor ends one. The feel that's lent is the lead's, or with a partner, the weighted average of the two. An exaggeration scales every lean alike. It's held below what was asked for only if steps would crowd each other or lean by more than a whole step.
 - Proved: the sound that's mixed for the WAV is eight bars long, and each of its 64 steps is given the nearest sample to where the feel puts it, in order.
-- Only tested: that the player and the WAV are handed the feel that was chosen, that sounds are mixed in at those samples without clipping, that the file holds them, and that the speaker plays each step at its time. A note that can't be played on time and in its turn is left out. If the device's latency jumps, a note that it already has is heard that much out of place. After a stall of over five seconds, the band goes on from where it was.
+- Only tested: that the player and the WAV are handed the feel that was chosen, that sounds are mixed in at those samples without clipping, that the file holds them, and that the speaker plays every voice of each step at its time. A note that can't be played on time and in its turn is left out. If the device's latency jumps, a note that it already has is heard that much out of place. After a stall of over five seconds, the band goes on from where it was.
 
-It's also proved that adding or removing a note changes no other note, and that opening a link or going back sets aside the dance that was showing and drops none that's waiting. That leaves out the dance that the page starts with, and one that's still just as the last link had it. Recording, saving, the rest of links, the synthesizer and all that's drawn are only tested.
+It's also proved that adding or removing a note changes no other note, and that opening a link or going back sets aside the dance that was showing and drops none that's waiting. That leaves out the dance that the page starts with, and one that's still just as the last link had it. That the page hands those rules the dance that's showing is only tested. The function that takes shoes off the rack is proved to be called only after a yes, and that the question names that pair is only tested. Recording, saving, the rest of links, the synthesizer and all that's drawn are only tested.
 
 Most tests of timing use a fake speaker. test/timing.py runs the built page in Chromium, with the real Web Audio code, and finds when each sound begins in what that renders. Its clock and its audio device are simulated, so it says nothing about a device that misreports its own latency. Nobody has yet judged the band by ear.
 
