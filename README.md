@@ -10,6 +10,7 @@ It's written in Stet, whose pages are experimental. It has only been tried in Ch
 2. Press **Tap your own**. After a bar of count-in, tap on each click and once in between, for four bars. The page shows which taps it matched and which it rejected, your steady delay, and the habit that's left. If that isn't how it felt, try **Step before** or **Step after**. Name the shoes and dance on them.
 3. **Blend** two people's feels, **Exaggerate** one, or write new steps in the grid while it plays.
 4. **Share** gives a link that holds the dance and its shoes, or eight bars of what's playing as a WAV that loops. Opening someone's link sets your own dance aside, and **Back to mine** brings it back, even on a later visit. If you've changed theirs by then, the two change places.
+5. **Open a MIDI file** to hear your own song on the shoes, and **Save with the lilt** to take it away.
 
 The browser keeps your shoes and your dance, and nothing is sent anywhere. A browser that's killed can lose its last minute of saves. **Throw these out** asks first, naming the pair, and they can then be put back for ten seconds. Escape or a reload drops a take that hasn't been kept, without asking. A preset or Clear can be undone until a reload.
 
@@ -47,6 +48,31 @@ The taps alone can't settle this, so the person does.
 - A chosen reading follows all the rules above, with the taps still timed from the click that was played. "Delay every tap" has the same range in all three, and stays where it was put.
 - If another reading would match more taps, then while the first is showing, the review says that the taps may be a step out, and offers that reading by its name. One with too few matched taps to have a name is offered as "Step before" or "Step after". If both would match more, it offers the one that matches most, and on a tie the step before. It never switches by itself.
 - The shoes keep the reading that was showing. Each new take starts on its first reading, and so do saves and links from before there was a choice.
+
+## Lending the shoes to a song
+
+**Opening.** The page takes a standard MIDI file of format 0 or 1, timed in ticks to a quarter note, of up to 1,000,000 bytes and 2,000 bars. It needs a note, and any time signature must be 4/4 or 2/2. Anything else is refused with its reason, and changes nothing.
+- Bars run from the start to the longest track's end, rounded up. A song that ends at tick 0 has one bar.
+- A file is damaged if it's cut off, if it hasn't as many tracks as it says, if a track doesn't finish with its end, or if it has an event that can't be read, such as a tempo of 0. Chunks of unknown kinds, padding at the end, and running status that carries on past a meta or system-exclusive event aren't damage.
+- A note's end belongs to the oldest note that's sounding on that key and channel in its track. A note with no end lasts until its track's.
+
+**Where things go.** The feel is the band's, with its blend, exaggeration and easing off. A step is half a quarter note.
+- Bar lines stay put, so beat 1's lean is first taken off every step's lean.
+- An event on a step moves by that step's lean, and one between two steps keeps its share of the way.
+- Every event moves so but a change of tempo. A track's end stays last, so it waits for a change of tempo that it would have passed.
+
+**Seeing.** The song takes the grid's place, and its bars are shown in pairs: 1 and 2, then 3 and 4. Her steps can't be changed meanwhile, even by the keys for undo and redo.
+
+**Hearing.** The song goes round and round at its own tempos, which are 120 until it gives one. Of two tempos on one tick, the later in the file counts.
+- Notes have their own pitch, loudness and length, in one piano-like voice that dies away in four seconds. On channel 10, notes 35 and 36 are Stomp, 37 to 40 Brush, and the rest Cymbal. Pedals, bends and other controls are moved and saved, but not heard.
+- A change of feel is heard from the next step on.
+- Notes that are too dense to play on time are left out of the sound, and never out of the saved file.
+
+**Saving.** "tune.mid" is saved as "tune-lilt.mid", and only its times change. Every save starts from the file as it was opened.
+- It has eight times the ticks to a quarter note, or the same number if that would pass 32,767. Times round to the nearest tick, and a half goes up. A track's events that share a tick keep their old order.
+- A name keeps an ending of .mid, .midi or .kar, and any other name gets "-lilt.mid" added.
+
+Opening or closing a song stops the band. A reload closes the song, and so does opening a link, unless the link is damaged. It's never stored or sent, and links and the WAV still hold her steps.
 
 ## The rules that it keeps
 
