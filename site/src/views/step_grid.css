@@ -32,9 +32,15 @@
 .lean, .unit { color: var(--muted-foreground); font-size: min(0.75rem, 3.2cqi); font-weight: 400; }
 .lean { font-variant-numeric: tabular-nums; }
 
-/* A note can lean by a whole step, so each row goes on for a step past its first and last pegs. */
-.margin { align-self: stretch; background: color-mix(in srgb, var(--voice) 6%, transparent); }
-.margin.after { background: color-mix(in srgb, var(--voice) 13%, transparent); }
+/* A note can lean by a whole step, so each row goes on for a step past its first and last pegs.
+   There it's only a thread that fades away, since anything filled would look like a cell. */
+.margin {
+  --away: left;
+  align-self: stretch;
+  background: linear-gradient(to var(--away), color-mix(in srgb, var(--voice) 35%, transparent), transparent)
+    center / 100% 1px no-repeat;
+}
+.margin.after { --away: right; }
 
 .cell {
   position: relative;
