@@ -1,0 +1,91 @@
+// MIDI files for the tests. They're put together byte by byte, with none of the page's own code.
+
+// An event's tick, and its bytes.
+pub type Timed = (Int, List<u8>)
+
+pub fn chunk(kind: Str, body: [u8]) -> List<u8> {
+  var bytes = List<u8>()
+  bytes.extend(kind)
+  bytes.put_be32(u32(body.size))
+  bytes.extend(body)
+  bytes
+}
+
+pub fn track_chunk(events: [Timed], end: Int) -> List<u8> {
+  var body = List<u8>(), last = 0, all = events.sorted_by(event => event.0)
+  all.push((end, [0xff, 0x2f, 0]))
+  for (tick, bytes) in all {
+    for shift in [21, 14, 7] {
+      if (tick - last) >> shift > 0 { body.push(u8(128 + ((tick - last) >> shift) % 128)) }
+    }
+
+    body.push(u8((tick - last) % 128))
+    body.extend(bytes)
+    last = tick
+  }
+
+  chunk("MTrk", body)
+}
+
+pub fn midi_file(tracks: [List<u8>], format: u16 = 1, division: Int = 120) -> List<u8> {
+  var header = List<u8>()
+  for field in [format, u16(tracks.size), u16(division)] { header.put_be16(field) }
+  var file = chunk("MThd", header)
+  for track in tracks { file.extend(track) }
+  file
+}
+
+pub fn one_track(events: [Timed], end: Int = 480, division: Int = 120) -> List<u8> {
+  midi_file([track_chunk(events, end)], format: 0, division: division)
+}
+
+pub fn notes_at(starts: [Int], length: Int = 30, pitch: u8 = 60, channel: u8 = 1) -> List<Timed> {
+  var events = List<Timed>()
+  for start in starts {
+    events.push((start, [0x8f + channel, pitch, 100]))
+    events.push((start + length, [0x7f + channel, pitch, 64]))
+  }
+
+  events
+}
+
+pub fn tempo_at(tick: Int, microseconds: Int) -> Timed {
+  (tick, [0xff, 0x51, 3, u8(microseconds >> 16), u8.wrap(microseconds >> 8), u8.wrap(microseconds)])
+}
+
+pub fn meter_at(tick: Int, beats: u8, power: u8) -> Timed {
+  (tick, [0xff, 0x58, 4, beats, power, 24, 8])
+}
+
+pub fn five_notes() -> List<u8> { one_track(notes_at([0, 30, 60, 90, 120])) }
+
+// The tempo halves at tick 60, where there's a pedal and a lyric.
+pub fn slowing_triplet() -> List<u8> {
+  others: List<Timed> = [(60, [0xb0, 64, 127]), (60, [0xff, 5, 2, 'l', 'a'])]
+  midi_file([
+    track_chunk([tempo_at(0, 500_000), tempo_at(60, 1_000_000)], 480),
+    track_chunk(notes_at([0, 40, 80], length: 40) + others, 480),
+  ])
+}
+
+// It uses running status, and ends its notes by a velocity of 0.
+pub fn finely_timed() -> List<u8> {
+  var events: List<Timed> = [
+    (0, [0xf0, 5, 0x7e, 0x7f, 9, 1, 0xf7]), (0, [0xff, 0x60, 3, 1, 0x90, 0xff]),
+    (2, [0x90, 60, 90]), (2400, [61, 90]), (4800, [62, 90]), (4802, [64, 90]), (4803, [63, 90]),
+  ]
+
+  for pitch in 60..65 { events.push((9600, [u8(pitch), 0])) }
+  one_track(events, end: 38_400, division: 9600)
+}
+
+// A song with one note, and a text that's long enough to make the file this size.
+pub fn file_of_size(size: Int) -> List<u8> {
+  length = size - 41
+  var text: List<u8> = [0xff, 1]
+  text.extend([u8(128 + (length >> 14)), u8(128 + (length >> 7) % 128), u8(length % 128)])
+  text.grow_by(length, 'a')
+  file = one_track(notes_at([0]) + [(0, text)])
+  expect file.size == size
+  file
+}
