@@ -89,3 +89,33 @@ pub fn file_of_size(size: Int) -> List<u8> {
   expect file.size == size
   file
 }
+
+pub type Gap = Int where 0 <= it <= 130
+pub type Kind = start | silent_start | end | pedal | program | bend | tempo | lyric | exclusive
+
+// A generated event, which comes `gap` ticks after the last.
+pub data Jotting { gap: Gap, kind: Kind, value: u8 }
+
+// It begins with a note, so that it can be opened.
+pub fn jotted_track(jottings: [Jotting]) -> List<u8> {
+  var events: List<Timed> = [(0, [0x90, 60, 100])], tick = 0
+  for jotting in jottings {
+    tick += jotting.gap
+    (value, channel) = (jotting.value % 128, jotting.value / 128 * 9)
+    bytes: List<u8> = match jotting.kind {
+      :start => [0x90 + channel, value, 80]
+      :silent_start => [0x90 + channel, value, 0]
+      :end => [0x80 + channel, value, 64]
+      :pedal => [0xb0 + channel, 64, value]
+      :program => [0xc0 + channel, value]
+      :bend => [0xe0 + channel, value, 64]
+      :tempo => tempo_at(tick, 300_000 + Int(value) * 5000).1
+      :lyric => [0xff, 5, 1, jotting.value]
+      :exclusive => [0xf7, 2, value, 0xf7]
+    }
+
+    events.push((tick, bytes))
+  }
+
+  track_chunk(events, tick)
+}
