@@ -5,10 +5,12 @@ import widgets/tooltips { Tooltips }
 import ./sound/speaker { Speaker }
 import ./sound/web_audio { WebAudio }
 import ./state/closet
+import ./state/stand
 import ./views/keys { KeysButton }
 import ./views/origin { Origin }
 import ./views/rack { Rack }
 import ./views/share { BackToMine, Share }
+import ./views/song_panel { SongPanel }
 import ./views/stage { Stage }
 import ./views/step_grid { StepGrid }
 import ./views/tap_dialog { TapDialog }
@@ -36,7 +38,7 @@ view Page() {
       <Stage/>
       <div class="bench">
         <Rack/>
-        <StepGrid/>
+        if stand.song is some(song) { <SongPanel song={song}/> } else { <StepGrid/> }
         <Origin/>
       </div>
     </main>

@@ -2,7 +2,7 @@ import json
 import test_tabs { BoundingBox, BrowserTab, css, open_blank_tab, wait }
 import ./rules/dance { Dance }
 import ./rules/shoes { Shoes }
-import ./rules/takes { Pace, Take }
+import ./rules/takes { Pace, Take, Tap }
 import ./sound/speaker { Speaker }
 import ./sound/synth { Sound }
 
@@ -88,4 +88,13 @@ pub fn open_wearing(tapped: Take, dance: Dance = Dance {}) -> BrowserTab {
   tab.store(:local, "dance", json.encode(Dance { ..dance, lead: "own" }))
   tab.visit("/")
   tab
+}
+
+pub fn open_on_swing() -> BrowserTab {
+  open_wearing(Take { pace: :brisk, taps: swung_times().map(time => Tap(time)) })
+}
+
+pub fn open_song(tab: BrowserTab, file: [u8], name: Str = "tune.mid") {
+  tab.add_file(name, "audio/midi", file)
+  tab.type(css("input[type=file]"), name)
 }

@@ -1,3 +1,7 @@
+h2 { outline: none; }
+footer { display: flex; flex-wrap: wrap; gap: 0.5rem 1rem; align-items: center; }
+footer .hint { flex: 1 1 18rem; }
+
 .tools { display: flex; gap: 2px; }
 @media (width >= 56rem) {
   .listen { display: none; }

@@ -7,6 +7,7 @@ import ../rules/pattern { Column, Voice, bars_per_pattern, pattern_steps, silenc
 import ../rules/presets { Preset }
 import ../state/player
 import ../state/studio
+import ./song_panel { OpenButton }
 import ./wording { signed }
 
 // The one cell that the Tab key stops at. The arrow keys move it.
@@ -15,19 +16,22 @@ var cursor: (Voice, Column) = (:bell, 0)
 pub view StepGrid() {
   <section class="panel" aria-labelledby="steps-title">
     <header>
-      <h2 id="steps-title">"Write her steps"</h2>
+      <h2 id="steps-title" tabindex="-1">"Write her steps"</h2>
       <Tools/>
     </header>
     <div class="bars" on.keydown={move_cursor(event)}>
       for bar in 0..bars_per_pattern { <Bar bar={bar}/> }
     </div>
-    <p class="hint">
-      if studio.dance.pattern == silence {
-        "She has no steps yet. Click a peg to put a note on it."
-      } else {
-        "Click a peg to add or remove a note. The figures say how many milliseconds each step leans."
-      }
-    </p>
+    <footer>
+      <p class="hint">
+        if studio.dance.pattern == silence {
+          "She has no steps yet. Click a peg to put a note on it."
+        } else {
+          "Click a peg to add or remove a note. The figures say how many milliseconds each step leans."
+        }
+      </p>
+      <OpenButton label="Open a MIDI file"/>
+    </footer>
   </section>
 }
 

@@ -1,0 +1,46 @@
+// The song that's open, which takes the grid's place.
+import icons { Icon }
+import uploads { FileButton }
+import ../song/song { Song }
+import ../state/stand
+
+pub view SongPanel(song: Frozen<Song>) {
+  <section class="panel" aria-labelledby="song-title">
+    <header>
+      <hgroup>
+        <h2 id="song-title" tabindex="-1" autofocus>{song.name}</h2>
+        <p class="hint extent">
+          "{song.bars.with_noun("bar", "bars")}, {song.notes.size.with_noun("note", "notes")}"
+        </p>
+      </hgroup>
+      <div class="tools">
+        <button class="primary small" on.click={stand.save()}>
+          <Icon name={icons.download}/>"Save with the lilt"
+        </button>
+        <OpenButton label="Open another"/>
+      </div>
+      <button
+        class="ghost icon small close"
+        aria-label="Close the song"
+        data-tip="Close the song, and go back to her steps"
+        on.click={
+          stand.close()
+          Window.focus("steps-title")
+        }
+      >
+        <Icon name={icons.x}/>
+      </button>
+    </header>
+  </section>
+}
+
+pub view OpenButton(label: Str) {
+  <FileButton
+    class="small"
+    accept=".mid,.midi,.kar,audio/midi"
+    multiple={false}
+    on.files={for file in value { stand.open(file) }}
+  >
+    <Icon name={icons.file_music}/>{label}
+  </FileButton>
+}
