@@ -98,3 +98,13 @@ pub fn open_song(tab: BrowserTab, file: [u8], name: Str = "tune.mid") {
   tab.add_file(name, "audio/midi", file)
   tab.type(css("input[type=file]"), name)
 }
+
+// Copies the link, and returns it as an address on this site.
+pub fn share(tab: BrowserTab) -> Text {
+  tab.click("Share")
+  tab.click("Copy")
+  link = tab.copied() else panic("nothing was copied")
+  expect link == tab.value("Link")
+  tab.click("Done")
+  "/#{link.cut('#').1 else panic("the link has no dance")}"
+}

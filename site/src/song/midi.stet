@@ -23,7 +23,11 @@ pub const time_signature: u8 = 0x58
 pub data Event { tick: Size, message: Message }
 
 // `preamble` is any chunks of unknown kinds that come just before the track.
-pub type Track { pub readonly events: List<Event>, pub readonly end: Size, pub readonly preamble: List<u8> }
+pub type Track {
+  pub readonly events: List<Event>,
+  pub readonly end: Size,
+  pub readonly preamble: List<u8>,
+}
   // A track's events are in order of time, and its end is last.
   claim is_in_order(@events)
   claim every event in @events { event.tick <= @end }

@@ -28,6 +28,7 @@ pub fn Refusal.reason(self) -> Text {
     :wrong_meter(beats, note, bar) =>
       "It turns to {beats}/{note} in bar {bar.with_commas()}, and the shoes only fit 4/4 and 2/2."
     :no_notes => "It has no notes."
-    :too_long(bars) => "It has {bars.with_commas()} bars, and the most is {most_bars.with_commas()}."
+    :too_long(bars) =>
+      "It has {bars.with_commas()} bars, and the most is {most_bars.with_commas()}."
   }
 }

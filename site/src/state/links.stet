@@ -6,6 +6,7 @@ import widgets/toasts
 import ../rules/parcel { Parcel, unpack }
 import ../rules/shelf { Shelf }
 import ./closet
+import ./stand
 import ./studio
 
 const prefix = "dance="
@@ -34,6 +35,7 @@ task open_links {
 }
 
 fn receive(parcel: Parcel) {
+  stand.close()
   current = copy studio.dance
   @shelf.change(it => it.make_way(current, parcel.dance))
   for shoes in parcel.shoes { closet.add(shoes) }

@@ -1,22 +1,12 @@
 import codec
 import test_tabs { BrowserTab, css, open_blank_tab, open_tab, role }
 import ../helpers {
-  FakeSpeaker, is_on, keep_a_take_set_right, leans_shown, swung_times, tap_a_take,
+  FakeSpeaker, is_on, keep_a_take_set_right, leans_shown, share, swung_times, tap_a_take,
 }
 import ../rules/dance { Dance, Tempo }
 import ../sound/speaker { Speaker }
 
 with test_tabs, Speaker = FakeSpeaker {}
-
-// Copies the link, and returns it as an address on this site.
-fn share(tab: BrowserTab) -> Text {
-  tab.click("Share")
-  tab.click("Copy")
-  link = tab.copied() else panic("nothing was copied")
-  expect link == tab.value("Link")
-  tab.click("Done")
-  "/#{link.cut('#').1 else panic("the link has no dance")}"
-}
 
 test "a friend who opens the link gets the steps, the blend and the shoes" {
   tab = open_tab("/")

@@ -1,6 +1,7 @@
 import test_tabs { BrowserTab, css, open_tab, role, wait }
 import ../helpers {
-  FakeSpeaker, is_on, leans_shown, open_on_swing, open_song, open_wearing, steady_times, tap_a_take,
+  FakeSpeaker, is_on, leans_shown, open_on_swing, open_song, open_wearing, share, steady_times,
+  tap_a_take,
 }
 import ../rules/takes { Take, Tap }
 import ../song/samples {
@@ -115,4 +116,53 @@ test "opening or closing a song stops the band, and the same file can be opened 
     tab.click("Close the song")
     expect tab.is_visible("Play") and song_shown(tab) == "" and tab.is_focused(css("#steps-title"))
   }
+}
+
+test "her steps are untouched by a song, which is never stored or sent" {
+  tab = open_on_swing()
+  tab.click("Boogie")
+  tab.type("Tempo", "99")
+  open_song(tab, five_notes())
+  keep_skip(tab)
+  (link, stored) = (share(tab), tab.stored(:local, "dance"))
+  if each(true, false) { tab.click("Close the song") } else { tab.reload() }
+  expect (link, stored) == (share(tab), tab.stored(:local, "dance"))
+  for it in [tab, open_tab(link, browser: "friend")] {
+    expect song_shown(it) == "" and is_on(it, "Boogie") and is_on(it, role(:button, "Skip"))
+    expect it.value("Tempo") == "99" and not it.is_disabled("Tempo")
+  }
+}
+
+test "opening a link closes the song and stops the band, unless the link is damaged" {
+  tab = open_tab("/")
+  link = share(tab)
+  open_song(tab, five_notes())
+  tab.click("Play")
+  tab.visit("/#dance=eyJkYW5j")
+  expect song_shown(tab) == "tune.mid: 1 bar, 5 notes" and tab.is_visible("Stop")
+  tab.visit(link)
+  expect song_shown(tab) == "" and tab.is_visible("Play")
+}
+
+test "the keys for undo and redo don't reach her steps behind a song" {
+  tab = open_tab("/")
+  for label in ["Boogie", "March", "Undo"] { tab.click(label) }
+  open_song(tab, five_notes())
+  tab.press(each("ctrl+z", "ctrl+shift+z"))
+  tab.click("Close the song")
+  expect is_on(tab, "Boogie") and not tab.is_disabled("Undo") and not tab.is_disabled("Redo")
+}
+
+test "the WAV still holds her steps, and Share says so" {
+  set_time_limit(120s)
+  tab = open_tab("/")
+  for is_open in [false, true] {
+    if is_open { open_song(tab, five_notes()) }
+    tab.click("Share")
+    expect tab.has_text(css("dialog"), "hold her steps, and nothing of your song") == is_open
+    tab.click("Save eight bars as a WAV")
+    tab.click("Done")
+  }
+
+  expect tab.downloads()[1] == tab.downloads()[0]
 }

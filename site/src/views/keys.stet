@@ -4,6 +4,7 @@ import widgets/dialog { Dialog }
 import widgets/shortcuts { Command }
 import ../state/player
 import ../state/recorder
+import ../state/stand
 import ../state/studio
 
 type Action = play | ride | tap | undo | redo | help
@@ -29,8 +30,9 @@ pub fn press(event: KeyEvent) {
     :play => player.toggle()
     :ride => studio.set_riding(not studio.is_riding)
     :tap => recorder.open()
-    :undo => studio.undo_edit()
-    :redo => studio.redo_edit()
+    // Nobody would see her steps change while a song is in their place.
+    :undo => if stand.song is none { studio.undo_edit() }
+    :redo => if stand.song is none { studio.redo_edit() }
     :help => @is_showing = true
   }
 }

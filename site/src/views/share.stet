@@ -4,6 +4,7 @@ import widgets/dialog { Dialog }
 import widgets/toasts
 import ../sound/mixdown { mix_down, wav_file }
 import ../state/links
+import ../state/stand
 import ../state/studio
 
 pub view BackToMine() {
@@ -25,6 +26,11 @@ pub view Share() {
         <p>
           "The link holds the steps, and the names and taps of the shoes that they’re danced on."
         </p>
+        if stand.song is not none {
+          <p class="alert">
+            "The link and the WAV hold her steps, and nothing of your song. To keep that, use “Save with the lilt”."
+          </p>
+        }
         <div class="link-row">
           <input aria-label="Link" readonly value={link}/>
           <button class="primary" autofocus on.click={await copy_link(link)}>"Copy"</button>
