@@ -9,6 +9,7 @@ pub type Sound =
   | bell(Pitch)
   | piano(Pitch, Pitch, Pitch)
   | bass(Pitch)
+  | key(pitch: u8)
   | cymbal
   | brush
   | stomp
@@ -40,6 +41,16 @@ const piano_partials = [
   Partial { ratio: 5.03, gain: 0.008, fade: 0.03 },
 ]
 
+// A song's piano rings on for as long as its key is held.
+const key_partials = [
+  Partial { ratio: 1.0, gain: 0.22, fade: 0.95 },
+  Partial { ratio: 2.001, gain: 0.12, fade: 0.6 },
+  Partial { ratio: 3.004, gain: 0.06, fade: 0.4 },
+  Partial { ratio: 4.01, gain: 0.04, fade: 0.25 },
+  Partial { ratio: 5.02, gain: 0.025, fade: 0.15 },
+  Partial { ratio: 7.05, gain: 0.015, fade: 0.06 },
+]
+
 // The upper partials are strong, so that a phone's speaker can carry the bass line.
 const bass_partials = [
   Partial { ratio: 1.0, gain: 0.24, fade: 0.18 },
@@ -63,13 +74,18 @@ const wood_partials = [
 ]
 
 pub fn render(sound: Sound) -> List<F32> {
-  var wave = List.filled(sample_count(sound), 0.0)
+  var wave = List.filled(sample_rate * length_in_ms(sound) / 1000, 0.0)
   match sound {
     :bell(pitch) => strike(edit wave, hertz(pitch), bell_partials)
     :piano(low, middle, high) => for pitch in [low, middle, high] {
       strike(edit wave, hertz(pitch), piano_partials)
     }
     :bass(pitch) => strike(edit wave, hertz(pitch), bass_partials)
+    :key(pitch) => {
+      // An overtone that's too high for the sample rate would come back as a lower note.
+      partials = key_partials.filter(it => hertz(pitch) * it.ratio < rate / 2.0)
+      strike(edit wave, hertz(pitch), partials)
+    }
     :cymbal => {
       strike(edit wave, 3150.0, cymbal_partials)
       hiss(edit wave, 6500.0, 16_000.0, 0.2, 0.045)
@@ -89,18 +105,17 @@ pub fn render(sound: Sound) -> List<F32> {
   softened(wave)
 }
 
-fn sample_count(sound: Sound) -> Int {
-  milliseconds = match sound {
+pub fn length_in_ms(sound: Sound) -> Int {
+  match sound {
+    :key(_) => 4000
     :bell(_) => 1200
     :piano(_, _, _) | :bass(_) => 800
     :cymbal | :brush | :stomp => 400
     :click(_) | :tap => 120
   }
-
-  sample_rate * milliseconds / 1000
 }
 
-fn hertz(pitch: Pitch) -> F64 { 440.0 * (F64(pitch - 69) / 12.0).exp2() }
+fn hertz(pitch: Int) -> F64 { 440.0 * (F64(pitch - 69) / 12.0).exp2() }
 
 // How much of a sound is left after each sample.
 fn decay(fade: F64) -> F64 { (-1.0 / (fade * rate)).exp() }

@@ -23,3 +23,19 @@ test "the A above middle C rings 440 times a second" {
   rises = List.filled_by(22_049, i => half_second[i] < 0.0 and half_second[i + 1] >= 0.0)
   expect 219 <= rises.count(it => it) <= 221
 }
+
+test "every key of a song's piano is audible, and ends in silence" {
+  for pitch in [u8(0), 21, 60, 108, 127] {
+    samples = render(:key(pitch))
+    expect 0.05 < peak(samples[..882])
+      and peak(samples) < 0.6
+      and peak(samples.last_items(100)) < 0.001
+  }
+}
+
+test "a key rings at its own pitch, even the highest" {
+  (pitch, frequency) = each((45, 110), (69, 440), (127, 12_544))
+  second = render(:key(u8(pitch)))[88_200..=132_300].list()
+  rises = List.filled_by(44_100, i => second[i] < 0.0 and second[i + 1] >= 0.0)
+  expect (rises.count(it => it) - frequency).abs() <= 1
+}
