@@ -16,3 +16,14 @@ pub fn Song.new(name: Str, bytes: [u8]) -> Song {
   file = read_midi(bytes)
   Song { name, bars: file.bars(), notes: notes_of(file), tempos: Tempos(file), file }
 }
+
+// The tick of the file at which a bar begins.
+pub fn Song.start_of(self, bar: Int) -> Int { bar * 4 * @file.division }
+
+// The position of the first note that's in this bar or a later one.
+pub fn Song.first_note_in(self, bar: Int) -> Int {
+  @notes.partition_point(note => note.start < @start_of(bar))
+}
+
+// How many milliseconds into the song one of the groove's ticks comes.
+pub fn Song.ms_at(self, moment: Int) -> F64 { @tempos.ms_at(moment * @file.division) }

@@ -1,0 +1,106 @@
+import ../rules/feel { Feel, Lean, stiff }
+import ../song/samples { Timed, five_notes, notes_at, one_track, slowing_triplet, tempo_at }
+
+fn swing() -> Groove {
+  Groove(Feel { leans: [0, 250, 0, 250, 0, 250, 0, 250] }, 100)
+}
+
+// Plays it 20 ms at a time, taking each of the grooves in turn.
+fn touches_of(file: [u8], until: Int, grooves: [Groove]) -> List<Touch> {
+  var performance = Performance(Frozen.of(Song("", file)), grooves[0]), touches = List<Touch>()
+  for turn in 0..=until / 20 {
+    touches += performance.play(grooves[turn % grooves.size], 0.0, F64(turn * 20)).touches
+  }
+
+  touches
+}
+
+fn presses(touches: [Touch]) -> List<F64> {
+  touches.filter_map(it => if it is :press(_, _, _, at) { some(at) } else { none })
+}
+
+fn lifts(touches: [Touch]) -> List<F64> {
+  touches.filter_map(it => if it is :lift(_, at) { some(at) } else { none })
+}
+
+test "a song is swung, ends and all, and goes round again" {
+  touches = touches_of(five_notes(), 2200, [swing()])
+  expect presses(touches) == [0.0, 156.25, 312.5, 406.25, 500.0, 2000.0, 2156.25]
+  expect lifts(touches) == [156.25, 312.5, 406.25, 500.0, 656.25, 2156.25, 2312.5]
+}
+
+test "a song keeps its tempos, and its bar lasts as long on the shoes as off them" {
+  heard = [swing(), Groove(stiff, 0)].map(groove => {
+    presses(touches_of(slowing_triplet(), 3800, [groove])).map(at => at.to_fixed(1)).join(" ")
+  })
+
+  expect heard == ["0.0 208.3 500.0 3750.0", "0.0 166.7 416.7 3750.0"]
+}
+
+test "a note has its own pitch and loudness, and a drum is never lifted" {
+  var events: List<Timed> = [(0, [0x90, 0, 127]), (0, [0x93, 127, 64])]
+  for pitch in [u8(36), 38, 42] { events.push((0, [0x99, pitch, 127])) }
+  touches = touches_of(one_track(events), 1900, [swing()])
+  heard = touches.filter_map(it => {
+    if it is :press(_, sound, loudness, _) {
+      some((sound, (loudness * 100.0).round()))
+    } else {
+      none
+    }
+  })
+
+  expect heard
+    == [(:key(0), 100.0), (:key(127), 25.0), (:stomp, 100.0), (:brush, 100.0), (:cymbal, 100.0)]
+  expect touches[5..] == [:lift(0, 2000.0), :lift(1, 2000.0)]
+}
+
+test "a note on the song's last bar line is played in every round" {
+  file = one_track(notes_at([120, 480], length: 0))
+  expect presses(touches_of(file, 4100, [swing()])) == [500.0, 2000.0, 2500.0, 4000.0]
+}
+
+test "however the feel changes, each note is played once and in turn, and no bar line moves" (
+  feels: List<[Lean; 8]>,
+) {
+  grooves = feels.map(leans => Groove(Feel { leans: leans.list() }, 100)) + [swing()]
+
+  // Each of two bars has 12 notes, and each note ends as the next starts.
+  var events = List<Timed>()
+  for i in 0..24 { events += notes_at([i * 40], length: 40, pitch: u8(i)) }
+  touches = touches_of(one_track(events, end: 960), 8000, grooves)
+  pitches =
+    touches.filter_map(it => if it is :press(_, :key(pitch), _, _) { some(pitch) } else { none })
+  expect pitches == List.filled_by(49, i => u8(i % 24))
+  (starts, ends) = (presses(touches), lifts(touches))
+  for i in 0..48 { expect starts[i] < ends[i] and ends[i] == starts[i + 1] }
+  for bar in 0..=4 { expect starts[bar * 12] == F64(bar * 2000) }
+}
+
+test "notes that are too late are left out, and a key that's down is still lifted" {
+  file = one_track(notes_at([0, 120, 240, 360], length: 120))
+  var performance = Performance(Frozen.of(Song("", file)), swing())
+  expect presses(performance.play(swing(), 0.0, 100.0).touches) == [0.0]
+  touches = performance.play(swing(), 1400.0, 1600.0).touches
+  expect presses(touches) == [1500.0] and lifts(touches) == [500.0]
+}
+
+test "a chord that's too thick is thinned, and what follows is all played" {
+  file = one_track(notes_at(List.filled(1000, 0) + [120, 240], length: 1))
+  expect presses(touches_of(file, 1900, [swing()])) == List.filled(256, 0.0) + [500.0, 1000.0]
+}
+
+test "at the fastest tempo that a file can have, it keeps up with the clock" {
+  song = Song("", one_track(notes_at([0], length: 480) + [tempo_at(0, 1)]))
+  var performance = Performance(Frozen.of(song), swing())
+  for until in [20.0, 40.0, 86_400_000.0, 86_400_020.0] {
+    cues = performance.play(swing(), 0.0, until).cues
+    expect cues.size < 300 and (cues[cues.size - 1].heard_at - until).abs() < 0.01
+  }
+}
+
+test "after a rush through a thousand bars, the song is heard on time" {
+  rush = [tempo_at(0, 1), tempo_at(480_000, 500_000)]
+  notes = notes_at([0], length: 240_000) + notes_at([480_000, 480_120], length: 120)
+  touches = touches_of(one_track(notes + rush, end: 480_480), 1900, [swing()])
+  expect presses(touches) == [0.0, 4.0, 504.0] and lifts(touches) == [4.0, 504.0, 1004.0]
+}
