@@ -3,6 +3,7 @@ import test_tabs { BoundingBox, BrowserTab, css, open_blank_tab, wait }
 import ./rules/dance { Dance }
 import ./rules/shoes { Shoes }
 import ./rules/takes { Pace, Take, Tap }
+import ./sound/performance { Touch }
 import ./sound/speaker { Speaker }
 import ./sound/synth { Sound }
 
@@ -12,6 +13,8 @@ pub FakeSpeaker is Speaker {
   fn wake(self) -> Speaker.wake { :ready }
   fn latency(self) -> F64 { @lag }
   fn play(self, _sound: Sound, _heard_at: F64) {}
+  fn prepare(self, _sound: Sound) {}
+  fn perform(self, _touches: List<Touch>, _began_at: F64) {}
   fn echo_tap(self) {}
   fn hush(self) {}
 }

@@ -1,5 +1,6 @@
 import test_tabs { BrowserTab, css, open_tab, role, wait }
-import ../helpers { FakeSpeaker }
+import ../helpers { FakeSpeaker, open_song }
+import ../song/samples { notes_at, one_track, tempo_at }
 import ../sound/speaker { Speaker }
 
 with test_tabs, Speaker = FakeSpeaker {}
@@ -31,4 +32,14 @@ test "when she steps off, he stands and watches" {
   wait(290ms)
   expect tab.is_visible(role(:img, "A small girl marches stiffly beside her grandfather"))
   expect left_lift(tab) == 0.0
+}
+
+test "he dances to a song at its own tempo" {
+  tab = open_tab("/")
+  open_song(tab, one_track(notes_at([0]) + [tempo_at(0, 1_000_000)]))
+  tab.click("Play")
+
+  // This is the middle of the first step. At her tempo it would be the end.
+  wait(455ms)
+  expect left_lift(tab).is_near(17.2, 0.5)
 }

@@ -1,4 +1,5 @@
 // A file that has been opened, and what's needed to show it and play it.
+import ../rules/bar { ticks_per_step }
 import ./midi { Midi }
 import ./notes { Note, notes_of }
 import ./reader { read_midi }
@@ -27,3 +28,7 @@ pub fn Song.first_note_in(self, bar: Int) -> Int {
 
 // How many milliseconds into the song one of the groove's ticks comes.
 pub fn Song.ms_at(self, moment: Int) -> F64 { @tempos.ms_at(moment * @file.division) }
+
+pub fn Song.beats_a_minute(self, step: Int) -> Int {
+  @tempos.beats_a_minute(step * ticks_per_step * @file.division)
+}

@@ -145,7 +145,7 @@ fn Performance.lift(edit self, finger: Int, at: F64) {
   @fingers[finger] = Finger { free_at: min(@fingers[finger].free_at, at + damping_ms) }
 }
 
-fn sound_of(note: Note) -> Sound {
+pub fn sound_of(note: Note) -> Sound {
   match note.voice {
     :stomp => :stomp
     :brush => :brush

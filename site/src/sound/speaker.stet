@@ -1,6 +1,7 @@
 // Plays sounds at given times. Those are in milliseconds on the page's clock, which frames and
 // events use too, so that what's heard, what's drawn and what's tapped can all be compared.
 import browser
+import ./performance { Touch }
 import ./synth { Sound }
 
 pub port Speaker {
@@ -12,6 +13,12 @@ pub port Speaker {
 
   // A sound that would be late, or ahead of one that's due before it, is left out.
   play(sound: Sound, heard_at: F64)
+
+  // Makes a sound ahead of time, so that making it uses up none of a note's notice.
+  prepare(sound: Sound)
+
+  // Plays some of a song, whose times count from `began_at`. It leaves out notes as `play` does.
+  perform(touches: List<Touch>, began_at: F64)
 
   // Plays the sound of a tap, as soon as it can.
   echo_tap()

@@ -1,5 +1,6 @@
 // The browser's own speaker.
 import browser
+import ./performance { Touch, damping_ms }
 import ./speaker { Speaker, now }
 import ./synth { Sound, band_volume, render, sample_rate }
 
@@ -8,6 +9,13 @@ var buffers = Map<Sound, AudioBuffer>()
 
 // Every sound goes through this, so that they can all be cut off at once.
 var bus: GainNode? = none
+
+// A song goes through this on its way to the bus, and is held up there for this many seconds.
+var limiter: AudioNode? = none
+const limiter_delay = 0.006
+
+// The volume of the note that each of a song's fingers last pressed.
+var fingers = Map<Int, GainNode>()
 
 // The audio clock less the page's, in seconds.
 var clock_gap = 0.0
@@ -30,12 +38,20 @@ pub WebAudio is Speaker {
 
   fn play(self, sound: Sound, heard_at: F64) {
     context = running_context() else return
-    start_on_time(context, source_for(context, sound), heard_at)
+    source = source_for(context, sound, open_bus(context))
+    start_on_time(source, heard_at, audio_time(context, heard_at))
+  }
+
+  fn prepare(self, sound: Sound) { make_ahead(sound) }
+
+  fn perform(self, touches: List<Touch>, began_at: F64) {
+    context = running_context() else return
+    play_touches(context, touches, began_at)
   }
 
   fn echo_tap(self) {
     context = running_context() else return
-    source_for(context, :tap).start(context.current_time)
+    source_for(context, :tap, open_bus(context)).start(context.current_time)
   }
 
   fn hush(self) { close_bus() }
@@ -75,19 +91,48 @@ fn audio_time(context: AudioContext, page_time: F64) -> F64 {
 }
 
 // Making the sound may have used up its notice, and the audio clock may have jumped since the last.
-fn start_on_time(context: AudioContext, source: AudioBufferSourceNode, heard_at: F64) {
-  start = audio_time(context, heard_at)
+fn start_on_time(source: AudioBufferSourceNode, heard_at: F64, start: F64) {
   is_out_of_turn = heard_at > @last_heard_at and start <= @last_start
-  if start < context.current_time or is_out_of_turn { return }
+  if start < source.context.current_time or is_out_of_turn { return }
   source.start(start)
   @last_heard_at = heard_at
   @last_start = start
 }
 
-fn source_for(context: AudioContext, sound: Sound) -> AudioBufferSourceNode {
+// The clocks are only read once, so that the notes of a chord stay together.
+fn play_touches(context: AudioContext, touches: [Touch], began_at: F64) {
+  origin = audio_time(context, began_at)
+  for touch in touches {
+    match touch {
+      :press(finger, sound, loudness, at) => {
+        volume = GainNode(context, gain: loudness)
+        volume.connect(open_limiter(context))
+        @fingers[finger] = volume
+        start_on_time(
+          source_for(context, sound, volume),
+          began_at + at,
+          origin + at / 1000.0 - limiter_delay,
+        )
+      }
+      :lift(finger, at) => {
+        // The note may have been pressed before the device had begun.
+        volume = @fingers.get(finger) else continue
+        end = max(origin + at / 1000.0 - limiter_delay, context.current_time)
+        volume.gain.set_target_at_time(0, end, damping_ms / 1000.0 / 6.0)
+      }
+    }
+  }
+}
+
+fn source_for(context: AudioContext, sound: Sound, output: AudioNode) -> AudioBufferSourceNode {
   source = AudioBufferSourceNode(context, buffer: buffer_for(context, sound))
-  source.connect(open_bus(context))
+  source.connect(output)
   source
+}
+
+fn make_ahead(sound: Sound) {
+  context = @audio else return
+  _ = buffer_for(context, sound)
 }
 
 fn buffer_for(context: AudioContext, sound: Sound) -> AudioBuffer {
@@ -107,8 +152,22 @@ fn open_bus(context: AudioContext) -> GainNode {
   fresh
 }
 
+// A song can have any number of notes at once, so it's turned down while it's over twice full
+// scale. The bus's own volume brings that within range.
+fn open_limiter(context: AudioContext) -> AudioNode {
+  if @limiter is some(open) { return open }
+  (halved, doubled) = (GainNode(context, gain: 0.5), GainNode(context, gain: 2))
+  compressor = DynamicsCompressorNode(context, threshold: 0, knee: 0, ratio: 20, attack: 0)
+  halved.connect(compressor)
+  compressor.connect(doubled)
+  doubled.connect(open_bus(context))
+  @limiter = halved
+  halved
+}
+
 // The bus fades quickly, since cutting it dead would pop.
 fn close_bus() {
+  @limiter = none
   closing = @bus.take() else return
   closing.gain.set_target_at_time(0, closing.context.current_time, 0.02)
 }

@@ -1,14 +1,14 @@
-// Plays the dance, and keeps track of where it has got to.
+// Plays the dance or the song, and keeps track of where it has got to.
 import widgets/toasts
 import ../rules/dance { ticks_to_ms }
 import ../rules/pattern { column_of }
 import ../rules/playhead { Playhead }
+import ../song/song { Song }
 import ../sound/band { sounds_on }
+import ../sound/performance { Cue, Performance, sound_of }
 import ../sound/speaker { Speaker, is_in_time, now, soonest, wait_to_play }
+import ./stand
 import ./studio
-
-// A step that has been handed to the speaker. It lasts for `length` milliseconds.
-data Cue { step: Int, heard_at: F64, length: F64 }
 
 // The step that's being heard, and how far it is toward the next, from 0 to 1.
 pub data Position { step: Int, progress: F64 }
@@ -17,10 +17,15 @@ pub data Position { step: Int, progress: F64 }
 // beat any more. The band then goes on from where it was.
 const longest_stall = 5000.0
 
+// A song is handed to the speaker this much at a time.
+const passage_length = 25ms
+
 pub var is_playing = false
 pub var position: Position? = none
 var cues: List<Cue> = []
 
+// A band that has stopped will begin again at step 0.
+pub live step_reached = @position?.step else 0
 pub live column = @position.map(it => column_of(it.step))
 
 pub fn toggle() {
@@ -49,6 +54,10 @@ task play_the_band {
   run while @is_playing
 
   await wake_speaker()
+  if stand.song is some(song) { await play_song(song) } else { await play_steps() }
+}
+
+fn play_steps() {
   var playhead = Playhead(studio.groove), heard_at = soonest()
   _ = playhead.advance(studio.groove)
   loop {
@@ -65,6 +74,26 @@ task play_the_band {
     @cues.retain(cue => cue.heard_at + cue.length > now())
     @cues.push(Cue { step, heard_at, length })
     heard_at += length
+  }
+}
+
+fn play_song(song: Frozen<Song>) {
+  for sound in Set.of(song.notes.map(sound_of)) {
+    Speaker.prepare(sound)
+
+    // This lets the page answer meanwhile.
+    await sleep(0ms)
+  }
+
+  var performance = Performance(song, studio.groove), began_at = soonest(), until = 0.0
+  loop {
+    if now() - (began_at + until) > longest_stall { began_at = soonest() - until }
+    until = soonest() + F64(passage_length.ms()) - began_at
+    passage = performance.play(studio.groove, now() + Speaker.latency() - began_at, until)
+    if not passage.touches.is_empty() { Speaker.perform(passage.touches, began_at) }
+    @cues.retain(cue => cue.heard_at + cue.length > now())
+    for cue in passage.cues { @cues.push(Cue { ..cue, heard_at: began_at + cue.heard_at }) }
+    await sleep(passage_length)
   }
 }
 

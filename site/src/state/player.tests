@@ -1,5 +1,6 @@
 import test_tabs { css, open_tab, wait }
-import ../helpers { FakeSpeaker, times_of }
+import ../helpers { FakeSpeaker, open_on_swing, open_song, times_of }
+import ../song/samples { five_notes, slowing_triplet }
 
 with test_tabs, Speaker = FakeSpeaker {}
 
@@ -111,4 +112,63 @@ test "without sound the page says so, and the dance goes on" {
   tab.click("Play")
   wait(200ms)
   expect tab.has_text(css(".toast"), "won’t play sound") and tab.count(css(".count.now")) == 1
+}
+
+// When each note of a song was to be heard, in milliseconds after the first.
+fn song_times() -> Text {
+  var times = List<F64>()
+  for call in Speaker.perform.calls {
+    for touch in call.args.touches {
+      if touch is :press(_, _, _, at) { times.push(call.args.began_at + at) }
+    }
+  }
+
+  times.map(time => (time - times[0]).to_fixed(2)).join(" ")
+}
+
+test "a song goes round and round on the shoes, at 120 whatever her tempo is" {
+  tab = open_on_swing()
+  tab.type("Tempo", "99")
+  open_song(tab, five_notes())
+  expect tab.is_disabled("Tempo") and tab.is_visible("120, the song’s own")
+  tab.click("Play")
+  wait(2200ms)
+  tab.click("Stop")
+  wait(1s)
+  expect song_times() == "0.00 156.25 312.50 406.25 500.00 2000.00 2156.25"
+  expect Speaker.play.calls.is_empty()
+}
+
+test "a song's tempos are heard, and the slider shows them" {
+  tab = open_on_swing()
+  open_song(tab, slowing_triplet())
+  tab.click("Play")
+  wait(3800ms)
+  expect song_times() == "0.00 208.33 500.00 3750.00" and tab.is_visible("60, the song’s own")
+}
+
+test "a change of feel is heard while a song plays" {
+  tab = open_on_swing()
+  open_song(tab, five_notes())
+  tab.click("Play")
+  wait(200ms)
+  tab.click("On her own")
+  wait(2s)
+  tab.type("Exaggerate", "200")
+  wait(2400ms)
+  expect song_times()
+    == "0.00 156.25 312.50 406.25 500.00 2000.00 2125.00 2250.00 2375.00 2500.00 "
+      + "4000.00 4187.50 4375.00 4437.50 4500.00"
+}
+
+test "once a song is closed, her steps are timed as before" {
+  tab = open_tab("/")
+  tab.click("Boogie")
+  open_song(tab, slowing_triplet())
+  tab.click("Play")
+  wait(1s)
+  tab.click("Close the song")
+  tab.click("Play")
+  wait(2100ms)
+  expect times_of(:cymbal) == [0, 330, 500, 840, 999, 1330, 1500, 1843, 2000]
 }

@@ -3,6 +3,7 @@ import icons { Icon }
 import ../rules/dance { fastest_tempo, slowest_tempo }
 import ../scene/picture { Picture }
 import ../state/player
+import ../state/stand
 import ../state/studio
 import ./slider { Slider }
 
@@ -27,14 +28,23 @@ pub view Stage() {
           "On the shoes"
         </button>
       </div>
-      <Slider
-        label="Tempo"
-        words="{studio.dance.tempo} beats a minute"
-        low={slowest_tempo}
-        high={fastest_tempo}
-        at={studio.dance.tempo}
-        on.slide={studio.set_tempo(value)}
-      />
+      <TempoSlider/>
     </div>
   </section>
+}
+
+// A song keeps its own tempos, so then the slider only shows them.
+view TempoSlider() {
+  live own_tempo = stand.song.map(song => song.beats_a_minute(player.step_reached))
+  live tempo = @own_tempo else studio.dance.tempo
+
+  <Slider
+    label="Tempo"
+    words={if @own_tempo is none { "{@tempo} beats a minute" } else { "{@tempo}, the song’s own" }}
+    low={slowest_tempo}
+    high={fastest_tempo}
+    at={@tempo}
+    is_disabled={@own_tempo is not none}
+    on.slide={studio.set_tempo(value)}
+  />
 }
