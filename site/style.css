@@ -8,6 +8,12 @@
   --paper: light-dark(#f6eddd, #1c1714);
   --sheet: light-dark(#fffaf1, #28211d);
   --rule: light-dark(#e0d0b6, #463a32);
+  --bell: light-dark(#b7800c, #e6b545);
+  --piano: light-dark(#c4513d, #ee8a72);
+  --bass: light-dark(#8a4a8f, #c78fcd);
+  --cymbal: light-dark(#23827d, #5cc2ba);
+  --brush: light-dark(#4470b3, #86abe6);
+  --stomp: light-dark(#63493b, #c4a794);
 }
 
 html, body { background: var(--paper); }

@@ -119,3 +119,24 @@ pub fn jotted_track(jottings: [Jotting]) -> List<u8> {
 
   track_chunk(events, tick)
 }
+
+// Three bars of a tune, with chords, a bass and drums.
+pub fn little_band() -> List<u8> {
+  tune = [72, 74, 76, 79, 76, 0, 74, 72, 69, 72, 0, 77, 76, 74, 71, 67]
+  var piano = List<Timed>(), drums = List<Timed>()
+  for step in 0..24 {
+    (at, pitch) = ([step * 60], u8(tune[step % 16]))
+    if pitch > 0 { piano += notes_at(at, length: 50, pitch: pitch) }
+    if step % 2 == 0 { piano += notes_at(at, length: 100, pitch: u8(43 + step % 8)) }
+    if step % 8 == 3 {
+      for key in [u8(55), 60, 64] { piano += notes_at(at, length: 360, pitch: key) }
+    }
+
+    drums += notes_at(at, pitch: 42, channel: 10)
+    if step % 4 != 1 {
+      drums += notes_at(at, pitch: if step % 4 == 2 { 38 } else { 36 }, channel: 10)
+    }
+  }
+
+  midi_file([track_chunk(piano.filter(it => it.0 <= 1440), 1440), track_chunk(drums, 1440)])
+}

@@ -3,6 +3,8 @@ import icons { Icon }
 import uploads { FileButton }
 import ../song/song { Song }
 import ../state/stand
+import ./song_bars { SongBars }
+import ./stage { ListenButton }
 
 pub view SongPanel(song: Frozen<Song>) {
   <section class="panel" aria-labelledby="song-title">
@@ -17,7 +19,7 @@ pub view SongPanel(song: Frozen<Song>) {
         <button class="primary small" on.click={stand.save()}>
           <Icon name={icons.download}/>"Save with the lilt"
         </button>
-        <OpenButton label="Open another"/>
+        <ListenButton/>
       </div>
       <button
         class="ghost icon small close"
@@ -31,6 +33,13 @@ pub view SongPanel(song: Frozen<Song>) {
         <Icon name={icons.x}/>
       </button>
     </header>
+    <SongBars song={song}/>
+    <footer>
+      <p class="hint">
+        "A peg is where a note was written. The figures say how many milliseconds each step leans."
+      </p>
+      <OpenButton label="Open another"/>
+    </footer>
   </section>
 }
 

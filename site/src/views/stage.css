@@ -15,3 +15,7 @@
 .controls { display: grid; gap: 0.7rem; padding: 0.9rem 1.1rem; }
 .play { min-height: 3rem; font-size: 1.1rem; }
 .segmented { display: grid; grid-template-columns: 1fr 1fr; width: 100%; }
+
+@media (width >= 56rem) {
+  .listen { display: none; }
+}

@@ -48,3 +48,10 @@ view TempoSlider() {
     on.slide={studio.set_tempo(value)}
   />
 }
+
+// On a narrow screen, the main Play button is out of sight of the notes.
+pub view ListenButton() {
+  <button class="small listen" on.click={player.toggle()}>
+    if player.is_playing { "Hush" } else { "Listen" }
+  </button>
+}

@@ -3,9 +3,6 @@ footer { display: flex; flex-wrap: wrap; gap: 0.5rem 1rem; align-items: center; 
 footer .hint { flex: 1 1 18rem; }
 
 .tools { display: flex; gap: 2px; }
-@media (width >= 56rem) {
-  .listen { display: none; }
-}
 
 .bars { display: grid; grid-template-columns: 4rem 1fr 1fr; }
 
@@ -82,9 +79,9 @@ footer .hint { flex: 1 1 18rem; }
 .note { width: 0.85rem; height: 1.4rem; border: 1px solid var(--sheet); translate: -50% -50%; }
 .cell.now .note { scale: 1.45; transition: left 0.25s; }
 
-.bell { --voice: light-dark(#b7800c, #e6b545); }
-.piano { --voice: light-dark(#c4513d, #ee8a72); }
-.bass { --voice: light-dark(#8a4a8f, #c78fcd); }
-.cymbal { --voice: light-dark(#23827d, #5cc2ba); }
-.brush { --voice: light-dark(#4470b3, #86abe6); }
-.stomp { --voice: light-dark(#63493b, #c4a794); }
+.bell { --voice: var(--bell); }
+.piano { --voice: var(--piano); }
+.bass { --voice: var(--bass); }
+.cymbal { --voice: var(--cymbal); }
+.brush { --voice: var(--brush); }
+.stomp { --voice: var(--stomp); }

@@ -8,6 +8,7 @@ import ../rules/presets { Preset }
 import ../state/player
 import ../state/studio
 import ./song_panel { OpenButton }
+import ./stage { ListenButton }
 import ./wording { signed }
 
 // The one cell that the Tab key stops at. The arrow keys move it.
@@ -48,10 +49,7 @@ view Tools() {
     }
   </div>
   <div class="tools">
-    // On a narrow screen the main Play button has scrolled out of sight by now.
-    <button class="small listen" on.click={player.toggle()}>
-      if player.is_playing { "Hush" } else { "Listen" }
-    </button>
+    <ListenButton/>
     <button
       class="ghost icon small"
       aria-label="Undo"
