@@ -11,7 +11,7 @@ var buffers = Map<Sound, AudioBuffer>()
 var bus: GainNode? = none
 
 // A song goes through this on its way to the bus, and is held up there for this many seconds.
-var limiter: AudioNode? = none
+var limiter: DynamicsCompressorNode? = none
 const limiter_delay = 0.006
 
 // The volume of the note that each of a song's fingers last pressed.
@@ -152,17 +152,14 @@ fn open_bus(context: AudioContext) -> GainNode {
   fresh
 }
 
-// A song can have any number of notes at once, so it's turned down while it's over twice full
-// scale. The bus's own volume brings that within range.
-fn open_limiter(context: AudioContext) -> AudioNode {
+// A song can have any number of notes at once, so it's turned down while it's over full scale. A
+// sudden crash gets partly past that, and the bus's own volume leaves room for it.
+fn open_limiter(context: AudioContext) -> DynamicsCompressorNode {
   if @limiter is some(open) { return open }
-  (halved, doubled) = (GainNode(context, gain: 0.5), GainNode(context, gain: 2))
-  compressor = DynamicsCompressorNode(context, threshold: 0, knee: 0, ratio: 20, attack: 0)
-  halved.connect(compressor)
-  compressor.connect(doubled)
-  doubled.connect(open_bus(context))
-  @limiter = halved
-  halved
+  fresh = DynamicsCompressorNode(context, threshold: 0, knee: 0, ratio: 20, attack: 0)
+  fresh.connect(open_bus(context))
+  @limiter = fresh
+  fresh
 }
 
 // The bus fades quickly, since cutting it dead would pop.
