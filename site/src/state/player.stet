@@ -87,8 +87,9 @@ fn play_song(song: Frozen<Song>) {
 
   var performance = Performance(song, studio.groove), began_at = soonest(), until = 0.0
   loop {
-    if now() - (began_at + until) > longest_stall { began_at = soonest() - until }
-    until = soonest() + F64(passage_length.ms()) - began_at
+    horizon = soonest() + F64(passage_length.ms())
+    if now() - (began_at + until) > longest_stall { began_at = horizon - until }
+    until = horizon - began_at
     passage = performance.play(studio.groove, now() + Speaker.latency() - began_at, until)
     if not passage.touches.is_empty() { Speaker.perform(passage.touches, began_at) }
     @cues.retain(cue => cue.heard_at + cue.length > now())
