@@ -11,7 +11,7 @@ import random
 import sys
 
 sys.dont_write_bytecode = True
-from rig import chromium
+from rig import chromium, midi
 
 RIG = (pathlib.Path(__file__).parent / "rig" / "rig.js").read_text()
 
@@ -211,6 +211,77 @@ def test_stop_silences_a_note_that_the_device_already_has(browser):
         page.press("Stop")
         page.wait(3000)
         expect(len(page.heard()), 1)
+
+
+def play_song(page, events, end=480, division=120):
+    page.openSong(midi.write([events], end, division))
+    page.press("Play")
+
+
+def short_notes(ticks):
+    return [event for tick in ticks for event in midi.note(tick, tick + 5, 69)]
+
+
+def test_a_song_is_heard_with_the_lilt_round_and_round(browser):
+    for latency in [10, 250]:
+        with open_page(browser, latency=latency) as page:
+            play_song(page, short_notes([0, 180]) + midi.note(360, 361, 36, channel=10))
+            page.wait(3900)
+            heard = page.heard()
+            expect_times([time - heard[0] for time in heard], [0, 840, 1500, 2000, 2840, 3500])
+
+
+def test_a_note_of_a_song_has_its_own_loudness_and_length(browser):
+    with open_page(browser, latency=10) as page:
+        play_song(page, midi.note(0, 120, 69, 127) + midi.note(240, 250, 69, 64))
+        page.wait(1900)
+        start = page.heard()[0]
+        times = [start + at for at in [0, 450, 700, 1000]]
+        loud, held, lifted, soft = [page.peak(time, time + 50) for time in times]
+        expect((round(loud / soft), held > loud / 3, lifted < 0.001), (4, True, True))
+
+
+def test_a_chord_is_whole_and_together_though_its_notes_are_slow_to_make(browser):
+    with open_page(browser, latency=10, synthesis=40, wobble=6) as page:
+        play_song(page, [event for pitch in range(40, 80) for event in midi.note(0, 60, pitch)])
+        page.wait(3000)
+        expect((len(page.starts()), len(set(page.starts()))), (40, 1))
+
+
+def test_no_song_clips(browser):
+    chords = [([36] * 8, 1), (range(21, 109), 1), ([96] * 1000, 1), ([38] * 1000, 10)]
+    for pitches, channel in chords:
+        with open_page(browser, latency=10) as page:
+            notes = [midi.note(at, at + 60, it, 127, channel) for at in [0, 360] for it in pitches]
+            play_song(page, [event for note in notes for event in note])
+            page.wait(1900)
+
+            # One note alone reaches about 0.12.
+            expect((pitches[0], 0.3 < page.peak() < 1), (pitches[0], True))
+
+
+def test_stop_silences_a_song_and_it_can_be_played_again(browser):
+    with open_page(browser, latency=10) as page:
+        play_song(page, midi.note(0, 480, 60))
+        page.wait(500)
+        page.press("Stop")
+        stopped = page.now()
+        page.wait(1000)
+        page.press("Play")
+        page.wait(500)
+        expect((page.peak(stopped + 200, stopped + 1000) < 0.001, len(page.heard())), (True, 2))
+
+
+def test_a_song_keeps_time_through_a_stall_and_goes_on_after_a_long_one(browser):
+    for stall, wanted in [(1000, [0, 1500, 2000]), (60_000, [0, 60_500, 61_000])]:
+        with open_page(browser, latency=10) as page:
+            page.press("On her own")
+            play_song(page, short_notes([0, 120, 240, 360]))
+            page.wait(300)
+            page.stall(stall)
+            page.wait(1000)
+            starts = page.starts()
+            expect_times([time - starts[0] for time in starts], wanted)
 
 
 def start_the_click(page):

@@ -83,9 +83,19 @@ window.rig = (() => {
     start.call(this, when)
   }
 
+  let rendered
+  const recording = async () => (rendered ??= (await context.startRendering()).getChannelData(0))
+
+  // The loudest sample that reached the ear between two times.
+  async function peak(from = 0, to = Infinity) {
+    const isWithin = i => from <= earTime(i / sampleRate) && earTime(i / sampleRate) < to
+    const louder = (most, sample, i) => isWithin(i) ? Math.max(most, Math.abs(sample)) : most
+    return (await recording()).reduce(louder, 0)
+  }
+
   // Plays back the recording, and says when each sound that follows a silence reached the ear.
   async function heard() {
-    const samples = (await context.startRendering()).getChannelData(0)
+    const samples = await recording()
     const times = []
     let lastLoud = -Infinity
     samples.forEach((sample, i) => {
@@ -115,6 +125,15 @@ window.rig = (() => {
     await waitUntil(now)
   }
 
+  async function openSong(base64) {
+    const chosen = new DataTransfer()
+    chosen.items.add(new File([Uint8Array.from(atob(base64), it => it.charCodeAt(0))], "tune.mid"))
+    const field = document.querySelector("input[type=file]")
+    field.files = chosen.files
+    field.dispatchEvent(new Event("change", { bubbles: true }))
+    while (!document.querySelector("#song-title")) await waitUntil(now)
+  }
+
   // The tap is made at `at`, but the page is busy for `busyFor` before it can handle it.
   async function tap(kind, at, busyFor) {
     await waitUntil(at)
@@ -133,7 +152,7 @@ window.rig = (() => {
   }
 
   return {
-    load, press, slide, tap, texts, heard,
+    load, press, slide, openSong, tap, texts, heard, peak,
     wait: ms => waitUntil(now + ms),
     now: () => now,
     stall: ms => { now += ms },
