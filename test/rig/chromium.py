@@ -53,6 +53,7 @@ class Browser:
     def open(self, first_script):
         """Opens the page with empty storage, and gives a function that runs JavaScript in it."""
         context = self.call("Target.createBrowserContext")
+        self.call("Browser.setDownloadBehavior", behavior="deny", **context)
         target = self.call("Target.createTarget", url="about:blank", **context)
         session = self.call("Target.attachToTarget", flatten=True, **target)["sessionId"]
         self.call("Page.enable", session)
@@ -82,6 +83,7 @@ def showing(site, time_limit):
         # Chromium reads commands from descriptor 3 and answers on 4. It shows only our own page.
         command = ["sh", "-c", 'exec "$@" 3<&0 4>&1 </dev/null >/dev/null 2>&1', "sh", find()]
         command += ["--headless", "--no-sandbox", "--disable-background-networking"]
+        command += ["--mute-audio", "--autoplay-policy=no-user-gesture-required"]
         command += ["--remote-debugging-pipe", f"--user-data-dir={profile}"]
         process = subprocess.Popen(command, stdin=subprocess.PIPE, stdout=subprocess.PIPE)
         watchdog = threading.Timer(time_limit, process.kill)

@@ -11,7 +11,7 @@ import ./song { Song }
 pub data Mark { pitch: u8, written: Int, from: Int, to: Int, is_tied: Bool }
 
 // Two notes of one pitch that began in the same one of these would be drawn on top of each other.
-const slivers_per_bar = 256
+const slivers_per_bar = 128
 
 // A voice's notes that sound in a bar. Of any that couldn't be told apart, this has the longest.
 pub fn notes_shown(song: Song, bar: Int, voice: Voice) -> List<Note> {

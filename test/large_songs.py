@@ -1,0 +1,93 @@
+#!/usr/bin/env python3
+"""Opens, plays and saves the largest songs in the built page, in Chromium, by the real clock."""
+import json
+import os
+import pathlib
+import random
+import sys
+
+sys.dont_write_bytecode = True
+from rig import chromium, midi
+
+STOPWATCH = (pathlib.Path(__file__).parent / "rig" / "stopwatch.js").read_text()
+
+# These are Grandfather's, in thousandths of a step.
+LEANS = [0, 320, 0, 360, -3, 320, 0, 370]
+
+
+def long_song():
+    """It has 2,000 bars in 16 tracks."""
+    draw = random.Random(1)
+    tracks = []
+    for channel in range(1, 17):
+        starts = range(0, 960_000 - 93, 93)
+        notes = [midi.note(at, at + 80, draw.randrange(30, 96), 90, channel) for at in starts]
+        tracks.append([event for note in notes for event in note])
+    return tracks, 2000
+
+
+def crowded_song():
+    """All of its notes are in two bars, and none of them ends."""
+    draw = random.Random(2)
+    return [[midi.note(draw.randrange(960), 0, draw.randrange(128))[0] for _ in range(333_000)]], 2
+
+
+def rushed_song():
+    """It has 100,000 tempos, and goes round 60 times a second."""
+    tempos = [event for i in range(100_000) for event in midi.tempo(i * 9, 1 + i % 3)]
+    notes = [event for i in range(37_400) for event in midi.note(i * 19, i * 19 + 9, 40 + i % 40)]
+    return [tempos + notes], 2000
+
+
+def moved(tick, data):
+    if data.startswith(b"\xff\x51"):
+        return tick * 8
+    step, gone = divmod(tick, 60)
+    lean = LEANS[step % 8] * (60 - gone) + LEANS[(step + 1) % 8] * gone
+    return (8 * (tick * 1000 + lean) + 500) // 1000
+
+
+def problems_with(browser, song):
+    tracks, bars = song()
+    file = midi.write(tracks, bars * 480)
+    assert 990_000 < len(file) * 3 // 4 <= 1_000_000
+    with browser.open(STOPWATCH) as run:
+        times = {"open": run(f"stopwatch.openSong({json.dumps(file)})")}
+        extent = run("document.querySelector('.extent').textContent")
+        times["play"] = run("stopwatch.press('Play')")
+        run("stopwatch.listen(1000)")
+        times["exaggerate"] = max(run(f"stopwatch.exaggerate({to})") for to in [250, 30, 100])
+        times["stop"] = run("stopwatch.press('Stop')")
+        times["save"] = run("stopwatch.press('Save with the lilt')")
+        saved = midi.read(run("stopwatch.saved()"))
+
+    print(song.__name__, {name: round(ms) for name, ms in times.items()})
+    for name, ms in times.items():
+        if ms > (5000 if name in ["open", "save"] else 1000):
+            yield f"{name} took {round(ms)} ms"
+
+    notes = sum(data[0] < 0xA0 and data[2] > 0 for track in tracks for _, data in track)
+    if extent != f"{bars:,} bars, {notes:,} notes":
+        yield f"the page shows {extent}"
+
+    wanted = [[(moved(tick, data), data) for tick, data in track] for track in midi.read(file)[1]]
+    if saved != (960, [sorted(track, key=lambda event: event[0]) for track in wanted]):
+        yield "the saved file has other events or times"
+
+
+def main():
+    if not chromium.find():
+        pathlib.Path(os.environ["SKIP_FILE"]).write_text("Chromium wasn't found.")
+        return 0
+
+    failures = 0
+    with chromium.showing(os.environ["SITE"], time_limit=240) as browser:
+        for song in [long_song, crowded_song, rushed_song]:
+            for problem in problems_with(browser, song):
+                failures += 1
+                print(f"FAILED {song.__name__}: {problem}")
+    return 1 if failures else 0
+
+
+if __name__ == "__main__":
+    sys.exit(main())
