@@ -21,17 +21,87 @@ pub fn grain_in_step(tick: Size, division: Division, step: Int, from: Int, to: I
 }
 
 pub fn lilted_grain(groove: Groove, tick: Size, division: Division) -> Int {
+  claim result == exact_grain(groove, tick, division)
+
   step = 2 * tick / division
   grain_in_step(tick, division, step, pinned_moment(groove, step), pinned_moment(groove, step + 1))
 }
 
+// A tick moves by the leans of the steps on either side of it, each by how near it is to that step.
+pub spec fn exact_grain(groove: Groove, tick: Int, division: Division) -> Int {
+  (step, gone) = ((2 * tick).floor_div(division), (2 * tick).floor_mod(division))
+  lean = groove.leans[step.floor_mod(8)] - groove.leans[0]
+  next_lean = groove.leans[(step + 1).floor_mod(8)] - groove.leans[0]
+  2000 * tick + (division - gone) * lean + gone * next_lean
+}
+
 // How many of the saved file's ticks there are to one of the opened file's.
 pub fn refinement(division: Division) -> Int {
+  claim result == if 8 * division <= 32_767 { 8 } else { 1 }
+
   if Division.of(8 * division) is none { 1 } else { 8 }
 }
 
 // The saved file's tick for one of the opened file's.
 pub fn lilted_tick(groove: Groove, tick: Size, division: Division) -> Size {
+  // It's the nearest tick, and a half goes up.
+  claim -1000 < 2000 * result - exact_grain(groove, tick, division) * refinement(division) <= 1000
+
   grains = lilted_grain(groove, tick, division) * refinement(division)
   (grains + grains_per_tick / 2) / grains_per_tick
+}
+
+// A note's start or end goes by its tick alone, so this holds across tracks too.
+pub proof fn ticks_are_never_reordered(
+  groove: Groove,
+  earlier: Size,
+  later: Size,
+  division: Division,
+) {
+  require earlier <= later
+
+  claim lilted_tick(groove, earlier, division) <= lilted_tick(groove, later, division)
+
+  // With eight times the ticks, those that were apart stay apart.
+  claim if earlier < later and division <= 4095 {
+    lilted_tick(groove, earlier, division) < lilted_tick(groove, later, division)
+  }
+
+  no_gap_closes(groove, earlier, later, division)
+}
+
+// Any stretch of a song keeps at least 15% of its length.
+proof fn no_gap_closes(groove: Groove, earlier: Int, later: Int, division: Division) {
+  require earlier <= later
+
+  spec gap = exact_grain(groove, later, division) - exact_grain(groove, earlier, division)
+  claim gap >= 300 * (later - earlier)
+
+  decreases later - earlier
+
+  if earlier < later {
+    no_gap_closes(groove, earlier, later - 1, division)
+    no_tick_closes(groove, later - 1, division)
+  }
+}
+
+proof fn no_tick_closes(groove: Groove, tick: Int, division: Division) {
+  claim exact_grain(groove, tick + 1, division) - exact_grain(groove, tick, division) >= 300
+
+  // The next tick is in the same step or the next, unless a tick is two whole steps.
+  (step, gone) = ((2 * tick).floor_div(division), (2 * tick).floor_mod(division))
+  next = ((2 * tick + 2).floor_div(division), (2 * tick + 2).floor_mod(division))
+  if gone + 2 < division {
+    prove next == (step, gone + 2)
+  } else if division > 1 {
+    prove next == (step + 1, gone + 2 - division)
+  } else {
+    prove next == (step + 2, 0)
+  }
+}
+
+pub proof fn bar_lines_stay_put(groove: Groove, bar: Size, tick: Size, division: Division) {
+  require tick == bar * 4 * division
+
+  claim lilted_tick(groove, tick, division) == tick * refinement(division)
 }

@@ -7,6 +7,10 @@ import ./midi {
 import ./refusal { Refusal }
 
 pub fn read_midi(file: [u8]) -> Midi fails Refusal {
+  claim if succeeds {
+    file.size <= 1_000_000 and result.format <= 1 and result.bars() <= 2000
+  }
+
   if file.size > most_bytes { fail Refusal.too_large }
   if not file.starts_with("MThd") { fail Refusal.not_midi }
   found = read_chunks(file[4..]) catch cursor.Error(_) { fail Refusal.cut_off }
