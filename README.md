@@ -17,7 +17,7 @@ The browser keeps your shoes and your dance, and nothing is sent anywhere. A bro
 `?` lists the keyboard's shortcuts. The taps of Grandfather, Aunt Rosa and Uncle Theo are made up, and are read just as yours are.
 
     stet run --watch    # serves it at http://127.0.0.1:8080, and needs Node 22.15 or later
-    stet test --scripts # some of the tests need Chromium, and the script needs Python too
+    stet test --scripts # some of the tests need Chromium, and the scripts need Python too
     stet prove
     stet release        # writes the site to site/dist
 
@@ -61,15 +61,17 @@ The taps alone can't settle this, so the person does.
 - An event on a step moves by that step's lean, and one between two steps keeps its share of the way.
 - Every event moves so but a change of tempo. A track's end stays last, so it waits for a change of tempo that it would have passed.
 
-**Seeing.** The song takes the grid's place, and its bars are shown in pairs: 1 and 2, then 3 and 4. Her steps can't be changed meanwhile, even by the keys for undo and redo.
+**Seeing.** The song takes the grid's place, and its bars are shown in pairs: 1 and 2, then 3 and 4. Notes of one pitch that start in the same 128th of a bar are drawn as one. The keys for undo and redo do nothing while her steps are hidden.
 
 **Hearing.** The song goes round and round at its own tempos, which are 120 until it gives one. Of two tempos on one tick, the later in the file counts.
 - Notes have their own pitch, loudness and length, in one piano-like voice that dies away in four seconds. On channel 10, notes 35 and 36 are Stomp, 37 to 40 Brush, and the rest Cymbal. Pedals, bends and other controls are moved and saved, but not heard.
 - A change of feel is heard from the next step on.
-- Notes that are too dense to play on time are left out of the sound, and never out of the saved file.
+- Notes that are too dense to play on time are left out of the sound, and never out of the saved file. That's any past 256 sounding at once, and some at a tempo of over 10,000 steps a second.
 
 **Saving.** "tune.mid" is saved as "tune-lilt.mid", and only its times change. Every save starts from the file as it was opened.
 - It has eight times the ticks to a quarter note, or the same number if that would pass 32,767. Times round to the nearest tick, and a half goes up. A track's events that share a tick keep their old order.
+- A file that keeps its ticks can have neighboring ticks rounded to one. So a track that ends up to three ticks past a bar line may be saved as ending on it.
+- Finer times take more bytes, so a large song's saved file may be too large to open here again.
 - A name keeps an ending of .mid, .midi or .kar, and any other name gets "-lilt.mid" added.
 
 Opening or closing a song stops the band. A reload closes the song, and so does opening a link, unless the link is damaged. It's never stored or sent, and links and the WAV still hold her steps.
@@ -99,18 +101,32 @@ The proofs are about calls that return, so they don't rule out a panic. All that
 - Proved: the sound that's mixed for the WAV is eight bars long, and each of its 64 steps is given the nearest sample to where the feel puts it, in order.
 - Only tested: that the player and the WAV are handed the feel that was chosen, that sounds are mixed in at those samples without clipping, that the file holds them, and that the speaker plays every voice of each step at its time. A note that can't be played on time and in its turn is left out. If the device's latency jumps, a note that it already has is heard that much out of place. After a stall of over five seconds, the band goes on from where it was.
 
+**Lending a feel to a song never reorders its notes' starts and ends, and those that were together stay together.**
+- Proved, for any feel: every event but a change of tempo is given the nearest tick to where the rules above put it. That goes by its old tick alone, whatever its track, and a later tick is never put before an earlier one. With eight times the ticks, those that were apart stay apart. A track's events that share a tick keep their old order.
+- Proved: however the feel changes as a song plays, each step begins where the last one ended, has at least 15% of its length, and keeps the ticks in it in order. While the feel stays the same from a bar line on, they fall just where they're saved, before rounding.
+- Only tested: that the player takes those steps and plays each note once, at its tempo, pitch and loudness and without clipping, and that the player, the panel and the save are handed the feel that was chosen.
+
+**Every bar of a song begins when it did, and lasts as long.**
+- Proved: no feel moves a bar line or a change of tempo in what's saved, and no series of changes moves a bar line among the steps that are played.
+- Only tested: how ticks and tempos are turned into milliseconds.
+
+**The saved file has every event of the opened one, just once, and unchanged but for its time.**
+- Proved: lending a feel keeps the format and the tracks, and gives each track all of its own events, just once, with only their ticks changed. They're in order of time, and the track's end is last.
+- Only tested: reading those events from a file's bytes, writing them back, and which files are refused. It's proved that none is opened that's too large, too long or of another format.
+
 It's also proved that adding or removing a note changes no other note, and that opening a link or going back sets aside the dance that was showing and drops none that's waiting. That leaves out the dance that the page starts with, and one that's still just as the last link had it. That the page hands those rules the dance that's showing is only tested. The function that takes shoes off the rack is proved to be called only after a yes, and that the question names that pair is only tested. Recording, saving, the rest of links, the synthesizer and all that's drawn are only tested.
 
-Most tests of timing use a fake speaker. test/timing.py runs the built page in Chromium, with the real Web Audio code, and finds when each sound begins in what that renders. Its clock and its audio device are simulated, so it says nothing about a device that misreports its own latency. Nobody has yet judged the band by ear.
+Most tests of timing use a fake speaker. test/timing.py runs the built page in Chromium, with the real Web Audio code, and finds when each sound begins in what that renders. Its clock and its audio device are simulated, so it says nothing about a device that misreports its own latency. Nobody has yet judged the band by ear. test/large_songs.py times the largest songs by the real clock, and checks each event that's saved. All the MIDI files that have been tried were made by the tests.
 
 ## The code
 
 | In site/src | |
 |-|-|
 | rules/ | Plain values and functions, with the claims. Start at reading.stet and groove.stet. verdict_rules.stet and habit_rules.stet say what a reading has to be, and are only for claims |
-| sound/ | The synthesizer, the tune, the speaker and the WAV |
-| state/ | The dance, the rack, the player and the recorder |
+| song/ | Reading, retiming and writing a MIDI file, also as plain functions. The claims are mostly in lilt.stet, lending.stet and stride.stet |
+| sound/ | The synthesizer, the tune, a song's performance, the speaker and the WAV |
+| state/ | The dance, the rack, the open song, the player and the recorder |
 | scene/ | The picture of the dancers |
 | views/ | The controls, the grid, the chart and the dialogs |
 
-It uses Stet's look, icons, dialogs, toasts, tooltips, shortcuts, list keys and undo. The step grid isn't an extra/data_table, since it's a board of switches with no records to sort or filter. "Blend with" is a plain select and not a combobox, since it has only a few names.
+It uses Stet's look, icons, dialogs, toasts, tooltips, shortcuts, list keys, undo and the file button of uploads. The rest of uploads is left, since a song is never sent. The step grid isn't an extra/data_table, since it's a board of switches with no records to sort or filter. "Blend with" is a plain select and not a combobox, since it has only a few names.
