@@ -10,7 +10,7 @@ It's written in Stet, whose pages are experimental. It has only been tried in Ch
 2. Press **Tap your own**. After a bar of count-in, tap on each click and once in between, for four bars. The page shows which taps it matched and which it rejected, your steady delay, and the habit that's left. If that isn't how it felt, try **Step before** or **Step after**. Name the shoes and dance on them.
 3. **Blend** two people's feels, **Exaggerate** one, or write new steps in the grid while it plays.
 4. **Share** gives a link that holds the dance and its shoes, or eight bars of what's playing as a WAV that loops. Opening someone's link sets your own dance aside, and **Back to mine** brings it back, even on a later visit. If you've changed theirs by then, the two change places.
-5. **Open a MIDI file** to hear your own song on the shoes, and **Save with the lilt** to take it away.
+5. **Open a MIDI file** to hear your own song on the shoes, and **Save with the lilt** to take it away. If it has triplets, **Keep triplets even** stops them limping.
 
 The browser keeps your shoes and your dance, and nothing is sent anywhere. A browser that's killed can lose its last minute of saves. **Throw these out** asks first, naming the pair, and they can then be put back for ten seconds. Escape or a reload drops a take that hasn't been kept, without asking. A preset or Clear can be undone until a reload.
 
@@ -61,11 +61,16 @@ The taps alone can't settle this, so the person does.
 - An event on a step moves by that step's lean, and one between two steps keeps its share of the way.
 - Every event moves so but a change of tempo. A track's end stays last, so it waits for a change of tempo that it would have passed.
 
-**Seeing.** The song takes the grid's place, and its bars are shown in pairs: 1 and 2, then 3 and 4. Notes of one pitch that start in the same 128th of a bar are drawn as one. The keys for undo and redo do nothing while her steps are hidden.
+**Triplets.** A triplet is three notes, on one channel of one track, that start on a beat and exactly one third and two thirds of the way through it. A beat is a quarter note. Any note of that track and channel that starts with one of the three belongs to it too. A song that has one shows the switch **Keep triplets even**, which is off whenever a song is opened, and is never stored or sent. While it's on:
+- A triplet's notes ignore the "&". Their starts, and those of their ends that are in that beat, keep their share of the way from where the beat now falls to where the next one does.
+- The rest of the song keeps its lilt, unless that would break the rule that notes are never reordered or parted. So another note's start or end, in any track, goes with a triplet's if they were together. If its lilt would take it onto or past one, it stops just short, leaving an eighth of the opened file's tick for each start or end on the way. A hard swing's "&" then falls just before the triplet's third note, and a note that lay wholly between the two becomes very short.
+- Pedals, bends, lyrics and the like aren't notes, and keep their lilt even if that takes them past a triplet's note. But if a track's end is what ends a note, it moves as a note's end does, and they don't pass it.
+
+**Seeing.** The song takes the grid's place, and its bars are shown in pairs: 1 and 2, then 3 and 4. Notes of one pitch that start in the same 128th of a bar are drawn as one, unless keeping a triplet even could part them. The keys for undo and redo do nothing while her steps are hidden.
 
 **Hearing.** The song goes round and round at its own tempos, which are 120 until it gives one. Of two tempos on one tick, the later in the file counts.
 - Notes have their own pitch, loudness and length, in one piano-like voice that dies away in four seconds. On channel 10, notes 35 and 36 are Stomp, 37 to 40 Brush, and the rest Cymbal. Pedals, bends and other controls are moved and saved, but not heard.
-- A change of feel is heard from the next step on.
+- A change of feel is heard from the next step on. While triplets are kept even, it waits for the next beat, and so does a flip of that switch.
 - Notes that are too dense to play on time are left out of the sound, and never out of the saved file. That's any past 256 sounding at once, and some at a tempo of over 10,000 steps a second.
 
 **Saving.** "tune.mid" is saved as "tune-lilt.mid", and only its times change. Every save starts from the file as it was opened.
