@@ -4,6 +4,7 @@ import ./midi { Midi }
 import ./notes { Note, notes_of }
 import ./reader { read_midi }
 import ./tempos { Tempos }
+import ./triplets { Triplets }
 
 pub type Song {
   pub readonly name: Text,
@@ -11,11 +12,14 @@ pub type Song {
   pub readonly bars: Int,
   pub readonly notes: List<Note>,
   pub readonly tempos: Tempos,
+  pub readonly triplets: Triplets,
 }
 
 pub fn Song.new(name: Str, bytes: [u8]) -> Song {
   file = read_midi(bytes)
-  Song { name, bars: file.bars(), notes: notes_of(file), tempos: Tempos(file), file }
+  notes = notes_of(file)
+  triplets = Triplets(notes, file.division)
+  Song { name, bars: file.bars(), notes, tempos: Tempos(file), triplets, file }
 }
 
 // The tick of the file at which a bar begins.
