@@ -1,56 +1,79 @@
 // The file that's saved: a song with a groove's times in place of its own.
 import ../rules/groove { Groove }
+import ./beat { note_tick }
 import ./lilt { lilted_tick, refinement }
 import ./midi { Division, Event, Midi, Track }
+import ./notes { cuts_a_note_off }
+import ./triplets { Triplets, no_triplets }
 
-pub fn lend(groove: Groove, file: Midi) -> Midi {
+// `triplets` are those that are to be kept even.
+pub fn lend(groove: Groove, file: Midi, triplets: Triplets = no_triplets) -> Midi {
   claim result.format == file.format
     and result.division == file.division * refinement(file.division)
   claim result.header_rest == file.header_rest and result.trailer == file.trailer
   claim result.tracks.size == file.tracks.size
   claim every i, track in file.tracks {
-    result.tracks[i] == lend_to_track(groove, track, file.division)
+    result.tracks[i] == lend_to_track(groove, track, file.division, triplets)
   }
 
   Midi {
     format: file.format,
     division: file.division * refinement(file.division),
-    tracks: file.tracks.map(track => lend_to_track(groove, track, file.division)),
+    tracks: file.tracks.map(track => lend_to_track(groove, track, file.division, triplets)),
     header_rest: file.header_rest,
     trailer: file.trailer,
   }
 }
 
-// The sort only has to take the other events past any changes of tempo.
-fn lend_to_track(groove: Groove, track: Track, division: Division) -> Track {
+// The sort only has to take events past changes of tempo, and past the notes in a triplet's beat.
+fn lend_to_track(groove: Groove, track: Track, division: Division, triplets: Triplets) -> Track {
   // It has every event just once, and those that share a tick are in their old order.
-  spec all_moved = track.events.map(event => moved(groove, event, division))
+  spec moved_end = end_of(groove, track, division, triplets)
+  spec all_moved = track.events.map(event => moved(groove, event, division, triplets, moved_end))
   claim is_permutation(result.events, all_moved)
   claim keeps_ties(result.events, all_moved, (one, other) => one.tick < other.tick)
   claim result.preamble == track.preamble
 
   // Its end moves as an event does, unless it has to wait for one.
-  claim result.end >= lilted_tick(groove, track.end, division)
-  claim result.end == lilted_tick(groove, track.end, division)
-    or result.end == result.events.last()?.tick
+  claim result.end >= moved_end
+  claim result.end == moved_end or result.end == result.events.last()?.tick
 
-  var events = track.events.map(event => moved(groove, event, division))
+  end = end_of(groove, track, division, triplets)
+  var events = track.events.map(event => moved(groove, event, division, triplets, end))
   events.sort_by(event => event.tick)
-  end = max(lilted_tick(groove, track.end, division), events.last()?.tick else 0)
-  Track(events, end, track.preamble)
+  Track(events, max(end, events.last()?.tick else 0), track.preamble)
 }
 
-fn moved(groove: Groove, event: Event, division: Division) -> Event {
+// A track's end may also be a note's.
+fn end_of(groove: Groove, track: Track, division: Division, triplets: Triplets) -> Size {
+  claim result
+    == if cuts_a_note_off(track) {
+      note_tick(groove, track.end, division, triplets)
+    } else {
+      lilted_tick(groove, track.end, division)
+    }
+
+  lilted = lilted_tick(groove, track.end, division)
+  with_notes = note_tick(groove, track.end, division, triplets)
+  if with_notes != lilted and cuts_a_note_off(track) { with_notes } else { lilted }
+}
+
+// `end` is where the track's end has gone. A note that it cuts off would be too long if it had to
+// wait for a pedal.
+fn moved(groove: Groove, event: Event, division: Division, triplets: Triplets, end: Size) -> Event {
   claim result.message == event.message
   claim result.tick == match event.message {
     :tempo(_) => event.tick * refinement(division)
-    else => lilted_tick(groove, event.tick, division)
+    :channel(0x80..=0x9f, _, _) => note_tick(groove, event.tick, division, triplets)
+    else => min(lilted_tick(groove, event.tick, division), end)
   }
 
   if event.message is :tempo(_) {
     Event { ..event, tick: event.tick * refinement(division) }
+  } else if event.message.starts_or_ends_note() {
+    Event { ..event, tick: note_tick(groove, event.tick, division, triplets) }
   } else {
-    Event { ..event, tick: lilted_tick(groove, event.tick, division) }
+    Event { ..event, tick: min(lilted_tick(groove, event.tick, division), end) }
   }
 }
 

@@ -1,10 +1,12 @@
 import ../rules/feel { Feel, Lean }
 import ../rules/groove { Strength }
+import ./notes { Note }
 import ./reader { read_midi }
 import ./samples {
-  Jotting, finely_timed, five_notes, jotted_track, midi_file, notes_at, one_track, slowing_triplet,
-  tempo_at,
+  Jotting, Sketch, sketched_song, finely_timed, five_notes, jotted_track, midi_file, notes_at,
+  one_track, slowing_triplet, tempo_at, Timed, track_chunk, triplet_against, triplet_and_pair,
 }
+import ./song { Song }
 import ./writer { write_midi }
 
 const swing = Feel { leans: [0, 250, 0, 250, 0, 250, 0, 250] }
@@ -113,5 +115,143 @@ test "any song on any shoes is saved as a plain model says" (
 
       expect after.tracks[number].events == wanted and after.tracks[number].end == end
     }
+  }
+}
+
+fn saved_even(file: [u8], feel: Feel, strength: Strength = 100) -> Midi {
+  song = Song("", file)
+  read_midi(write_midi(lend(Groove(feel, strength), song.file, triplets: song.triplets)))
+}
+
+test "a triplet is kept even, and the notes after it are swung" {
+  file = triplet_and_pair()
+  var wanted = notes_at([0, 320, 640], length: 320)
+  wanted += notes_at([960], length: 600) + notes_at([1560], length: 360)
+  expect write_midi(saved_even(file, swing)) == one_track(wanted, end: 3840, division: 960)
+  expect starts(saved_even(file, skip)) == [0, 320, 640, 960, 1680]
+  expect starts(saved_even(file, swing, strength: 0)) == [0, 320, 640, 960, 1440]
+}
+
+test "a triplet shares out its beat, wherever that now begins and ends" {
+  file = saved_even(one_track(notes_at([0, 40, 80, 120, 160, 200], length: 40)), drag)
+  expect starts(file) == [0, 352, 704, 1056, 1344, 1632]
+  expect ticks(file.tracks[0]).last() == 1920
+}
+
+test "a triplet's chords are even, and an end in a later beat keeps its lilt" {
+  var events = List<Timed>()
+  for pitch in [u8(60), 64] {
+    events += notes_at([0, 40], pitch: pitch) + notes_at([80], length: 100, pitch: pitch)
+  }
+
+  file = saved_even(one_track(events), swing)
+  expect starts(file) == [0, 0, 320, 320, 640, 640]
+  expect ticks(file.tracks[0]) == [0, 0, 240, 240, 320, 320, 560, 560, 640, 640, 1560, 1560]
+}
+
+test "the drums' triplet is even, and the bass is swung" {
+  drums = notes_at([120, 160, 200], length: 40, channel: 10)
+  bass = notes_at([0, 120], length: 120) + notes_at([240, 300], length: 60)
+  file = saved_even(midi_file([track_chunk(drums, 480), track_chunk(bass, 480)]), swing)
+  expect starts(file) == [960, 1280, 1600]
+  expect ticks(file.tracks[1]) == [0, 960, 960, 1920, 1920, 2520, 2520, 2880]
+}
+
+// The saved ticks of what's played against a triplet, which has to have stayed even.
+fn against_a_triplet(others: [Timed], feel: Feel) -> List<Int> {
+  file = saved_even(triplet_against(others), feel)
+  expect ticks(file.tracks[0]) == [0, 320, 320, 640, 640, 960]
+  ticks(file.tracks[1])
+}
+
+test "a note in a triplet's beat keeps its lilt, however near that takes it" {
+  expect against_a_triplet(notes_at([60]), swing) == [600, 780]
+  nearly = Feel { leans: [0, 331, 0, 331, 0, 331, 0, 331] }
+  expect against_a_triplet(notes_at([60]), nearly) == [639, 799]
+}
+
+test "a note that starts or ends with a triplet's stays with it" {
+  expect against_a_triplet(notes_at([20, 80], length: 20), swing) == [200, 320, 640, 840]
+}
+
+test "a note stops just short of a triplet's note that it would have met or passed" {
+  meeting = Feel { leans: [0, 333, 0, 333, 0, 333, 0, 333] }
+  expect against_a_triplet(notes_at([60]), meeting) == [639, 800]
+  expect against_a_triplet(notes_at([60]), skip) == [639, 840]
+  expect against_a_triplet(notes_at([50, 70], length: 10), skip) == [600, 638, 639, 640]
+  expect against_a_triplet(notes_at([45, 85], length: 5), snatch) == [321, 322, 641, 660]
+}
+
+test "a pedal and a lyric keep their lilt through a triplet, and a tempo stays put" {
+  others: List<Timed> = [(40, [0xb0, 64, 127]), tempo_at(60, 400_000), (60, [0xff, 5, 1, 'a'])]
+  expect against_a_triplet(others, skip) == [480, 480, 720]
+}
+
+test "a track's end keeps its lilt and stays last, unless it's also a note's end" {
+  (pedal, unended): (Timed, Timed) = ((100, [0xb0, 64, 0]), (80, [0x90, 64, 100]))
+  events = notes_at([0, 40, 80], length: 20) + [pedal]
+  ends = [(events, swing), (events, snatch), (events + [unended], swing)].map(((jotted, feel)) => {
+    track = saved_even(one_track(jotted, end: 100), feel).tracks[0]
+    (ticks(track).reversed()[..2].list(), Int(track.end))
+  })
+
+  expect ends == [([840, 800], 840), ([800, 760], 800), ([800, 800], 800)]
+}
+
+test "a finely timed triplet keeps its ticks, and a half rounds up" {
+  file = one_track(notes_at([0, 1500, 3000], length: 5), end: 18_000, division: 4500)
+  expect ticks(saved_even(file, drag).tracks[0]) == [0, 6, 1650, 1656, 3300, 3306]
+}
+
+// This follows README.md's words. It gives the saved tick for each one that has a start or an end.
+fn plainly_evened(song: Song, leans: [Int]) -> Map<Int, Int> {
+  division = song.file.division
+  var places = Map<Int, Int>(), even = List<Int>()
+  for note in song.notes {
+    beat = note.start / division
+    thirds = [0, 1, 2].map(third => beat * division + third * division / 3)
+    is_triplet = thirds.has(note.start)
+      and thirds.all(tick => song.notes.any(it => it.part == note.part and it.start == tick))
+    for tick in [note.start, note.end] {
+      if is_triplet and tick < (beat + 1) * division {
+        (gone, left) = (tick - beat * division, (beat + 1) * division - tick)
+        shift =
+          left * (leans[2 * beat % 8] - leans[0]) + gone * (leans[(2 * beat + 2) % 8] - leans[0])
+        places[tick] = (8 * (tick * 2000 + shift) + 1000) / 2000
+        even.push(tick)
+      } else if not places.has(tick) {
+        places[tick] = plainly_moved(tick, leans, division, 8)
+      }
+    }
+  }
+
+  // The others are pushed away from each even one, in both directions, until none is crowded.
+  in_order = places.keys().sorted()
+  for i, tick in in_order {
+    if not even.has(tick) { continue }
+    for j, other in in_order {
+      room = places[tick] + j - i
+      places[other] = if j < i { min(places[other], room) } else { max(places[other], room) }
+    }
+  }
+
+  places
+}
+
+test "any song's triplets on any shoes are saved as a plain model says, and no note is out of turn" (
+  sketches: List<Sketch>,
+  leans: [Lean; 8],
+  strength: Strength,
+) {
+  feel = Feel { leans: leans.list() }
+  for division in [12, 120] {
+    file = sketched_song(sketches, division)
+    (before, after) =
+      (Song("", file), Song("", write_midi(saved_even(file, feel, strength: strength))))
+    places = plainly_evened(before, Groove(feel, strength).leans)
+    expect after.notes
+      == before.notes.map(note => Note { ..note, start: places[note.start], end: places[note.end] })
+    in_order = places.keys().sorted().map(tick => places[tick])
+    expect every i in 1..in_order.size { in_order[i - 1] < in_order[i] }
   }
 }

@@ -47,8 +47,11 @@ pub fn lilted_tick(groove: Groove, tick: Size, division: Division) -> Size {
   // It's the nearest tick, and a half goes up.
   claim -1000 < 2000 * result - exact_grain(groove, tick, division) * refinement(division) <= 1000
 
-  grains = lilted_grain(groove, tick, division) * refinement(division)
-  (grains + grains_per_tick / 2) / grains_per_tick
+  nearest_tick(lilted_grain(groove, tick, division), division)
+}
+
+pub fn nearest_tick(grain: Int, division: Division) -> Size {
+  (grain * refinement(division) + grains_per_tick / 2) / grains_per_tick
 }
 
 // A note's start or end goes by its tick alone, so this holds across tracks too.

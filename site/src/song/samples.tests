@@ -68,6 +68,16 @@ pub fn slowing_triplet() -> List<u8> {
   ])
 }
 
+// A triplet, and then two eighth notes.
+pub fn triplet_and_pair() -> List<u8> {
+  one_track(notes_at([0, 40, 80], length: 40) + notes_at([120, 180], length: 60))
+}
+
+// A triplet in the first track, and these events in the second.
+pub fn triplet_against(others: [Timed]) -> List<u8> {
+  midi_file([track_chunk(notes_at([0, 40, 80], length: 40), 480), track_chunk(others, 480)])
+}
+
 // It uses running status, and ends its notes by a velocity of 0.
 pub fn finely_timed() -> List<u8> {
   var events: List<Timed> = [
@@ -139,4 +149,28 @@ pub fn little_band() -> List<u8> {
   }
 
   midi_file([track_chunk(piano.filter(it => it.0 <= 1440), 1440), track_chunk(drums, 1440)])
+}
+
+pub type Twelfths = Int where 0 <= it < 60
+
+// A generated note, or a triplet in its beat. Its times are in twelfths of a beat.
+pub data Sketch { start: Twelfths, length: Twelfths, is_triplet: Bool, is_low: Bool, is_second: Bool }
+
+// It has two bars in two tracks, and begins with a triplet. Each note has a key of its own.
+pub fn sketched_song(sketches: [Sketch], division: Int) -> List<u8> {
+  var tracks: List<List<Timed>> = [notes_at([0, division / 3, division / 3 * 2], length: 1), []]
+  for i, sketch in sketches[..min(sketches.size, 16)] {
+    beat = sketch.start / 12 * 12
+    starts: List<Int> = if sketch.is_triplet { [beat, beat + 4, beat + 8] } else { [sketch.start] }
+    for j, start in starts {
+      tracks[if sketch.is_second { 1 } else { 0 }] += notes_at(
+        [start * division / 12],
+        length: sketch.length % 15 * division / 12,
+        pitch: u8(3 * i + j),
+        channel: if sketch.is_low { 2 } else { 1 },
+      )
+    }
+  }
+
+  midi_file(tracks.map(events => track_chunk(events, 8 * division)), division: division)
 }

@@ -18,7 +18,12 @@ pub type Stride { pub readonly step: Int, pub readonly from: Int, pub readonly t
 pub fn Stride.new(groove: Groove, bar: Int) -> Stride {
   claim result.step == 8 * bar and result.is_on(groove)
 
-  step = bar * steps_per_bar
+  Stride.at(groove, bar * steps_per_bar)
+}
+
+pub fn Stride.at(groove: Groove, step: Int) -> Stride {
+  claim result.step == step and result.is_on(groove)
+
   Stride { step, from: pinned_moment(groove, step), to: pinned_moment(groove, step + 1) }
 }
 

@@ -6,6 +6,8 @@ import ./notes { Note }
 // starts, or ends within its beat.
 pub type Triplets { pub readonly pins: List<Size>, pub readonly edges: List<Size> }
 
+pub const no_triplets = Triplets { pins: [], edges: [] }
+
 pub fn Triplets.new(notes: [Note], division: Division) -> Triplets {
   // This has the thirds of a beat, counted from the song's start, on which each part starts a note.
   var struck = Set<(Int, Int)>()
@@ -29,3 +31,14 @@ pub fn Triplets.new(notes: [Note], division: Division) -> Triplets {
 }
 
 pub fn Triplets.is_empty(self) -> Bool { @pins.is_empty() }
+
+// The nearest pins at or before a tick and at or after it, looking no further than `from` and `to`.
+pub fn Triplets.pins_around(self, tick: Size, from: Size, to: Size) -> (Size, Size) {
+  next = @pins.partition_point(pin => pin < tick)
+  if @pins.get(next) == tick { return (tick, tick) }
+  before = if next > 0 { max(@pins[next - 1], from) } else { from }
+  after = if next < @pins.size { min(@pins[next], to) } else { to }
+  (before, after)
+}
+
+pub fn Triplets.edges_before(self, tick: Size) -> Int { @edges.partition_point(edge => edge < tick) }
