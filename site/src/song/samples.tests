@@ -158,8 +158,9 @@ pub data Sketch { start: Twelfths, length: Twelfths, is_triplet: Bool, is_low: B
 
 // It has two bars in two tracks, and begins with a triplet. Each note has a key of its own.
 pub fn sketched_song(sketches: [Sketch], division: Int) -> List<u8> {
-  var tracks: List<List<Timed>> = [notes_at([0, division / 3, division / 3 * 2], length: 1), []]
-  for i, sketch in sketches[..min(sketches.size, 16)] {
+  opening = Sketch { start: 0, length: 4, is_triplet: true, is_low: false, is_second: false }
+  var tracks: List<List<Timed>> = [[], []]
+  for i, sketch in [opening] + sketches[..min(sketches.size, 16)].list() {
     beat = sketch.start / 12 * 12
     starts: List<Int> = if sketch.is_triplet { [beat, beat + 4, beat + 8] } else { [sketch.start] }
     for j, start in starts {

@@ -1,7 +1,8 @@
 // Goes round and round a song, and says what to play when. Its times are in milliseconds from
 // when it began.
-import ../rules/bar { steps_per_bar, ticks_per_bar }
+import ../rules/bar { is_beat, steps_per_bar, ticks_per_bar }
 import ../rules/groove { Groove }
+import ../song/beat { Beat }
 import ../song/notes { Note }
 import ../song/song { Song }
 import ../song/stride { Stride }
@@ -28,29 +29,38 @@ pub data Passage { touches: List<Touch> = [], cues: List<Cue> = [] }
 // `held_until` is the tick at which its key is to be lifted.
 data Finger { held_until: Size? = none, free_at: F64 = 0.0 }
 
+// A triplet's second note depends on where its beat will end. So while triplets are kept even, both
+// of a beat's steps are settled as it begins, and `beat` has them.
 pub type Performance {
   song: Frozen<Song>,
   stride: Stride,
+  beat: Beat? = none,
   round_began: F64 = 0.0,
   next_note: Int = 0,
   fingers: List<Finger> = List.filled(most_fingers, Finger {}),
   passage: Passage = Passage {},
 }
 
-pub fn Performance.new(song: Frozen<Song>, groove: Groove) -> Performance {
+pub fn Performance.new(song: Frozen<Song>, groove: Groove, is_even: Bool = false) -> Performance {
   var performance = Performance { song, stride: Stride(groove, 0) }
-  performance.begin_step()
+  performance.begin_step(groove, is_even)
   performance
 }
 
 // All that's due by `until` and hasn't been given yet. A note before `earliest` is left out.
-pub fn Performance.play(edit self, groove: Groove, earliest: F64, until: F64) -> Passage {
+pub fn Performance.play(
+  edit self,
+  groove: Groove,
+  earliest: F64,
+  until: F64,
+  is_even: Bool = false,
+) -> Passage {
   loop {
     @press_notes(earliest, until)
     if @time_at(@stride.to) > until { break }
-    @take_step(groove)
+    @take_step(groove, is_even)
     if @passage.cues.size >= most_steps_at_once {
-      @skip_to(groove, until)
+      @skip_to(groove, is_even, until)
       break
     }
   }
@@ -61,15 +71,25 @@ pub fn Performance.play(edit self, groove: Groove, earliest: F64, until: F64) ->
 // When one of the groove's ticks is heard, in this round.
 fn Performance.time_at(self, moment: Int) -> F64 { @round_began + @song.ms_at(moment) }
 
-// When a tick of the file is heard, which has to be in this step.
+// When a tick of the file is heard, which has to be one that's been reached.
 fn Performance.time_of(self, tick: Size) -> F64 {
-  @round_began + @song.tempos.ms_at(@stride.grain_of(tick, @song.file.division))
+  grain = match @beat {
+    some(beat) => beat.grain_of(tick, @song.file.division, @song.triplets)
+    none => @stride.grain_of(tick, @song.file.division)
+  }
+
+  @round_began + @song.tempos.ms_at(grain)
 }
 
-fn Performance.reaches(self, tick: Size) -> Bool { @stride.reaches(tick, @song.file.division) }
+// A triplet's third note can come before a late "&", so a settled beat is all reached at once.
+fn Performance.reaches(self, tick: Size) -> Bool {
+  (@beat?.second else @stride).reaches(tick, @song.file.division)
+}
 
-fn Performance.take_step(edit self, groove: Groove) {
-  if @stride.step + 1 < @song.bars * steps_per_bar {
+fn Performance.take_step(edit self, groove: Groove, is_even: Bool) {
+  if @beat is some(beat) and is_beat(@stride.step) {
+    @stride = beat.second
+  } else if @stride.step + 1 < @song.bars * steps_per_bar {
     @stride = @stride.next(groove)
   } else {
     @round_began = @time_at(@stride.to)
@@ -77,17 +97,21 @@ fn Performance.take_step(edit self, groove: Groove) {
     @next_note = 0
   }
 
-  @begin_step()
+  @begin_step(groove, is_even)
 }
 
-fn Performance.begin_step(edit self) {
+fn Performance.begin_step(edit self, groove: Groove, is_even: Bool) {
+  if is_beat(@stride.step) {
+    @beat = if is_even { Beat(@stride, groove) } else { none }
+  }
+
   length = @song.ms_at(@stride.to) - @song.ms_at(@stride.from)
   @passage.cues.push(Cue { step: @stride.step, heard_at: @time_at(@stride.from), length })
   for finger in 0..most_fingers { @lift_if_due(finger) }
 }
 
 // Goes straight on to the bar that's being played at this time.
-fn Performance.skip_to(edit self, groove: Groove, time: F64) {
+fn Performance.skip_to(edit self, groove: Groove, is_even: Bool, time: F64) {
   round_length = @song.ms_at(@song.bars * ticks_per_bar)
   rounds = ((time - @round_began) / round_length).floor()
   @round_began += rounds * round_length
@@ -101,7 +125,7 @@ fn Performance.skip_to(edit self, groove: Groove, time: F64) {
     if rounds > 0.0 or end < @song.start_of(bar) { @lift(finger, @time_at(@stride.from)) }
   }
 
-  @begin_step()
+  @begin_step(groove, is_even)
 }
 
 fn Performance.press_notes(edit self, earliest: F64, until: F64) {
@@ -134,7 +158,7 @@ fn Performance.press(edit self, finger: Int, note: Note, at: F64) {
   @lift_if_due(finger)
 }
 
-// An end isn't timed until its own step, so a change of feel can't put it out of turn.
+// An end isn't timed until it's reached, so a change of feel can't put it out of turn.
 fn Performance.lift_if_due(edit self, finger: Int) {
   end = @fingers[finger].held_until else return
   if @reaches(end) { @lift(finger, @time_of(end)) }

@@ -1,15 +1,30 @@
 import ../rules/feel { Feel, Lean, stiff }
-import ../song/samples { Timed, five_notes, notes_at, one_track, slowing_triplet, tempo_at }
+import ../song/lending { lend }
+import ../song/samples {
+  Sketch, Timed, five_notes, notes_at, one_track, sketched_song, slowing_triplet, tempo_at,
+  triplet_against, triplet_and_pair,
+}
+import ../song/writer { write_midi }
 
 fn swing() -> Groove {
   Groove(Feel { leans: [0, 250, 0, 250, 0, 250, 0, 250] }, 100)
 }
 
-// Plays it 20 ms at a time, taking each of the grooves in turn.
-fn touches_of(file: [u8], until: Int, grooves: [Groove]) -> List<Touch> {
-  var performance = Performance(Frozen.of(Song("", file)), grooves[0]), touches = List<Touch>()
+// Plays it 20 ms at a time, taking each of the grooves and each setting of the switch in turn. If
+// it's strict, a note that misses its own 20 ms is left out.
+fn touches_of(
+  file: [u8],
+  until: Int,
+  grooves: [Groove],
+  evens: List<Bool> = [false],
+  is_strict: Bool = false,
+) -> List<Touch> {
+  var performance = Performance(Frozen.of(Song("", file)), grooves[0], is_even: evens[0])
+  var touches = List<Touch>()
   for turn in 0..=until / 20 {
-    touches += performance.play(grooves[turn % grooves.size], 0.0, F64(turn * 20)).touches
+    (groove, is_even) = (grooves[turn % grooves.size], evens[turn % evens.size])
+    earliest = if is_strict { F64(turn * 20 - 20) } else { 0.0 }
+    touches += performance.play(groove, earliest, F64(turn * 20), is_even: is_even).touches
   }
 
   touches
@@ -103,4 +118,89 @@ test "after a rush through a thousand bars, the song is heard on time" {
   notes = notes_at([0], length: 240_000) + notes_at([480_000, 480_120], length: 120)
   touches = touches_of(one_track(notes + rush, end: 480_480), 1900, [swing()])
   expect presses(touches) == [0.0, 4.0, 504.0] and lifts(touches) == [4.0, 504.0, 1004.0]
+}
+
+fn skip() -> Groove {
+  Groove(Feel { leans: [0, 500, 0, 500, 0, 500, 0, 500] }, 100)
+}
+
+fn in_words(times: [F64]) -> Text { times.map(time => time.to_fixed(1)).join(" ") }
+
+test "a triplet is heard evenly, ends and all, even if its third note is ahead of the &" {
+  touches = touches_of(triplet_and_pair(), 1900, [swing()], evens: [true])
+  expect in_words(presses(touches)) == "0.0 166.7 333.3 500.0 812.5"
+  expect in_words(lifts(touches)) == "166.7 333.3 500.0 812.5 1000.0"
+  skipped =
+    touches_of(triplet_against(notes_at([60])), 1900, [skip()], evens: [true], is_strict: true)
+  expect in_words(presses(skipped)) == "0.0 166.7 332.8 333.3"
+}
+
+test "a flip of the switch, or a change of feel while it's on, is heard from the next beat" {
+  file = one_track(notes_at([0, 40, 80, 120, 160, 200, 300, 420], length: 10))
+  from_100_ms = List.filled_by(100, turn => turn >= 5)
+  expect in_words(presses(touches_of(file, 900, [swing()], evens: from_100_ms)))
+    == "0.0 208.3 375.0 500.0 666.7 833.3"
+  expect in_words(presses(touches_of(file, 900, [swing()], evens: from_100_ms.map(it => not it))))
+    == "0.0 166.7 333.3 500.0 708.3 875.0"
+  grooves = List.filled_by(100, turn => if turn < 55 { swing() } else { skip() })
+  expect in_words(presses(touches_of(file, 1900, grooves, evens: [true]))[6..]) == "1312.5 1875.0"
+}
+
+// When each note of a sketched song is pressed and lifted in the first round, by its key.
+fn spans_heard(touches: [Touch]) -> Map<u8, (F64, F64)> {
+  var spans = Map<u8, (F64, F64)>(), held = Map<Int, (u8, F64)>()
+  for touch in touches {
+    if touch is :press(finger, :key(pitch), _, at) { held[finger] = (pitch, at) }
+    if touch is :lift(finger, at) and held[finger].1 < 4000.0 {
+      spans[held[finger].0] = (held[finger].1, at)
+    }
+  }
+
+  spans
+}
+
+test "with its triplets even, any song on any shoes is heard where it's saved" (
+  sketches: List<Sketch>,
+  leans: [Lean; 8],
+) {
+  (groove, file) = (Groove(Feel { leans: leans.list() }, 100), sketched_song(sketches, 120))
+  song = Song("", file)
+  spans = spans_heard(touches_of(file, 3980, [groove], evens: [true], is_strict: true))
+
+  // A saved tick is 500/960 ms, and the nearest is within half of one.
+  for note in Song("", write_midi(lend(groove, song.file, triplets: song.triplets))).notes {
+    (start, end) = spans[note.pitch]
+    expect (start * 1.92 - F64(note.start)).abs() < 0.501
+      and (end * 1.92 - F64(note.end)).abs() < 0.501
+  }
+}
+
+test "however the switch and the feel change, each note is played once and none is out of turn" (
+  sketches: List<Sketch>,
+  feels: List<[Lean; 8]>,
+  flips: List<Bool>,
+) {
+  grooves = feels.map(leans => Groove(Feel { leans: leans.list() }, 100)) + [skip()]
+  file = sketched_song(sketches, 120)
+  touches = touches_of(file, 4000, grooves, evens: flips + [true], is_strict: true)
+  (notes, spans) = (Song("", file).notes, spans_heard(touches))
+  starts = presses(touches)
+  expect starts.count(at => at < 4000.0) == notes.size and starts[notes.size] == 4000.0
+
+  var heard = List<(Size, F64)>()
+  for note in notes {
+    heard += [(note.start, spans[note.pitch].0), (note.end, spans[note.pitch].1)]
+  }
+
+  heard.sort_by(it => it.0)
+  for i in 1..heard.size {
+    ((last_tick, last_time), (tick, time)) = (heard[i - 1], heard[i])
+    expect if tick == last_tick { time == last_time } else { time > last_time }
+  }
+}
+
+test "after a rush through a thousand bars, a triplet is heard evenly" {
+  rush = [tempo_at(0, 1), tempo_at(480_000, 500_000)]
+  file = one_track(notes_at([480_000, 480_040, 480_080]) + rush, end: 480_480)
+  expect in_words(presses(touches_of(file, 1900, [swing()], evens: [true]))) == "4.0 170.7 337.3"
 }
