@@ -2,9 +2,11 @@
 import ../rules/bar { ticks_per_bar, ticks_per_step }
 import ../rules/groove { Groove }
 import ../rules/pattern { Voice }
-import ./lilt { grains_per_tick, lilted_grain, pinned_moment }
+import ./beat { note_grain }
+import ./lilt { grains_per_tick, pinned_moment }
 import ./notes { Note }
 import ./song { Song }
+import ./triplets { Triplets }
 
 // Where a note was written, and where it now begins and ends, in the groove's ticks from the bar
 // line. One that's tied began in an earlier bar.
@@ -14,7 +16,8 @@ pub data Mark { pitch: u8, written: Int, from: Int, to: Int, is_tied: Bool }
 const slivers_per_bar = 128
 
 // A voice's notes that sound in a bar. Of any that couldn't be told apart, this has the longest.
-pub fn notes_shown(song: Song, bar: Int, voice: Voice) -> List<Note> {
+// `triplets` are those that are kept even.
+pub fn notes_shown(song: Song, bar: Int, voice: Voice, triplets: Triplets) -> List<Note> {
   start = song.start_of(bar)
 
   // A note on the song's last bar line has no later bar to be in.
@@ -25,7 +28,8 @@ pub fn notes_shown(song: Song, bar: Int, voice: Voice) -> List<Note> {
     sliver = if note.start < start {
       -1
     } else {
-      (note.start - start) * slivers_per_bar / song.start_of(1)
+      // A pin can part two notes however near they were written, so it splits their sliver.
+      (note.start - start) * slivers_per_bar / song.start_of(1) + triplets.stretch_of(note.start)
     }
 
     edit longest = shown.get_or_insert(sliver * 128 + note.pitch, note)
@@ -35,14 +39,14 @@ pub fn notes_shown(song: Song, bar: Int, voice: Voice) -> List<Note> {
   shown.values()
 }
 
-pub fn mark_of(song: Song, bar: Int, note: Note, groove: Groove) -> Mark {
+pub fn mark_of(song: Song, bar: Int, note: Note, groove: Groove, triplets: Triplets) -> Mark {
   (division, bar_line) = (song.file.division, bar * ticks_per_bar)
   (start, end) = (max(note.start, song.start_of(bar)), min(note.end, song.start_of(bar + 1)))
   Mark {
     pitch: note.pitch,
     written: start * grains_per_tick / division - bar_line,
-    from: lilted_grain(groove, start, division) / division - bar_line,
-    to: lilted_grain(groove, end, division) / division - bar_line,
+    from: note_grain(groove, start, division, triplets) / division - bar_line,
+    to: note_grain(groove, end, division, triplets) / division - bar_line,
     is_tied: note.start < start,
   }
 }

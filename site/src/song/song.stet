@@ -4,7 +4,7 @@ import ./midi { Midi }
 import ./notes { Note, notes_of }
 import ./reader { read_midi }
 import ./tempos { Tempos }
-import ./triplets { Triplets }
+import ./triplets { Triplets, no_triplets }
 
 pub type Song {
   pub readonly name: Text,
@@ -20,6 +20,11 @@ pub fn Song.new(name: Str, bytes: [u8]) -> Song {
   notes = notes_of(file)
   triplets = Triplets(notes, file.division)
   Song { name, bars: file.bars(), notes, tempos: Tempos(file), triplets, file }
+}
+
+// The triplets that are kept even, by whether the switch for that is on.
+pub fn Song.kept_even(self, is_even: Bool) -> read Triplets {
+  if is_even { @triplets } else { no_triplets }
 }
 
 // The tick of the file at which a bar begins.

@@ -42,3 +42,8 @@ pub fn Triplets.pins_around(self, tick: Size, from: Size, to: Size) -> (Size, Si
 }
 
 pub fn Triplets.edges_before(self, tick: Size) -> Int { @edges.partition_point(edge => edge < tick) }
+
+// Numbers each pin and each stretch between two, in order of time.
+pub fn Triplets.stretch_of(self, tick: Size) -> Int {
+  @pins.partition_point(pin => pin < tick) + @pins.partition_point(pin => pin <= tick)
+}

@@ -1,6 +1,6 @@
 import test_tabs { css, open_tab, wait }
 import ../helpers { FakeSpeaker, open_on_swing, open_song, times_of }
-import ../song/samples { five_notes, slowing_triplet }
+import ../song/samples { five_notes, slowing_triplet, triplet_and_pair }
 
 with test_tabs, Speaker = FakeSpeaker {}
 
@@ -159,6 +159,32 @@ test "a change of feel is heard while a song plays" {
   expect song_times()
     == "0.00 156.25 312.50 406.25 500.00 2000.00 2125.00 2250.00 2375.00 2500.00 "
       + "4000.00 4187.50 4375.00 4437.50 4500.00"
+}
+
+test "a triplet is heard evenly from the start" {
+  tab = open_on_swing()
+  open_song(tab, triplet_and_pair())
+  tab.click("Keep triplets even")
+  tab.click("Play")
+  wait(1500ms)
+  expect song_times() == "0.00 166.67 333.33 500.00 812.50"
+}
+
+test "the switch can be flipped while a song plays, and the band's keys still work" {
+  tab = open_on_swing()
+  open_song(tab, triplet_and_pair())
+  tab.click("Play")
+  wait(1150ms)
+  expect tab.texts(css(".count.now")) == ["3"]
+  tab.click("Keep triplets even")
+  wait(2s)
+  tab.click("Keep triplets even")
+  wait(2s)
+  expect song_times()
+    == "0.00 208.33 375.00 500.00 812.50 2000.00 2166.67 2333.33 2500.00 2812.50 "
+      + "4000.00 4208.33 4375.00 4500.00 4812.50"
+  tab.press("p")
+  expect tab.is_visible("Play")
 }
 
 test "once a song is closed, her steps are timed as before" {

@@ -9,6 +9,9 @@ import ./studio
 
 pub var song: Frozen<Song>? = none
 
+// Whether the song's triplets are kept even.
+pub var is_even = false
+
 pub action open(file: File) {
   restart if running
 
@@ -26,6 +29,7 @@ pub action open(file: File) {
 
   player.stop()
   @song = Frozen.of(opened)
+  @is_even = false
 }
 
 fn refuse(name: Str, reason: Str) {
@@ -39,8 +43,10 @@ pub fn close() {
   @song = none
 }
 
+pub fn set_even(is_even: Bool) { @is_even = is_even }
+
 pub fn save() {
   opened = @song else return
-  bytes = write_midi(lend(studio.groove, opened.file))
+  bytes = write_midi(lend(studio.groove, opened.file, triplets: opened.kept_even(@is_even)))
   Files.download(Files.from_bytes(lilted_name(opened.name), "audio/midi", bytes))
 }

@@ -6,7 +6,7 @@ import ../helpers {
 import ../rules/takes { Take, Tap }
 import ../song/samples {
   chunk, file_of_size, finely_timed, five_notes, meter_at, midi_file, notes_at, one_track,
-  track_chunk,
+  track_chunk, triplet_and_pair,
 }
 import ../sound/speaker { Speaker }
 
@@ -165,4 +165,63 @@ test "the WAV still holds her steps, and Share says so" {
   }
 
   expect tab.downloads()[1] == tab.downloads()[0]
+}
+
+const switch = "Keep triplets even"
+
+test "the switch evens the triplets that are saved, on whichever shoes she has" {
+  tab = open_on_swing()
+  open_song(tab, triplet_and_pair())
+  tab.click(role(:switch, switch))
+  expect saved_starts(tab) == [0, 320, 640, 960, 1560]
+  keep_skip(tab)
+  expect saved_starts(tab) == [0, 320, 640, 960, 1680]
+  tab.click("On her own")
+  expect saved_starts(tab) == [0, 320, 640, 960, 1440]
+}
+
+test "on shoes that drag, a triplet is saved evenly through its beat" {
+  taps = List.filled_by(32, step => Tap(step * 300 + step / 2 % 2 * 60))
+  tab = open_wearing(Take { pace: :brisk, taps })
+  open_song(tab, one_track(notes_at([0, 40, 80, 120, 160, 200], length: 40)))
+  tab.click(switch)
+  expect saved_starts(tab) == [0, 352, 704, 1056, 1344, 1632]
+}
+
+test "the switch is off whenever a song is opened, and leaves no trace once it's off" {
+  tab = open_on_swing()
+  open_song(tab, triplet_and_pair())
+  expect not tab.is_checked(switch) and saved_starts(tab) == [0, 400, 720, 960, 1560]
+  for _ in 0..2 { tab.click(switch) }
+  tab.click("Save with the lilt")
+  expect tab.downloads()[1] == tab.downloads()[0]
+  tab.click(switch)
+  open_song(tab, one_track([]), name: "x.mid")
+  expect tab.is_checked(switch)
+  if each(true, false) { tab.click("Close the song") }
+  open_song(tab, triplet_and_pair())
+  expect not tab.is_checked(switch) and saved_starts(tab) == [0, 400, 720, 960, 1560]
+}
+
+test "a song with no triplets has no switch" {
+  songs: List<(List<Int>, List<Int>)> = [
+    ([0, 80], [0, 720]),
+    ([0, 41, 80], [0, 410, 720]),
+    ([0, 80, 160], [0, 720, 1360]),
+  ]
+  tab = open_on_swing()
+  open_song(tab, triplet_and_pair())
+  tab.click(switch)
+  for (written, saved) in songs {
+    open_song(tab, one_track(notes_at(written)))
+    expect not tab.is_visible(switch) and saved_starts(tab) == saved
+  }
+}
+
+test "the switch is never stored or sent" {
+  tab = open_on_swing()
+  open_song(tab, triplet_and_pair())
+  (link, stored) = (share(tab), tab.stored(:local, "dance"))
+  tab.click(switch)
+  expect (link, stored) == (share(tab), tab.stored(:local, "dance"))
 }

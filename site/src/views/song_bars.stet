@@ -5,6 +5,7 @@ import ../rules/pattern { Voice }
 import ../song/roll { Compass, Mark, compass_of, lean_in_ms, mark_of, notes_shown }
 import ../song/song { Song }
 import ../state/player
+import ../state/stand
 import ../state/studio
 import ./wording { signed }
 
@@ -70,8 +71,12 @@ view Bar(song: Frozen<Song>, bar: Int, voices: List<Voice>, compass: Compass) {
 data Strokes { lengths: Text = "", tails: Text = "", pegs: Text = "", heads: Text = "" }
 
 view Notes(song: Frozen<Song>, bar: Int, voice: Voice, compass: Compass) {
-  live notes = notes_shown(song, bar, voice)
-  live strokes = strokes_of(@notes.map(it => mark_of(song, bar, it, studio.groove)), voice, compass)
+  live notes = notes_shown(song, bar, voice, song.kept_even(stand.is_even))
+  live strokes = strokes_of(
+    @notes.map(it => mark_of(song, bar, it, studio.groove, song.kept_even(stand.is_even))),
+    voice,
+    compass,
+  )
 
   <svg
     viewBox="0 0 {ticks_per_bar} 100"

@@ -1,6 +1,8 @@
 import test_tabs { BrowserTab, css, open_tab, wait }
 import ../helpers { FakeSpeaker, is_inside, leans_shown, open_on_swing, open_song }
-import ../song/samples { five_notes, little_band, notes_at, one_track, slowing_triplet }
+import ../song/samples {
+  five_notes, little_band, notes_at, one_track, slowing_triplet, triplet_and_pair,
+}
 import ../sound/speaker { Speaker }
 
 with test_tabs, Speaker = FakeSpeaker {}
@@ -21,6 +23,17 @@ test "each note is shown where it was written, and where it now falls" {
   tab.click("On her own")
   expect places(tab, ".heads") == "0 500 1000 1500 2000"
   expect tab.texts(css(".bar .title, .octave, .again")) == ["Bar 1", "C4"]
+}
+
+test "the switch puts a triplet's notes on their pegs" {
+  tab = open_on_swing()
+  open_song(tab, triplet_and_pair())
+  expect places(tab, ".heads") == "0 833 1500 2000 3250"
+  tab.click("Keep triplets even")
+  expect places(tab, ".heads") == "0 666 1333 2000 3250"
+  expect places(tab, ".pegs") == "0 666 1333 2000 3000"
+  tab.click("Keep triplets even")
+  expect places(tab, ".heads") == "0 833 1500 2000 3250"
 }
 
 test "the figures say how far each step leans at the song's own tempo" {
@@ -61,6 +74,19 @@ test "the panel fits any window, even with a long name" {
     panel = tab.bounding_box(css("[aria-labelledby=song-title]"))
     parts = tab.bounding_boxes(css("[aria-labelledby=song-title] :is(h2, button, .lane, .lean)"))
     expect parts.size > 20 and parts.all(part => is_inside(part, panel))
+    expect not tab.overflows_horizontally(css("html"))
+  }
+}
+
+test "the switch fits any window, on one line" {
+  set_time_limit(120s)
+  tab = open_tab("/")
+  open_song(tab, triplet_and_pair())
+  for width in [340, 390, 700, 1280] {
+    tab.resize(width, 800)
+    label = tab.bounding_box(css(".even"))
+    expect is_inside(label, tab.bounding_box(css("[aria-labelledby=song-title]")))
+    expect label.height < 2 * tab.bounding_box(css(".even input")).height
     expect not tab.overflows_horizontally(css("html"))
   }
 }

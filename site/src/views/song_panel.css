@@ -2,6 +2,7 @@ hgroup { display: flex; flex: 1 1 0; flex-flow: row wrap; gap: 0 0.7rem; align-i
 h2 { margin: 0; outline: none; }
 .extent { flex-grow: 1000; margin: 0; }
 .tools { display: flex; flex-wrap: wrap; gap: 0.4rem; }
+.even { justify-self: start; }
 footer { display: flex; flex-wrap: wrap; gap: 0.5rem 1rem; align-items: center; }
 footer .hint { flex: 1 1 18rem; }
 

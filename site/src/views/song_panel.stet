@@ -33,6 +33,12 @@ pub view SongPanel(song: Frozen<Song>) {
         <Icon name={icons.x}/>
       </button>
     </header>
+    if not song.triplets.is_empty() {
+      <label class="even">
+        <input type="checkbox" role="switch" checked={stand.is_even} on.change={stand.set_even(checked)}/>
+        "Keep triplets even"
+      </label>
+    }
     <SongBars song={song}/>
     <footer>
       <p class="hint">
