@@ -39,6 +39,25 @@ def rushed_song():
     return [tempos + notes], 2000
 
 
+def triplet_song():
+    """For 2,000 bars, four tracks play triplets against four that play eighth notes and a bass."""
+    tracks = []
+    for length, end in [(40, 960_000)] * 4 + [(60, 960_000)] * 4 + [(120, 720_000)]:
+        notes = [midi.note(at, at + length, 40 + len(tracks)) for at in range(0, end, length)]
+        tracks.append([event for note in notes for event in note])
+    return tracks, 2000
+
+
+# Each song, and whether its triplets are kept even.
+RUNS = [
+    (long_song, False),
+    (crowded_song, False),
+    (rushed_song, False),
+    (triplet_song, True),
+    (crowded_song, True),
+]
+
+
 def moved(tick, data):
     if data.startswith(b"\xff\x51"):
         return tick * 8
@@ -47,7 +66,22 @@ def moved(tick, data):
     return (8 * (tick * 1000 + lean) + 500) // 1000
 
 
-def problems_with(browser, song):
+def moved_evenly(ticks):
+    """Gives each of the ticks its saved one, in a song that has a triplet on every beat."""
+    places = {}
+    for tick in ticks:
+        beat, gone = divmod(tick, 120)
+        lean = LEANS[2 * beat % 8] * (120 - gone) + LEANS[(2 * beat + 2) % 8] * gone
+        places[tick] = moved(tick, b"") if gone % 40 else (8 * (tick * 2000 + lean) + 1000) // 2000
+
+    # Grandfather's swing takes the others late, so they only ever give way to what follows them.
+    for tick, following in reversed(list(zip(ticks, ticks[1:]))):
+        if tick % 40:
+            places[tick] = min(places[tick], places[following] - 1)
+    return places
+
+
+def problems_with(browser, song, is_even):
     tracks, bars = song()
     file = midi.write(tracks, bars * 480)
     assert 990_000 < len(file) * 3 // 4 <= 1_000_000
@@ -56,6 +90,9 @@ def problems_with(browser, song):
         extent = run("document.querySelector('.extent').textContent")
         times["play"] = run("stopwatch.press('Play')")
         run("stopwatch.listen(1000)")
+        if is_even:
+            times["switch"] = run("stopwatch.flipSwitch()")
+            run("stopwatch.listen(1000)")
         times["exaggerate"] = max(run(f"stopwatch.exaggerate({to})") for to in [250, 30, 100])
         times["stop"] = run("stopwatch.press('Stop')")
         times["save"] = run("stopwatch.press('Save with the lilt')")
@@ -70,7 +107,12 @@ def problems_with(browser, song):
     if extent != f"{bars:,} bars, {notes:,} notes":
         yield f"the page shows {extent}"
 
-    wanted = [[(moved(tick, data), data) for tick, data in track] for track in midi.read(file)[1]]
+    opened = midi.read(file)[1]
+    if is_even:
+        places = moved_evenly(sorted({tick for track in opened for tick, _ in track}))
+        wanted = [[(places[tick], data) for tick, data in track] for track in opened]
+    else:
+        wanted = [[(moved(tick, data), data) for tick, data in track] for track in opened]
     if saved != (960, [sorted(track, key=lambda event: event[0]) for track in wanted]):
         yield "the saved file has other events or times"
 
@@ -82,10 +124,10 @@ def main():
 
     failures = 0
     with chromium.showing(os.environ["SITE"], time_limit=240) as browser:
-        for song in [long_song, crowded_song, rushed_song]:
-            for problem in problems_with(browser, song):
+        for song, is_even in RUNS:
+            for problem in problems_with(browser, song, is_even):
                 failures += 1
-                print(f"FAILED {song.__name__}: {problem}")
+                print(f"FAILED {song.__name__}{', kept even' * is_even}: {problem}")
     return 1 if failures else 0
 
 

@@ -231,6 +231,18 @@ def test_a_song_is_heard_with_the_lilt_round_and_round(browser):
             expect_times([time - heard[0] for time in heard], [0, 840, 1500, 2000, 2840, 3500])
 
 
+def test_a_triplet_is_heard_evenly_once_the_switch_is_on(browser):
+    with open_page(browser, latency=10) as page:
+        # At 60 beats a minute, each note has died away before the next.
+        play_song(page, midi.tempo(0, 1_000_000) + short_notes([120, 160, 200, 300]))
+        page.wait(3000)
+        page.run("document.querySelector('[role=switch]').click()")
+        page.wait(4800)
+        heard = page.heard()
+        wanted = [0, 453, 786, 1660, 4000, 4333, 4666, 5660]
+        expect_times([time - heard[0] for time in heard], wanted)
+
+
 def test_a_note_of_a_song_has_its_own_loudness_and_length(browser):
     with open_page(browser, latency=10) as page:
         play_song(page, midi.note(0, 120, 69, 127) + midi.note(240, 250, 69, 64))

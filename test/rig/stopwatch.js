@@ -38,6 +38,8 @@ window.stopwatch = (() => {
     [...document.querySelectorAll("button")].find(it => it.textContent.trim() === label).click()
   })
 
+  const flipSwitch = () => time(() => document.querySelector("[role=switch]").click())
+
   const exaggerate = value => time(() => {
     const slider = document.querySelector('input[aria-label="Exaggerate"]')
     slider.value = value
@@ -57,5 +59,5 @@ window.stopwatch = (() => {
     reader.readAsDataURL(download)
   })
 
-  return { openSong, press, exaggerate, listen, saved }
+  return { openSong, press, flipSwitch, exaggerate, listen, saved }
 })()
