@@ -154,7 +154,13 @@ pub fn little_band() -> List<u8> {
 pub type Twelfths = Int where 0 <= it < 60
 
 // A generated note, or a triplet in its beat. Its times are in twelfths of a beat.
-pub data Sketch { start: Twelfths, length: Twelfths, is_triplet: Bool, is_low: Bool, is_second: Bool }
+pub data Sketch {
+  start: Twelfths,
+  length: Twelfths,
+  is_triplet: Bool,
+  is_low: Bool,
+  is_second: Bool,
+}
 
 // It has two bars in two tracks, and begins with a triplet. Each note has a key of its own.
 pub fn sketched_song(sketches: [Sketch], division: Int) -> List<u8> {

@@ -35,7 +35,12 @@ pub view SongPanel(song: Frozen<Song>) {
     </header>
     if not song.triplets.is_empty() {
       <label class="even">
-        <input type="checkbox" role="switch" checked={stand.is_even} on.change={stand.set_even(checked)}/>
+        <input
+          type="checkbox"
+          role="switch"
+          checked={stand.is_even}
+          on.change={stand.set_even(checked)}
+        />
         "Keep triplets even"
       </label>
     }
