@@ -3,6 +3,7 @@ import ../rules/groove { Groove }
 import ./lilt { grains_per_tick, lilted_grain, nearest_tick }
 import ./midi { Division }
 import ./stride { Stride }
+import ./triplet_rules { Span, exact_note_grain, exact_note_tick, span_of }
 import ./triplets { Triplets }
 
 // An edge that has to give way stays this many grains from the next, which is one of the saved
@@ -11,16 +12,31 @@ const least_room = grains_per_tick / 8
 
 // A beat's own step, and its "&".
 pub type Beat { pub readonly first: Stride, pub readonly second: Stride }
+  claim @first.step >= 0 and @first.step % 2 == 0
+  claim @second.step == @first.step + 1 and @second.from == @first.to
 
 pub fn Beat.new(first: Stride, groove: Groove) -> Beat {
+  require first.step >= 0 and first.step % 2 == 0
+
+  claim result.first == first and result.second == first.next(groove) and result.span().is_roomy()
+
+  // While the feel stays the same, a beat that's played is the one that's drawn and saved.
+  claim if first.is_on(groove) { result.span() == span_of(groove, first.step / 2) }
+
   Beat { first, second: first.next(groove) }
 }
 
 fn Beat.start(self, division: Division) -> Size { @first.step / 2 * division }
 
+spec fn Beat.span(self) -> Span {
+  Span { beat: @first.step / 2, from: @first.from, middle: @first.to, to: @second.to }
+}
+
 // A pin goes to its even place. Any other tick keeps its lilt, so far as that leaves it between
 // the pins on either side, with room for the edges on the way.
 pub fn Beat.grain_of(self, tick: Size, division: Division, triplets: Triplets) -> Int {
+  claim result == @span().placed(tick, division, triplets)
+
   start = @start(division)
   (before, after) = triplets.pins_around(tick, start, start + division)
   rank = triplets.edges_before(tick)
@@ -30,21 +46,31 @@ pub fn Beat.grain_of(self, tick: Size, division: Division, triplets: Triplets) -
 }
 
 fn Beat.even_grain(self, tick: Size, division: Division) -> Int {
+  claim result == @span().even(tick, division)
+
   @first.from * division + (tick - @start(division)) * (@second.to - @first.from)
 }
 
 fn Beat.swung_grain(self, tick: Size, division: Division) -> Int {
+  claim result == @span().swung(tick, division)
+
   stride = if @first.reaches(tick, division) { @first } else { @second }
   stride.grain_of(tick, division)
 }
 
 // Where a note's start or end falls, if these triplets are kept even.
 pub fn note_grain(groove: Groove, tick: Size, division: Division, triplets: Triplets) -> Int {
+  claim result == exact_note_grain(groove, tick, division, triplets)
+
   if triplets.is_empty() { return lilted_grain(groove, tick, division) }
-  Beat(Stride.at(groove, tick / division * 2), groove).grain_of(tick, division, triplets)
+  beat = Beat(Stride.at(groove, tick / division * 2), groove)
+  prove beat.span() == span_of(groove, tick / division)
+  beat.grain_of(tick, division, triplets)
 }
 
 // The saved file's tick for it.
 pub fn note_tick(groove: Groove, tick: Size, division: Division, triplets: Triplets) -> Size {
+  claim result == exact_note_tick(groove, tick, division, triplets)
+
   nearest_tick(note_grain(groove, tick, division, triplets), division)
 }

@@ -1,9 +1,10 @@
 // The file that's saved: a song with a groove's times in place of its own.
 import ../rules/groove { Groove }
 import ./beat { note_tick }
-import ./lilt { lilted_tick, refinement }
+import ./lilt { bar_lines_stay_put, lilted_tick, refinement, ticks_are_never_reordered }
 import ./midi { Division, Event, Midi, Track }
 import ./notes { cuts_a_note_off }
+import ./triplet_rules { beats_stay_on_the_lilt, exact_note_tick, notes_are_never_reordered }
 import ./triplets { Triplets, no_triplets }
 
 // `triplets` are those that are to be kept even.
@@ -40,6 +41,7 @@ fn lend_to_track(groove: Groove, track: Track, division: Division, triplets: Tri
 
   end = end_of(groove, track, division, triplets)
   var events = track.events.map(event => moved(groove, event, division, triplets, end))
+  prove events == all_moved
   events.sort_by(event => event.tick)
   Track(events, max(end, events.last()?.tick else 0), track.preamble)
 }
@@ -48,7 +50,7 @@ fn lend_to_track(groove: Groove, track: Track, division: Division, triplets: Tri
 fn end_of(groove: Groove, track: Track, division: Division, triplets: Triplets) -> Size {
   claim result
     == if cuts_a_note_off(track) {
-      note_tick(groove, track.end, division, triplets)
+      exact_note_tick(groove, track.end, division, triplets)
     } else {
       lilted_tick(groove, track.end, division)
     }
@@ -64,7 +66,7 @@ fn moved(groove: Groove, event: Event, division: Division, triplets: Triplets, e
   claim result.message == event.message
   claim result.tick == match event.message {
     :tempo(_) => event.tick * refinement(division)
-    :channel(0x80..=0x9f, _, _) => note_tick(groove, event.tick, division, triplets)
+    :channel(0x80..=0x9f, _, _) => exact_note_tick(groove, event.tick, division, triplets)
     else => min(lilted_tick(groove, event.tick, division), end)
   }
 
@@ -75,6 +77,47 @@ fn moved(groove: Groove, event: Event, division: Division, triplets: Triplets, e
   } else {
     Event { ..event, tick: min(lilted_tick(groove, event.tick, division), end) }
   }
+}
+
+pub proof fn with_no_triplets_all_keep_their_lilt(
+  groove: Groove,
+  track: Track,
+  event: Event,
+  division: Division,
+  triplets: Triplets,
+) {
+  require triplets.is_empty() and event.tick <= track.end
+
+  claim if end_of(groove, track, division, triplets) returns end {
+    end == lilted_tick(groove, track.end, division)
+      and if moved(groove, event, division, triplets, end) returns saved {
+        event.message is :tempo(_) or saved.tick == lilted_tick(groove, event.tick, division)
+      }
+  }
+
+  ticks_are_never_reordered(groove, event.tick, track.end, division)
+}
+
+pub proof fn no_triplet_moves_a_bar_line(
+  groove: Groove,
+  track: Track,
+  event: Event,
+  bar: Size,
+  division: Division,
+  triplets: Triplets,
+) {
+  require event.tick == bar * 4 * division and event.tick <= track.end
+
+  claim if end_of(groove, track, division, triplets) returns end {
+    if moved(groove, event, division, triplets, end) returns saved {
+      saved.tick == event.tick * refinement(division)
+    }
+  }
+
+  bar_lines_stay_put(groove, bar, event.tick, division)
+  beats_stay_on_the_lilt(groove, bar * 4, division, triplets)
+  ticks_are_never_reordered(groove, event.tick, track.end, division)
+  notes_are_never_reordered(groove, event.tick, track.end, division, triplets)
 }
 
 pub fn lilted_name(name: Str) -> Text {

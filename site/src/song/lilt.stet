@@ -51,6 +51,10 @@ pub fn lilted_tick(groove: Groove, tick: Size, division: Division) -> Size {
 }
 
 pub fn nearest_tick(grain: Int, division: Division) -> Size {
+  require grain >= 0
+
+  claim -1000 < 2000 * result - grain * refinement(division) <= 1000
+
   (grain * refinement(division) + grains_per_tick / 2) / grains_per_tick
 }
 
@@ -74,7 +78,7 @@ pub proof fn ticks_are_never_reordered(
 }
 
 // Any stretch of a song keeps at least 15% of its length.
-proof fn no_gap_closes(groove: Groove, earlier: Int, later: Int, division: Division) {
+pub proof fn no_gap_closes(groove: Groove, earlier: Int, later: Int, division: Division) {
   require earlier <= later
 
   spec gap = exact_grain(groove, later, division) - exact_grain(groove, earlier, division)

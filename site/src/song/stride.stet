@@ -21,6 +21,7 @@ pub fn Stride.new(groove: Groove, bar: Int) -> Stride {
   Stride.at(groove, bar * steps_per_bar)
 }
 
+// Any step, just where the groove puts it.
 pub fn Stride.at(groove: Groove, step: Int) -> Stride {
   claim result.step == step and result.is_on(groove)
 
@@ -38,7 +39,7 @@ pub fn Stride.next(self, groove: Groove) -> Stride {
   Stride { step: @step + 1, from: @to, to: max(pinned_moment(groove, @step + 2), @to + least_gap) }
 }
 
-spec fn Stride.is_on(self, groove: Groove) -> Bool {
+pub spec fn Stride.is_on(self, groove: Groove) -> Bool {
   @from == groove_puts(groove, @step) and @to == groove_puts(groove, @step + 1)
 }
 

@@ -5,35 +5,99 @@ import ./notes { Note }
 // An edge is a tick at which any note starts or ends. A pin is an edge at which a triplet's note
 // starts, or ends within its beat.
 pub type Triplets { pub readonly pins: List<Size>, pub readonly edges: List<Size> }
+  claim is_ascending(@pins) and is_ascending(@edges)
+  claim every pin in @pins { @edges.has(pin) }
+
+spec fn is_ascending(ticks: [Size]) -> Bool {
+  every later in 0..ticks.size {
+    every earlier in 0..later { ticks[earlier] < ticks[later] }
+  }
+}
 
 pub const no_triplets = Triplets { pins: [], edges: [] }
 
 pub fn Triplets.new(notes: [Note], division: Division) -> Triplets {
+  claim every tick: Size {
+    result.edges.has(tick) == any note in notes { tick == note.start or tick == note.end }
+  }
+
+  claim every tick: Size {
+    result.pins.has(tick) == any note in notes { is_pinned_by(note, tick, notes, division) }
+  }
+
   // This has the thirds of a beat, counted from the song's start, on which each part starts a note.
   var struck = Set<(Int, Int)>()
-  for note in notes {
+  for at, note in notes {
+    invariant every part: Int, third: Int {
+      struck.has((part, third)) == strikes(notes[..at], part, third, division)
+    }
+
     if 3 * note.start % division == 0 { struck.add((note.part, 3 * note.start / division)) }
   }
 
   var pins = Set<Size>(), edges = Set<Size>()
-  for note in notes {
+  for at, note in notes {
+    invariant every tick: Size {
+      edges.has(tick) == any done in notes[..at] { tick == done.start or tick == done.end }
+    }
+
+    invariant every tick: Size {
+      pins.has(tick) == any done in notes[..at] { is_pinned_by(done, tick, notes, division) }
+    }
+
     edges.add(note.start)
     edges.add(note.end)
-    if 3 * note.start % division != 0 { continue }
     beat = note.start / division
-    if every third in 0..3 { struck.has((note.part, 3 * beat + third)) } {
+    belongs = 3 * note.start % division == 0
+      and every third in 0..3 { struck.has((note.part, 3 * beat + third)) }
+    prove struck.has((note.part, 3 * beat)) == strikes(notes, note.part, 3 * beat, division)
+    prove struck.has((note.part, 3 * beat + 1)) == strikes(notes, note.part, 3 * beat + 1, division)
+    prove struck.has((note.part, 3 * beat + 2)) == strikes(notes, note.part, 3 * beat + 2, division)
+    prove belongs == is_in_triplet(note, notes, division)
+    if belongs {
       pins.add(note.start)
       if note.end / division == beat { pins.add(note.end) }
     }
   }
 
-  Triplets { pins: pins.keys().sorted(), edges: edges.keys().sorted() }
+  Triplets { pins: in_order(pins), edges: in_order(edges) }
+}
+
+fn in_order(ticks: Set<Size>) -> List<Size> {
+  claim is_ascending(result)
+  claim every tick: Size { result.has(tick) == ticks.has(tick) }
+
+  ticks.keys().sorted()
+}
+
+// Whether a part starts a note just this many thirds of a beat into the song.
+spec fn strikes(notes: [Note], part: Int, thirds: Int, division: Division) -> Bool {
+  any note in notes { note.part == part and 3 * note.start == thirds * division }
+}
+
+spec fn is_in_triplet(note: Note, notes: [Note], division: Division) -> Bool {
+  opaque
+
+  first = 3 * (note.start / division)
+  3 * note.start % division == 0
+    and strikes(notes, note.part, first, division)
+    and strikes(notes, note.part, first + 1, division)
+    and strikes(notes, note.part, first + 2, division)
+}
+
+spec fn is_pinned_by(note: Note, tick: Size, notes: [Note], division: Division) -> Bool {
+  is_in_triplet(note, notes, division)
+    and (tick == note.start or (tick == note.end and note.end / division == note.start / division))
 }
 
 pub fn Triplets.is_empty(self) -> Bool { @pins.is_empty() }
 
 // The nearest pins at or before a tick and at or after it, looking no further than `from` and `to`.
 pub fn Triplets.pins_around(self, tick: Size, from: Size, to: Size) -> (Size, Size) {
+  require from <= tick <= to
+
+  claim result.0 == @pin_before(tick, from) and result.1 == @pin_after(tick, to)
+
   next = @pins.partition_point(pin => pin < tick)
   if @pins.get(next) == tick { return (tick, tick) }
   before = if next > 0 { max(@pins[next - 1], from) } else { from }
@@ -41,7 +105,61 @@ pub fn Triplets.pins_around(self, tick: Size, from: Size, to: Size) -> (Size, Si
   (before, after)
 }
 
-pub fn Triplets.edges_before(self, tick: Size) -> Int { @edges.partition_point(edge => edge < tick) }
+pub spec fn Triplets.pin_before(self, tick: Int, from: Int) -> Int {
+  claim result <= tick and (tick < from or from <= result)
+  claim result <= from or any pin in @pins { pin == result }
+  claim every pin in @pins { pin > tick or pin <= result }
+
+  decreases tick - from
+
+  if tick <= from or any pin in @pins { pin == tick } { tick } else { @pin_before(tick - 1, from) }
+}
+
+pub spec fn Triplets.pin_after(self, tick: Int, to: Int) -> Int {
+  claim result >= tick and (tick > to or to >= result)
+  claim result >= to or any pin in @pins { pin == result }
+  claim every pin in @pins { pin < tick or pin >= result }
+
+  decreases to - tick
+
+  if tick >= to or any pin in @pins { pin == tick } { tick } else { @pin_after(tick + 1, to) }
+}
+
+pub fn Triplets.edges_before(self, tick: Size) -> Int {
+  claim result == @rank(tick)
+
+  @edges.partition_point(edge => edge < tick)
+}
+
+pub spec fn Triplets.rank(self, tick: Int) -> Int {
+  opaque
+
+  claim 0 <= result <= @edges.size
+  claim every i, edge in @edges { (edge < tick) == (i < result) }
+
+  @edges.partition_point(edge => edge < tick)
+}
+
+// There's at most one edge on each tick.
+pub proof fn edges_are_counted_once(triplets: Triplets, earlier: Int, later: Int) {
+  require earlier <= later
+
+  spec (first, next) = (triplets.rank(earlier), triplets.rank(later))
+  claim 0 <= next - first <= later - earlier
+  claim if earlier < later and any edge in triplets.edges { edge == earlier } { first < next }
+
+  if first < next { ticks_spread(triplets.edges, first, next - 1) }
+}
+
+proof fn ticks_spread(ticks: [Size], first: Int, last: Int) {
+  require is_ascending(ticks) and 0 <= first <= last < ticks.size
+
+  claim ticks[last] - ticks[first] >= last - first
+
+  decreases last - first
+
+  if first < last { ticks_spread(ticks, first, last - 1) }
+}
 
 // Numbers each pin and each stretch between two, in order of time.
 pub fn Triplets.stretch_of(self, tick: Size) -> Int {
