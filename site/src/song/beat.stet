@@ -64,7 +64,6 @@ pub fn note_grain(groove: Groove, tick: Size, division: Division, triplets: Trip
 
   if triplets.is_empty() { return lilted_grain(groove, tick, division) }
   beat = Beat(Stride.at(groove, tick / division * 2), groove)
-  prove beat.span() == span_of(groove, tick / division)
   beat.grain_of(tick, division, triplets)
 }
 

@@ -43,6 +43,7 @@ pub spec fn Span.swung(self, tick: Int, division: Division) -> Int {
   @middle * division + past * if past <= 0 { @middle - @from } else { @to - @middle }
 }
 
+// That's its lilt, held between the pins on either side with 250 grains for each edge on the way.
 pub spec fn Span.placed(self, tick: Int, division: Division, triplets: Triplets) -> Int {
   before = triplets.pin_before(tick, @beat * division)
   after = triplets.pin_after(tick, @beat * division + division)
@@ -127,7 +128,6 @@ pub proof fn beats_stay_on_the_lilt(
   prove (beat * division).floor_div(division) == beat
 
   a_beat_keeps_its_ends(span_of(groove, beat), division, triplets)
-  a_span_follows_its_groove(groove, beat, beat * division, division)
 }
 
 // Whether an edge's lilt would take it past a pin, or within an eighth of a tick of it.
@@ -158,7 +158,6 @@ pub proof fn the_rest_keeps_its_lilt(
   spec (span, start) = (span_of(groove, beat), beat * division)
   spec (before, after) =
     (triplets.pin_before(tick, start), triplets.pin_after(tick, start + division))
-  prove span.has(tick, division)
   a_span_follows_its_groove(groove, beat, tick, division)
   both_ways_meet_on_the_beat(span, division)
   prove span.swung(tick, division)
@@ -166,6 +165,7 @@ pub proof fn the_rest_keeps_its_lilt(
     if before == start {
       both_ways_leave_room(span, start, tick, division, triplets)
     } else {
+      // The edge that's next to the pin is clear of it, and the lilt leaves room for the others.
       spec nearest = triplets.edges[triplets.rank(before) + 1]
       prove before < nearest <= tick and triplets.rank(nearest) == triplets.rank(before) + 1
       prove not triplets.pins.has(nearest)
@@ -200,15 +200,7 @@ pub proof fn a_beat_keeps_its_ends(span: Span, division: Division, triplets: Tri
   claim span.placed(start, division, triplets) == span.from * division
   claim span.placed(start + division, division, triplets) == span.to * division
 
-  both_ways_meet_on_the_beat(span, division)
   both_ways_leave_room(span, start, triplets.pin_after(start, start + division), division, triplets)
-  both_ways_leave_room(
-    span,
-    triplets.pin_before(start + division, start),
-    start + division,
-    division,
-    triplets,
-  )
 }
 
 pub proof fn a_beat_keeps_its_notes_in_turn(
@@ -273,7 +265,6 @@ proof fn one_edge_has_room(groove: Groove, tick: Int, division: Division, triple
   spec beat = tick.floor_div(division)
   if triplets.pins.is_empty() {
     no_gap_closes(groove, tick, tick + 1, division)
-    edges_are_counted_once(triplets, tick, tick + 1)
   } else {
     a_beat_keeps_its_notes_in_turn(span_of(groove, beat), tick, tick + 1, division, triplets)
     if tick + 1 < beat * division + division {
@@ -300,14 +291,6 @@ proof fn both_ways_leave_room(
   claim span.swung(later, division) - span.swung(earlier, division) >= room
 
   edges_are_counted_once(triplets, earlier, later)
-  neither_way_closes_a_gap(span, earlier, later, division)
-}
-
-proof fn neither_way_closes_a_gap(span: Span, earlier: Int, later: Int, division: Division) {
-  require span.is_roomy() and earlier <= later
-
-  claim span.even(later, division) - span.even(earlier, division) >= 300 * (later - earlier)
-  claim span.swung(later, division) - span.swung(earlier, division) >= 300 * (later - earlier)
 }
 
 proof fn both_ways_meet_on_the_beat(span: Span, division: Division) {
@@ -325,9 +308,5 @@ proof fn a_span_follows_its_groove(groove: Groove, beat: Int, tick: Int, divisio
   spec gone = tick - beat * division
   prove (tick.floor_div(division), tick.floor_mod(division)) == (beat, gone)
   spec halves = ((2 * tick).floor_div(division), (2 * tick).floor_mod(division))
-  if 2 * gone < division {
-    prove halves == (2 * beat, 2 * gone)
-  } else {
-    prove halves == (2 * beat + 1, 2 * gone - division)
-  }
+  if 2 * gone >= division { prove halves == (2 * beat + 1, 2 * gone - division) }
 }

@@ -131,6 +131,7 @@ pub fn Triplets.edges_before(self, tick: Size) -> Int {
   @edges.partition_point(edge => edge < tick)
 }
 
+// How many edges come before a tick.
 pub spec fn Triplets.rank(self, tick: Int) -> Int {
   opaque
 
