@@ -4,6 +4,11 @@ Tap a few bars with your own lilt, and the page finds that feel and lends it to 
 
 It's written in Stet, whose pages are experimental. It has only been tried in Chromium.
 
+## Open questions
+
+- An even triplet and the lilt of the notes around it can't always both be had without reordering them. Here the triplet stays even, and the other note gives way (see **Triplets** below). Would you rather that such a triplet kept its lilt?
+- Should a pedal, a bend or a lyric that's written with a triplet's note go with it? Here it keeps its lilt, as the rest of the song does.
+
 ## Using it
 
 1. Press **Play**, and switch between **On her own** and **On the shoes** to hear the same steps stiff and swung.
@@ -107,12 +112,18 @@ The proofs are about calls that return, so they don't rule out a panic. All that
 - Only tested: that the player and the WAV are handed the feel that was chosen, that sounds are mixed in at those samples without clipping, that the file holds them, and that the speaker plays every voice of each step at its time. A note that can't be played on time and in its turn is left out. If the device's latency jumps, a note that it already has is heard that much out of place. After a stall of over five seconds, the band goes on from where it was.
 
 **Lending a feel to a song never reorders its notes' starts and ends, and those that were together stay together.**
-- Proved, for any feel: every event but a change of tempo is given the nearest tick to where the rules above put it. That goes by its old tick alone, whatever its track, and a later tick is never put before an earlier one. With eight times the ticks, those that were apart stay apart. A track's events that share a tick keep their old order.
-- Proved: however the feel changes as a song plays, each step begins where the last one ended, has at least 15% of its length, and keeps the ticks in it in order. While the feel stays the same from a bar line on, they fall just where they're saved, before rounding.
+- Proved, for any feel, with no triplets kept even: every event but a change of tempo is given the nearest tick to where the rules above put it. That goes by its old tick alone, whatever its track, and a later tick is never put before an earlier one. With eight times the ticks, those that were apart stay apart. A track's events that share a tick keep their old order.
+- Proved, with triplets kept even: a note's start or end still goes by its old tick alone, a later one is never put before an earlier one, and with eight times the ticks those that were apart stay apart. That's of notes only, so a pedal or a lyric can pass one.
+- Proved: however the feel changes as a song plays, each step begins where the last one ended, has at least 15% of its length, and keeps the ticks in it in order. While the feel stays the same from a bar line on, they fall just where they're saved, before rounding. While triplets are kept even, a whole beat keeps its notes in order between its two ends, and one that begins on the feel has them where they're saved.
 - Only tested: that the player takes those steps and plays each note once, at its tempo, pitch and loudness and without clipping, and that the player, the panel and the save are handed the feel that was chosen.
 
+**The switch keeps a song's triplets even, and the rest keeps its lilt where it can.**
+- Proved: among a song's notes, just the starts and ends that the rule above names are found. For any feel, each is given the nearest tick to its share of the beat.
+- Proved: any other start or end keeps its lilt, unless that would take it, or another on its way to a triplet's, past that one or within an eighth of a tick of it. With no triplets kept even, every event is given the tick that the lilt alone gives it.
+- Only tested: which track, channel and end each note has, that the panel and the player put notes where they're saved, that they and the save follow the switch, and that it's off when a song is opened.
+
 **Every bar of a song begins when it did, and lasts as long.**
-- Proved: no feel moves a bar line or a change of tempo in what's saved, and no series of changes moves a bar line among the steps that are played.
+- Proved: no feel moves a bar line or a change of tempo in what's saved, with triplets kept even or not, and no series of changes moves a bar line among the steps that are played.
 - Only tested: how ticks and tempos are turned into milliseconds.
 
 **The saved file has every event of the opened one, just once, and unchanged but for its time.**
@@ -128,7 +139,7 @@ Most tests of timing use a fake speaker. test/timing.py runs the built page in C
 | In site/src | |
 |-|-|
 | rules/ | Plain values and functions, with the claims. Start at reading.stet and groove.stet. verdict_rules.stet and habit_rules.stet say what a reading has to be, and are only for claims |
-| song/ | Reading, retiming and writing a MIDI file, also as plain functions. The claims are mostly in lilt.stet, lending.stet and stride.stet |
+| song/ | Reading, retiming and writing a MIDI file, also as plain functions. The claims are mostly in lilt.stet, lending.stet and stride.stet, and in triplet_rules.stet, which is only for claims |
 | sound/ | The synthesizer, the tune, a song's performance, the speaker and the WAV |
 | state/ | The dance, the rack, the open song, the player and the recorder |
 | scene/ | The picture of the dancers |
