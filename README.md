@@ -112,14 +112,15 @@ The proofs are about calls that return, so they don't rule out a panic. All that
 - Only tested: that the player and the WAV are handed the feel that was chosen, that sounds are mixed in at those samples without clipping, that the file holds them, and that the speaker plays every voice of each step at its time. A note that can't be played on time and in its turn is left out. If the device's latency jumps, a note that it already has is heard that much out of place. After a stall of over five seconds, the band goes on from where it was.
 
 **Lending a feel to a song never reorders its notes' starts and ends, and those that were together stay together.**
-- Proved, for any feel, with no triplets kept even: every event but a change of tempo is given the nearest tick to where the rules above put it. That goes by its old tick alone, whatever its track, and a later tick is never put before an earlier one. With eight times the ticks, those that were apart stay apart. A track's events that share a tick keep their old order.
-- Proved, with triplets kept even: a note's start or end still goes by its old tick alone, a later one is never put before an earlier one, and with eight times the ticks those that were apart stay apart. That's of notes only, so a pedal or a lyric can pass one.
-- Proved: however the feel changes as a song plays, each step begins where the last one ended, has at least 15% of its length, and keeps the ticks in it in order. While the feel stays the same from a bar line on, they fall just where they're saved, before rounding. While triplets are kept even, a whole beat keeps its notes in order between its two ends, and one that begins on the feel has them where they're saved.
+- Proved, for any feel, with triplets kept even or not: starts and ends that were together are saved together, across tracks too, and a later one is never saved before an earlier one. With eight times the ticks, those that were apart stay apart. A track's events that share a tick keep their old order.
+- Proved, with no triplets kept even: every event but a change of tempo is saved at the nearest tick to where the rules above put it. So pedals, lyrics and the like keep their order with the notes too. With triplets kept even they may not.
+- One case is left out, here and in the next rule. If a track's end waits for a change of tempo, so does any note that lasts until it for want of an end of its own. That note is saved longer than it's drawn and heard, and its end can pass other notes.
+- Proved: however the feel changes as a song plays, each step begins where the last one ended, has at least 15% of its length, and keeps its notes in order. While the feel stays the same from a bar line on, notes are timed just as they're saved, before rounding. Both hold with triplets kept even too.
 - Only tested: that the player takes those steps and plays each note once, at its tempo, pitch and loudness and without clipping, and that the player, the panel and the save are handed the feel that was chosen.
 
 **The switch keeps a song's triplets even, and the rest keeps its lilt where it can.**
-- Proved: among a song's notes, just the starts and ends that the rule above names are found. For any feel, each is given the nearest tick to its share of the beat.
-- Proved: any other start or end keeps its lilt, unless that would take it, or another on its way to a triplet's, past that one or within an eighth of a tick of it. With no triplets kept even, every event is given the tick that the lilt alone gives it.
+- Proved: the triplets that are found among a song's notes are just those that **Triplets** describes. For any feel, their starts, and their ends in that beat, are saved at the nearest tick to their share of the beat.
+- Proved: another note's start or end keeps its lilt, except in two cases. If it was written on the same tick as one of those starts or ends, it goes with it, so a staccato triplet can straighten the "&" in every track. And it may give way if its lilt, or that of one between it and the triplet's, would pass the triplet's or come within an eighth of a tick of it.
 - Only tested: which track, channel and end each note has, that the panel and the player put notes where they're saved, that they and the save follow the switch, and that it's off when a song is opened.
 
 **Every bar of a song begins when it did, and lasts as long.**
@@ -130,7 +131,13 @@ The proofs are about calls that return, so they don't rule out a panic. All that
 - Proved: lending a feel keeps the format and the tracks, and gives each track all of its own events, just once, with only their ticks changed. They're in order of time, and the track's end is last.
 - Only tested: reading those events from a file's bytes, writing them back, and which files are refused. It's proved that none is opened that's too large, too long or of another format.
 
-It's also proved that adding or removing a note changes no other note, and that opening a link or going back sets aside the dance that was showing and drops none that's waiting. That leaves out the dance that the page starts with, and one that's still just as the last link had it. That the page hands those rules the dance that's showing is only tested. The function that takes shoes off the rack is proved to be called only after a yes, and that the question names that pair is only tested. Recording, saving, the rest of links, the synthesizer and all that's drawn are only tested.
+**The rest of the page.**
+- Proved: adding or removing a note changes no other note.
+- Proved: opening a link or going back sets aside the dance that was showing, and drops none that's waiting. Two dances aren't set aside: the one that the page starts with, and one that's still just as the last link had it.
+- Proved: the function that takes shoes off the rack is only called after a yes.
+- Only tested: that the page hands those rules the dance that's showing, that the question names the right pair, and Undo.
+
+Recording, saving, the rest of links, the synthesizer and all that's drawn are only tested.
 
 Most tests of timing use a fake speaker. test/timing.py runs the built page in Chromium, with the real Web Audio code, and finds when each sound begins in what that renders. Its clock and its audio device are simulated, so it says nothing about a device that misreports its own latency. Nobody has yet judged the band by ear. test/large_songs.py times the largest songs by the real clock, and checks each event that's saved. All the MIDI files that have been tried were made by the tests.
 
