@@ -36,3 +36,50 @@ README.md allows each of these, but a user could be hurt by it. The first three 
 - The same file opened twice, a long name on a screen 320 wide, shortcuts on the switch and in the dialog, and swapping the shoes in a blend.
 
 No other browser, real audio device or MIDI file from a music program was tried.
+
+## 2027-01-09, a second review, of a431642
+
+Four more bugs were found. The code hasn't changed since the review above, so its two still stand. This one looked at long playing by the real clock, hidden tabs, storage, links, the WAV and real keys and touches, all in the built page in Chromium.
+
+A file below is at 120 beats a minute, and has 480 ticks to a quarter note.
+
+### Bugs
+
+**1. A busy song's sound breaks up, far below the limit of 256 notes at once.**
+- Input: a file of 100 bars that strikes a chord of 24 notes on every sixteenth, each note 110 ticks long. That's 192 notes a second, as a full orchestra might play. Press Play, and leave it for 90 seconds.
+- Right answer: it plays cleanly. README.md says that notes too dense to play on time are left out, and that that's "any past 256 sounding at once". This has 24 held at once, and at most 72 counting those that are dying away.
+- What it did: the audio device ran dry for 25 of the 90 seconds, by the `underrunDuration` of the AudioContext's `playbackStats`. No warning was shown. With chords of 48, the sound was down to a tenth of its speed within 30 seconds. After that song was closed, her own steps broke up too, for nearly 20 seconds.
+- Where it starts will depend on the machine, and this was an idle one with four cores. Chords of 12 lost about a second in each of two runs, and chords of 16 nothing in one. Chords of 4 or 6, and the 24 notes struck once a bar, lost nothing.
+
+**2. If the browser's storage is full, opening a link erases one's own saved dance.**
+- Input: choose March and add or remove a note. Fill the rest of the site's localStorage, as another page on the same host could. Open someone's link in a new tab, and close that tab.
+- Right answer: the dance that was already saved is still there. README.md says that Back to mine brings it back, "even on a later visit".
+- What it did: the link's dance was saved over it. The first tab shows the link's steps, with no Back to mine and no Undo, and a reload doesn't help. Opening the link in the same tab and reloading loses it too. The page did say "Your changes couldn't be saved on this device", but beside "“Back to mine” brings back your own". It's the same with 100 characters of room left. Storage is seldom full, so it's rare.
+
+**3. In a hidden tab, a song doesn't come back after a long rest.**
+- Input: a file with two bars of quarter notes, 20 bars of rest and 24 more bars of quarter notes, like one player's part. Press Play, and go to another tab during the second bar. Chromium has to run without the test rig's `--mute-audio`.
+- Right answer: the 96 notes after the rest are heard. They are if the tab stays in front, and a hidden tab otherwise plays on.
+- What it did: none of the 96 was played, though the button still said Stop. That happened in four of five runs with a rest of 18 or 20 bars, and not with one of 12 or 16. README.md lets a late note be left out, but this is 48 seconds of an easy tune.
+
+**4. A whole file with padding after it is refused as damaged.**
+- Input: any good file, followed by one newline, by CR LF, by 50 spaces or by 50 bytes of 0xFF.
+- Right answer: it opens. README.md says that "padding at the end" isn't damage, and every track is whole.
+- What it did: "It's damaged: it has been cut off before its end", or for 0xFF, "track 1 can't be read". Neither is true. Padding of 0 or 0x1A does open.
+
+### For the owner to decide
+
+The ticket or README.md allows each of these, but a user could be hurt by it.
+
+- **The switch makes sixteenth-note triplets limp far worse.** Take six even notes in a beat, 80 ticks apart and each 79 long, on Grandfather at 100%. A player would give each 83 ms. With the switch off they're saved with 110, 110, 110, 57, 57 and 57. With it on they get 110, 57, 163, **3**, 110 and 57, so the fourth and fifth all but sound together. If each is one tick longer, all six get 83. Should the notes between a triplet's own be kept even too?
+- **Some triplets still limp, and nothing says which.** One that starts with a rest stays swung, even straight after one that's kept even. Quarter-note triplets don't count either. A file whose ticks to a quarter note don't divide by three, such as 1,024, can never show the switch.
+- **A pause that's written as a slow tempo magnifies the lean.** With a tempo of 10 for just the "&" of 4, Grandfather puts that note 1,110 ms late, where it's otherwise 93. So the note before it takes over a third of the pause.
+
+### Tried, and nothing found
+
+- Real keys, clicks and touches: a whole take by keyboard and another by finger, a click that misses the pad, shortcuts behind a dialog, and Undo after Clear. Double clicks on six buttons that change what's under the pointer, three of them at six sizes of screen.
+- Takes that rush or drag by up to 200 ms, stop halfway, start swinging halfway, or tap only some steps.
+- Links in a subfolder, with a query, in the same tab with Back and Forward, six at once, and with odd names, missing or repeated shoes and far-off taps. Coming back to a page after another tab had changed the dance.
+- Fifteen WAVs with every note of the grid on, at 60 to 180 beats a minute and up to 250%. Each was the right length, and none clipped.
+- Her steps for 90 seconds at 180, and her steps and a song with no long rest in a hidden tab.
+
+No other browser, real audio device or MIDI file from a music program was tried.
