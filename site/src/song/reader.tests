@@ -110,3 +110,16 @@ test "unknown chunks and padding aren't damage" {
   after = chunk("XFIH", [1, 2]) + [0, 0x1a]
   expect read_midi(five_notes() + after) == Midi { ..read_midi(five_notes()), trailer: after }
 }
+
+test "a newline, spaces, 0xFF or a line of text after the last track is padding" {
+  file = one_track(notes_at([0, 40, 80], length: 40))
+  paddings: List<List<u8>> = ["\n", "\r\n", " ".repeat(50), "Made in 1997."].map(
+    it => it.bytes.list()
+  ) + [List.filled(50, u8(0xff))]
+  for padding in paddings {
+    expect read_midi(file + padding) == Midi { ..read_midi(file), trailer: padding }
+  }
+
+  expect read_midi(file + file[14..].list()) fails :wrong_track_count
+  expect read_midi(file[..file.size - 1]) fails :cut_off
+}
