@@ -1,7 +1,8 @@
 import ./samples {
-  chunk, file_of_size, finely_timed, five_notes, meter_at, midi_file, notes_at, one_track,
-  slowing_triplet, track_chunk,
+  Jotting, chunk, file_of_size, finely_timed, five_notes, jotted_track, meter_at, midi_file,
+  notes_at, one_track, slowing_triplet, track_chunk,
 }
+import ./writer { write_midi }
 
 test "a file is read with its tracks, and each event's time from the start" {
   file = read_midi(slowing_triplet())
@@ -122,4 +123,34 @@ test "a newline, spaces, 0xFF or a line of text after the last track is padding"
 
   expect read_midi(file + file[14..].list()) fails :wrong_track_count
   expect read_midi(file[..file.size - 1]) fails :cut_off
+}
+
+type Filler = bytes(List<u8>) | words(Text) | unknown_chunk(List<u8>)
+
+fn padding_of(fillers: [Filler]) -> List<u8> {
+  fillers.flat_map(filler => match filler {
+    :bytes(bytes) => bytes
+    :words(words) => concat(["Note: ", words, " has one MTrk."])
+    :unknown_chunk(body) => chunk("XFIH", body)
+  })
+}
+
+test "whatever follows the last track is kept as padding, and makes up for no track" (
+  jottings: List<Jotting>,
+  fillers: List<Filler>,
+) {
+  (track, padding) = (jotted_track(jottings), padding_of(fillers))
+  file = midi_file([track, track])
+  expect read_midi(file + padding) == Midi { ..read_midi(file), trailer: padding }
+  expect write_midi(read_midi(file + padding)) == write_midi(read_midi(file)) + padding
+
+  // These have a further track, a further one that's cut off, and a missing one.
+  expect read_midi(file + padding + track) fails :wrong_track_count
+  expect read_midi(file + padding + track[..8].list()) fails :wrong_track_count
+  expect read_midi(file[..file.size - track.size].list() + padding) fails _
+}
+
+test "a track that's inside an unknown chunk isn't a further one" {
+  after = chunk("XFIH", track_chunk(notes_at([0]), 480)) + [each(u8(0), '\n')]
+  expect read_midi(five_notes() + after).trailer == after
 }
