@@ -58,7 +58,8 @@ The taps alone can't settle this, so the person does.
 
 **Opening.** The page takes a standard MIDI file of format 0 or 1, timed in ticks to a quarter note, of up to 1,000,000 bytes and 2,000 bars. It needs a note, and any time signature must be 4/4 or 2/2. Anything else is refused with its reason, and changes nothing.
 - Bars run from the start to the longest track's end, rounded up. A song that ends at tick 0 has one bar.
-- A file is damaged if it's cut off, if it hasn't as many tracks as it says, if a track doesn't finish with its end, or if it has an event that can't be read, such as a tempo of 0. Chunks of unknown kinds, padding at the end, and running status that carries on past a meta or system-exclusive event aren't damage.
+- A file is damaged if it's cut off, if it hasn't as many tracks as it says, if a track doesn't finish with its end, or if it has an event that can't be read, such as a tempo of 0. Chunks of unknown kinds, and running status that carries on past a meta or system-exclusive event, aren't damage.
+- Whatever follows the last track that a file promises is padding, and is saved unchanged. But a further track is refused: one that comes next, even if it's cut off, or a whole one behind padding.
 - A note's end belongs to the oldest note that's sounding on that key and channel in its track. A note with no end lasts until its track's.
 
 **Where things go.** The feel is the band's, with its blend, exaggeration and easing off. A step is half a quarter note.

@@ -32,12 +32,13 @@ fn read_chunks(bytes: [u8]) -> Midi {
   if timing >= 0x8000 { fail Refusal.timed_in_frames }
   division = Division.of(timing) else fail Refusal.bad_header
 
-  // Some old programs pad a file to a round size.
   var tracks = List<Track>(), unknown = List<u8>()
-  while not file.rest.all(byte => byte is 0 | 0x1a) {
+  while tracks.size < track_count {
+    // With nothing left but the filler that some old programs add, a whole track is missing.
+    if file.rest.all(byte => byte is 0 | 0x1a) { fail Refusal.wrong_track_count }
     start = file.position()
     kind = file.bytes(4)
-    if not kind.all(byte => byte is ' '..='~') { fail Refusal.bad_track(max(tracks.size, 1)) }
+    if not is_chunk_kind(kind) { fail Refusal.bad_track(max(tracks.size, 1)) }
     body = file.bytes(Int(file.be32()))
     if kind == "MTrk".bytes {
       track = read_track(body, replace(edit unknown, [])) catch _ {
@@ -50,12 +51,35 @@ fn read_chunks(bytes: [u8]) -> Midi {
     }
   }
 
-  if tracks.size != track_count or (format == 0 and tracks.size != 1) {
-    fail Refusal.wrong_track_count
+  if has_a_track(file.rest) or (format == 0 and tracks.size != 1) { fail Refusal.wrong_track_count }
+  Midi { format, division, tracks, header_rest: header.rest, trailer: file.rest }
+}
+
+fn is_chunk_kind(kind: [u8]) -> Bool { kind.all(byte => byte is ' '..='~') }
+
+// Whether one of the chunks that come next is a track, or there's a whole one in what follows them.
+fn has_a_track(trailer: [u8]) -> Bool {
+  var rest = trailer
+  while not rest.starts_with("MTrk") {
+    body = chunk_body(rest) else return any at in 0..rest.size { opens_with_track(rest[at..]) }
+    rest = rest[8 + body.size..]
   }
 
-  unknown.extend(file.rest)
-  Midi { format, division, tracks, header_rest: header.rest, trailer: unknown }
+  true
+}
+
+// Padding can have the same four letters by chance.
+fn opens_with_track(bytes: [u8]) -> Bool {
+  bytes.starts_with("MTrk")
+    and chunk_body(bytes) is some(body)
+    and body.ends_with([0xff, end_of_track, 0])
+}
+
+// This is none unless the bytes open with a whole chunk.
+fn chunk_body(bytes: [u8]) -> [u8]? {
+  size = Int(try bytes.be32(4))
+  if not is_chunk_kind(bytes[..4]) or size > bytes.size - 8 { return none }
+  bytes[8..8 + size]
 }
 
 type BadEvent {}

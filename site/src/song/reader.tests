@@ -82,7 +82,7 @@ test "a header that doesn't fit its file is damage" {
   expect read_midi(chunk("MThd", [0, 0, 0, 1]) + track) fails :bad_header
   expect read_midi(midi_file([track, track], format: 0)) fails :wrong_track_count
   expect read_midi(midi_file([track]) + track) fails :wrong_track_count
-  expect read_midi(midi_file([track]) + [0, 0x90, 60, 100]) fails :bad_track(1)
+  expect read_midi(midi_file([track + [0, 0x90, 60, 100], track])) fails :bad_track(1)
 }
 
 const bad_tracks: List<List<u8>> = [
@@ -125,7 +125,9 @@ test "a newline, spaces, 0xFF or a line of text after the last track is padding"
   expect read_midi(file[..file.size - 1]) fails :cut_off
 }
 
-type Filler = bytes(List<u8>) | words(Text) | unknown_chunk(List<u8>)
+// These four letters would begin a further track.
+type Junk = List<u8> where not it.contains("MTrk")
+type Filler = bytes(Junk) | words(Text) | unknown_chunk(List<u8>)
 
 fn padding_of(fillers: [Filler]) -> List<u8> {
   fillers.flat_map(filler => match filler {
@@ -144,13 +146,25 @@ test "whatever follows the last track is kept as padding, and makes up for no tr
   expect read_midi(file + padding) == Midi { ..read_midi(file), trailer: padding }
   expect write_midi(read_midi(file + padding)) == write_midi(read_midi(file)) + padding
 
-  // These have a further track, a further one that's cut off, and a missing one.
-  expect read_midi(file + padding + track) fails :wrong_track_count
-  expect read_midi(file + padding + track[..8].list()) fails :wrong_track_count
+  // A track is missing from the first of these, and the second has a further one that's cut off.
   expect read_midi(file[..file.size - track.size].list() + padding) fails _
+  expect read_midi(file + track[..4].list() + padding) fails :wrong_track_count
+
+  // Junk with a zero in it can spell the head of a chunk, which would take in what comes next.
+  if fillers.any(it => it is :bytes(junk) and junk.has(0)) { return }
+  expect read_midi(file + padding + track) fails :wrong_track_count
+}
+
+test "a further track is refused behind zeros too" {
+  expect read_midi(five_notes() + [0, 0, 0x1a] + track_chunk([], 0)) fails :wrong_track_count
 }
 
 test "a track that's inside an unknown chunk isn't a further one" {
   after = chunk("XFIH", track_chunk(notes_at([0]), 480)) + [each(u8(0), '\n')]
+  expect read_midi(five_notes() + after).trailer == after
+}
+
+test "text that has a track's four letters is still padding" {
+  after = concat(["Note: MTrk", each("", "\0", "\0\0\0\0", "\0\0 is a track", " is a track")])
   expect read_midi(five_notes() + after).trailer == after
 }
