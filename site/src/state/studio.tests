@@ -1,5 +1,8 @@
-import test_tabs { BrowserTab, css, open_tab, role }
+import json
+import test_tabs { css, open_tab, role }
 import ../helpers { is_on }
+import ../rules/parcel { Parcel }
+import ../rules/presets { Preset }
 
 with test_tabs
 
@@ -19,4 +22,66 @@ test "choosing shoes in another tab leaves Undo and Redo alone" {
   second.type("Tempo", "122")
   first.click("Redo")
   expect first.count(css(".note")) == 0 and first.value("Tempo") == "122"
+}
+
+type Move = pick(Preset) | undo | redo | wear | blend | tempo | exaggerate | open_link
+data Turn { is_second: Bool, move: Move }
+type Turns = List<Turn> where it.size <= 8
+
+// What one tab's Undo and Redo would bring back. The nearest is last.
+data Trail { behind: List<Preset> = [], ahead: List<Preset> = [] }
+
+test "whatever two tabs do, Undo and Redo only end when the other one changes her steps" (
+  turns: Turns,
+) {
+  set_time_limit(120s)
+  tabs = [open_tab("/"), open_tab("/")]
+  var steps = Preset.soft_shoe, trails = [Trail {}, Trail {}]
+  for i, turn in [Turn { is_second: false, move: :pick(:march) }] + turns {
+    (own, other) = if turn.is_second { (1, 0) } else { (0, 1) }
+    (tab, before) = (tabs[own], steps)
+    edit trail = trails[own]
+    match turn.move {
+      :pick(preset) => {
+        tab.click(preset.label)
+        if preset != steps { trail = Trail { behind: trail.behind + [steps] } }
+        steps = preset
+      }
+      :undo => {
+        steps = trail.behind.pop() else continue
+        trail.ahead.push(before)
+        tab.click("Undo")
+      }
+      :redo => {
+        steps = trail.ahead.pop() else continue
+        trail.behind.push(before)
+        tab.click("Redo")
+      }
+      :wear => tab.click(role(:button, "Aunt Rosa"))
+      :blend => tab.type("Blend with", "Uncle Theo")
+      :tempo => tab.type("Tempo", "{100 + i}")
+      :exaggerate => tab.type("Exaggerate", "{150 + 10 * i}")
+      :open_link => {
+        sent = Dance { pattern: steps.pattern(), tempo: 60 }
+        tab.visit("/#dance={Parcel { dance: sent, shoes: [] }.pack()}")
+      }
+    }
+
+    if steps != before { trails[other] = Trail {} }
+    for number, it in tabs {
+      expect is_on(it, steps.label)
+      expect it.is_disabled("Undo") == trails[number].behind.is_empty()
+      expect it.is_disabled("Redo") == trails[number].ahead.is_empty()
+    }
+  }
+}
+
+test "a change that a tab slept through ends its Undo only if it was to her steps" {
+  tab = open_tab("/")
+  tab.click("March")
+  preset = each(Preset.march, :boogie)
+  missed = Dance { pattern: preset.pattern(), tempo: 99 }
+  tab.store(:local, "dance", json.encode(missed), is_heard: false)
+  tab.type("Exaggerate", "150")
+  expect tab.value("Tempo") == "99" and tab.is_disabled("Undo") == (preset != :march)
 }
