@@ -17,7 +17,7 @@ It's written in Stet, whose pages are experimental. It has only been tried in Ch
 4. **Share** gives a link that holds the dance and its shoes, or eight bars of what's playing as a WAV that loops. Opening someone's link sets your own dance aside, and **Back to mine** brings it back, even on a later visit. If you've changed theirs by then, the two change places.
 5. **Open a MIDI file** to hear your own song on the shoes, and **Save with the lilt** to take it away. If it has triplets, **Keep triplets even** stops them limping.
 
-The browser keeps your shoes and your dance, and nothing is sent anywhere. A browser that's killed can lose its last minute of saves. **Throw these out** asks first, naming the pair, and they can then be put back for ten seconds. Escape or a reload drops a take that hasn't been kept, without asking. A preset or Clear can be undone until a reload.
+The browser keeps your shoes and your dance, and nothing is sent anywhere. A browser that's killed can lose its last minute of saves. **Throw these out** asks first, naming the pair, and they can then be put back for ten seconds. Escape or a reload drops a take that hasn't been kept, without asking. A preset or Clear can be undone until a reload, or until another tab changes her steps, which ends Undo and Redo in this one. Its other choices, such as shoes or tempo, leave them alone.
 
 `?` lists the keyboard's shortcuts. The taps of Grandfather, Aunt Rosa and Uncle Theo are made up, and are read just as yours are.
 

@@ -7,8 +7,11 @@ import ../rules/groove { Groove, Strength }
 import ../rules/pattern { Column, Pattern, Voice }
 import ./closet
 
-live saved = storage.slot("dance", Dance {}, on.outside_change: @history.clear())
+live saved = storage.slot("dance", Dance {}, on.outside_change: end_history_if_overtaken())
 var history = undo.History<Pattern>.new()
+
+// Her steps as this tab's last edit, undo or redo left them.
+var last_written: Pattern? = none
 
 // She can step off the shoes, to hear the pattern stiff again.
 pub var is_riding = true
@@ -75,4 +78,12 @@ pub fn redo_edit() {
   if @history.redo(edit pattern) { save_pattern(pattern) }
 }
 
-fn save_pattern(pattern: Pattern) { @saved.change(it => it.pattern = pattern) }
+fn save_pattern(pattern: Pattern) {
+  @saved.change(it => it.pattern = pattern)
+  @last_written = pattern
+}
+
+// An undo would erase the steps that another tab has written, but none of its other choices.
+fn end_history_if_overtaken() {
+  if @dance.pattern != @last_written { @history.clear() }
+}

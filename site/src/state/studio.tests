@@ -1,4 +1,5 @@
 import json
+import random
 import test_tabs { css, open_tab, role }
 import ../helpers { is_on }
 import ../rules/parcel { Parcel }
@@ -24,25 +25,25 @@ test "choosing shoes in another tab leaves Undo and Redo alone" {
   expect first.count(css(".note")) == 0 and first.value("Tempo") == "122"
 }
 
-type Move = pick(Preset) | undo | redo | wear | blend | tempo | exaggerate | open_link
-data Turn { is_second: Bool, move: Move }
-type Turns = List<Turn> where it.size <= 8
+type Move = pick | undo | redo | wear | blend | tempo | exaggerate | open_link
 
 // What one tab's Undo and Redo would bring back. The nearest is last.
 data Trail { behind: List<Preset> = [], ahead: List<Preset> = [] }
 
-test "whatever two tabs do, Undo and Redo only end when the other one changes her steps" (
-  turns: Turns,
-) {
+test "whatever two tabs do, Undo and Redo only end when the other one changes her steps" {
   set_time_limit(120s)
+
+  // Opening tabs is the slow part, so there are a few long runs and not many short ones.
+  var draw = random.new(each(1, 2, 3, 4))
   tabs = [open_tab("/"), open_tab("/")]
   var steps = Preset.soft_shoe, trails = [Trail {}, Trail {}]
-  for i, turn in [Turn { is_second: false, move: :pick(:march) }] + turns {
-    (own, other) = if turn.is_second { (1, 0) } else { (0, 1) }
+  for i in 0..60 {
+    (own, other) = if draw.below(2) == 1 { (1, 0) } else { (0, 1) }
     (tab, before) = (tabs[own], steps)
     edit trail = trails[own]
-    match turn.move {
-      :pick(preset) => {
+    match Move.all[draw.below(Move.all.size)] {
+      :pick => {
+        preset = Preset.all[draw.below(Preset.all.size)]
         tab.click(preset.label)
         if preset != steps { trail = Trail { behind: trail.behind + [steps] } }
         steps = preset
@@ -60,7 +61,7 @@ test "whatever two tabs do, Undo and Redo only end when the other one changes he
       :wear => tab.click(role(:button, "Aunt Rosa"))
       :blend => tab.type("Blend with", "Uncle Theo")
       :tempo => tab.type("Tempo", "{100 + i}")
-      :exaggerate => tab.type("Exaggerate", "{150 + 10 * i}")
+      :exaggerate => tab.type("Exaggerate", "{150 + i % 10 * 10}")
       :open_link => {
         sent = Dance { pattern: steps.pattern(), tempo: 60 }
         tab.visit("/#dance={Parcel { dance: sent, shoes: [] }.pack()}")
