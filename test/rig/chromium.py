@@ -50,15 +50,28 @@ class Browser:
         return reply["result"]
 
     @contextlib.contextmanager
-    def open(self, first_script):
-        """Opens the page with empty storage, and gives a function that runs JavaScript in it."""
+    def visitor(self):
+        """Gives someone with empty storage, which all of their tabs share."""
         context = self.call("Target.createBrowserContext")
         self.call("Browser.setDownloadBehavior", behavior="deny", **context)
-        target = self.call("Target.createTarget", url="about:blank", **context)
+        try:
+            yield context
+        finally:
+            self.call("Target.disposeBrowserContext", **context)
+
+    @contextlib.contextmanager
+    def open(self, first_script):
+        """Opens the page with empty storage, and gives a function that runs JavaScript in it."""
+        with self.visitor() as visitor, self.tab(visitor, first_script) as run:
+            yield run
+
+    @contextlib.contextmanager
+    def tab(self, visitor, first_script, address=""):
+        target = self.call("Target.createTarget", url="about:blank", **visitor)
         session = self.call("Target.attachToTarget", flatten=True, **target)["sessionId"]
         self.call("Page.enable", session)
         self.call("Page.addScriptToEvaluateOnNewDocument", session, source=first_script)
-        self.call("Page.navigate", session, url=self.url)
+        self.call("Page.navigate", session, url=self.url + address)
 
         def run(code):
             reply = self.call(
@@ -71,7 +84,7 @@ class Browser:
         try:
             yield run
         finally:
-            self.call("Target.disposeBrowserContext", **context)
+            self.call("Target.closeTarget", **target)
 
 
 @contextlib.contextmanager

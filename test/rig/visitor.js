@@ -1,0 +1,53 @@
+// Runs before the page's own script, and does what a person does with links and saved dances.
+window.visitor = (() => {
+  const settle = () => new Promise(done => setTimeout(done, 10))
+  const until = async isDone => { while (!isDone()) await settle() }
+  const label = it => (it.querySelector("strong") ?? it).textContent.trim()
+  const button = name => [...document.querySelectorAll("button")].find(it => label(it) === name)
+  const slider = () => document.querySelector('input[aria-label="Tempo"]')
+
+  // The page takes a link out of the address once it has dealt with it.
+  const ready = () => until(() => slider() && !location.hash).then(settle)
+
+  // Says whether there was such a button.
+  async function press(name) {
+    const found = button(name)
+    found?.click()
+    await settle()
+    return found !== undefined
+  }
+
+  async function setTempo(tempo) {
+    slider().value = tempo
+    slider().dispatchEvent(new Event("input", { bubbles: true }))
+    await settle()
+  }
+
+  async function follow(link) {
+    location.hash = link
+    await ready()
+  }
+
+  // Fills the site's storage, as another page on the same host could.
+  function leaveRoom(characters) {
+    let fits = 0, tooMany = 1 << 24
+    localStorage.setItem("filler", "")
+    while (tooMany - fits > 1) {
+      const size = (fits + tooMany) >> 1
+      try {
+        localStorage.setItem("filler", "x".repeat(size))
+        fits = size
+      } catch {
+        tooMany = size
+      }
+    }
+
+    localStorage.setItem("filler", "x".repeat(fits - characters))
+  }
+
+  return {
+    ready, press, setTempo, follow, leaveRoom,
+    isOn: name => button(name).ariaPressed === "true",
+    stored: key => JSON.parse(localStorage.getItem(key)),
+  }
+})()
