@@ -8,6 +8,7 @@ import contextlib
 import json
 import os
 import pathlib
+import random
 import sys
 
 sys.dont_write_bytecode = True
@@ -27,8 +28,8 @@ class Tab:
 
 
 @contextlib.contextmanager
-def open_tab(browser, visitor, address=""):
-    with browser.tab(visitor, VISITOR, address) as run:
+def open_tab(browser, visitor, address="", first_script=""):
+    with browser.tab(visitor, first_script + VISITOR, address) as run:
         tab = Tab(run)
         tab.ready()
         yield tab
@@ -55,6 +56,82 @@ def test_a_link_does_not_cost_someone_their_march(browser):
             with open_tab(browser, visitor) as tab:
                 is_back = tab.isOn("March") or (tab.press("Back to mine") and tab.isOn("March"))
                 assert is_back, f"March is gone, with room for {room}"
+
+
+def saved_tempos(tab):
+    """Each dance is known by its tempo. The first is that of the one which a visit would show."""
+    dances = [tab.stored("dance") or {"tempo": 120}] + (tab.stored("shelf") or {}).get("dances", [])
+    return [dance["tempo"] for dance in dances]
+
+
+def own(tempos):
+    """A link's dance is slower than the page's first, and one that someone wrote is faster."""
+    return {tempo for tempo in tempos if tempo > 120}
+
+
+def follow_a_link(tab, tempo, draw):
+    """Checks that the page says what became of the link, and of the dance that was showing."""
+    before = tab.tempo()
+    pattern = {"rows": [draw.choice([0, 99, 65535])] * 6}
+    tab.follow(link_to(tempo=tempo, pattern=pattern))
+    news, saved = tab.news(), saved_tempos(tab)
+    if "wasn’t opened" in news:
+        assert tab.tempo() == before and "sent you" not in news, f"it wasn't refused: {news}"
+        return
+
+    assert tab.tempo() == tempo and "sent you" in news, f"it wasn't opened: {news}"
+    assert ("unsaved" in news) == (saved[0] != tempo), f"{saved} are saved, and it says: {news}"
+    if "brings back your own." in news:
+        assert own([before]) <= own(saved), f"{before} isn't saved, and it says: {news}"
+
+
+def go_back(tab):
+    before = tab.tempo()
+    if tab.press("Back to mine") and "can’t" in tab.news():
+        assert tab.tempo() == before, "it says that it can't go back, and did"
+
+
+def test_whatever_room_there_is_no_link_and_no_going_back_loses_a_saved_dance(browser):
+    for seed in range(12):
+        draw = random.Random(seed)
+        with browser.visitor() as visitor:
+            for visit in range(3):
+                with open_tab(browser, visitor) as tab:
+                    for turn in range(12 * visit, 12 * visit + 12):
+                        move = draw.choice(["write", "link", "back", "room"])
+                        before = own(saved_tempos(tab))
+                        if move == "write":
+                            tab.setTempo(121 + turn)
+                            tab.press(draw.choice(["March", "Boogie", "Clear", "Aunt Rosa"]))
+                            continue
+                        elif move == "room":
+                            tab.leaveRoom(draw.choice([0, draw.randrange(30), draw.randrange(400)]))
+                        elif move == "link":
+                            follow_a_link(tab, 60 + turn, draw)
+                        else:
+                            go_back(tab)
+
+                        lost = before - own(saved_tempos(tab))
+                        assert not lost, f"seed {seed}, turn {turn}: '{move}' lost {lost}"
+
+            # Once there's room again, all that's saved can be had back.
+            with open_tab(browser, visitor) as tab:
+                tab.freeRoom()
+                saved, shown = saved_tempos(tab), [tab.tempo()]
+                for _ in saved:
+                    go_back(tab)
+                    shown.append(tab.tempo())
+                assert own(saved) == own(shown), f"seed {seed}: {saved} are saved, {shown} shown"
+
+
+def test_links_open_where_the_browser_allows_no_storage(browser):
+    refusal = "Object.defineProperty(window, 'localStorage', { get() { throw new Error() } });"
+    with browser.visitor() as visitor, open_tab(browser, visitor, "", refusal) as tab:
+        tab.setTempo(130)
+        tab.follow(link_to(tempo=60))
+        news = tab.news()
+        assert tab.tempo() == 60 and "unsaved" in news and "your own." not in news, news
+        assert tab.press("Back to mine") and tab.tempo() == 130 and not tab.press("Back to mine")
 
 
 def main():

@@ -28,6 +28,14 @@ window.visitor = (() => {
     await ready()
   }
 
+  // Gives all that the page has said since this was last called.
+  async function news() {
+    const said = [...document.querySelectorAll(".toast")].map(it => it.textContent).join(" ")
+    document.querySelectorAll(".toast button").forEach(it => it.click())
+    await until(() => !document.querySelector(".toast"))
+    return said
+  }
+
   // Fills the site's storage, as another page on the same host could.
   function leaveRoom(characters) {
     let fits = 0, tooMany = 1 << 24
@@ -46,7 +54,9 @@ window.visitor = (() => {
   }
 
   return {
-    ready, press, setTempo, follow, leaveRoom,
+    ready, press, setTempo, follow, news, leaveRoom,
+    freeRoom: () => localStorage.removeItem("filler"),
+    tempo: () => Number(slider().value),
     isOn: name => button(name).ariaPressed === "true",
     stored: key => JSON.parse(localStorage.getItem(key)),
   }
