@@ -19,6 +19,8 @@ It's written in Stet, whose pages are experimental. It has only been tried in Ch
 
 The browser keeps your shoes and your dance, and nothing is sent anywhere. A browser that's killed can lose its last minute of saves. **Throw these out** asks first, naming the pair, and they can then be put back for ten seconds. Escape or a reload drops a take that hasn't been kept, without asking. A preset or Clear can be undone until a reload, or until another tab changes her steps, which ends Undo and Redo in this one. Its other choices, such as shoes or tempo, leave them alone.
 
+A saved dance of your own is never saved over unless it has been set aside. If there's no room for that, a link is refused and changes nothing, and so is **Back to mine**. A link that puts no saved dance at risk always opens, even where the browser allows no storage. If it can't be saved, the page says that it's open unsaved, and if what it set aside couldn't be, that this only lasts until you leave.
+
 `?` lists the keyboard's shortcuts. The taps of Grandfather, Aunt Rosa and Uncle Theo are made up, and are read just as yours are.
 
     stet run --watch    # serves it at http://127.0.0.1:8080, and needs Node 22.15 or later
@@ -135,12 +137,13 @@ The proofs are about calls that return, so they don't rule out a panic. All that
 **The rest of the page.**
 - Proved: adding or removing a note changes no other note.
 - Proved: opening a link or going back sets aside the dance that was showing, and drops none that's waiting. Two dances aren't set aside: the one that the page starts with, and one that's still just as the last link had it.
+- Proved: the function that puts another dance in place of yours is only called once the one that sets yours aside has said that it may be.
 - Proved: the function that takes shoes off the rack is only called after a yes.
-- Only tested: that the page hands those rules the dance that's showing, that the question names the right pair, and Undo.
+- Only tested: that the page hands those rules the dance that's showing, that no saved dance is lost however little room there is, that the question names the right pair, and Undo.
 
 Recording, saving, the rest of links, the synthesizer and all that's drawn are only tested.
 
-Most tests of timing use a fake speaker. test/timing.py runs the built page in Chromium, with the real Web Audio code, and finds when each sound begins in what that renders. Its clock and its audio device are simulated, so it says nothing about a device that misreports its own latency. Nobody has yet judged the band by ear. test/large_songs.py times the largest songs by the real clock, and checks each event that's saved. All the MIDI files that have been tried were made by the tests.
+Most tests of timing use a fake speaker. test/timing.py runs the built page in Chromium, with the real Web Audio code, and finds when each sound begins in what that renders. Its clock and its audio device are simulated, so it says nothing about a device that misreports its own latency. Nobody has yet judged the band by ear. test/large_songs.py times the largest songs by the real clock, and checks each event that's saved. test/full_storage.py opens links against Chromium's real limit on storage. All the MIDI files that have been tried were made by the tests.
 
 ## The code
 

@@ -124,6 +124,21 @@ def test_whatever_room_there_is_no_link_and_no_going_back_loses_a_saved_dance(br
                 assert own(saved) == own(shown), f"seed {seed}: {saved} are saved, {shown} shown"
 
 
+def test_going_back_is_undone_if_the_dance_that_comes_back_cannot_be_saved(browser):
+    with browser.visitor() as visitor, open_tab(browser, visitor) as tab:
+        tab.press("Boogie")
+        tab.setTempo(130)
+        tab.follow(link_to(tempo=60, pattern={"rows": [0] * 6}))
+        tab.setTempo(61)
+        tab.leaveRoom(0)
+        tab.press("March")
+
+        # The last two dances would both fit on the shelf, but the first not where they were.
+        tab.press("Back to mine")
+        assert "can’t go back" in tab.news() and tab.isOn("March"), "it went back"
+        assert saved_tempos(tab) == [61, 130], f"{saved_tempos(tab)} are saved"
+
+
 def test_links_open_where_the_browser_allows_no_storage(browser):
     refusal = "Object.defineProperty(window, 'localStorage', { get() { throw new Error() } });"
     with browser.visitor() as visitor, open_tab(browser, visitor, "", refusal) as tab:

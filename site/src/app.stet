@@ -5,7 +5,9 @@ import widgets/tooltips { Tooltips }
 import ./sound/speaker { Speaker }
 import ./sound/web_audio { WebAudio }
 import ./state/closet
+import ./state/links
 import ./state/stand
+import ./state/studio
 import ./views/keys { KeysButton }
 import ./views/origin { Origin }
 import ./views/rack { Rack }
@@ -22,6 +24,9 @@ with Speaker = WebAudio {}
 
 // A visitor's taps can't be had again.
 claim before closet.remove(_) { dialog.confirm returned true }
+
+// Nor can a dance that has been saved over.
+claim before studio.load(_) { links.set_aside_for returned true }
 
 view Page() {
   <div class="page" on.keydown={keys.press(event)}>

@@ -36,26 +36,26 @@ window.visitor = (() => {
     return said
   }
 
-  // Fills the site's storage, as another page on the same host could.
+  // Fills the site's storage, as another page on the same host could. Chromium allows 5 × 2^20
+  // characters, keys and all. The bulk of them are only written once, since that's slow.
   function leaveRoom(characters) {
-    let fits = 0, tooMany = 1 << 24
+    const quota = 5 * 2 ** 20
+    if (!("bulk" in localStorage)) localStorage.setItem("bulk", "x".repeat(quota - 20_000))
     localStorage.setItem("filler", "")
-    while (tooMany - fits > 1) {
-      const size = (fits + tooMany) >> 1
-      try {
-        localStorage.setItem("filler", "x".repeat(size))
-        fits = size
-      } catch {
-        tooMany = size
-      }
+    const used = Object.entries(localStorage).flat().reduce((sum, it) => sum + it.length, 0)
+    localStorage.setItem("filler", "x".repeat(quota - used - characters))
+    try {
+      localStorage.setItem("x".repeat(characters + 1), "")
+    } catch {
+      return
     }
 
-    localStorage.setItem("filler", "x".repeat(fits - characters))
+    throw new Error("there's more room than was meant")
   }
 
   return {
     ready, press, setTempo, follow, news, leaveRoom,
-    freeRoom: () => localStorage.removeItem("filler"),
+    freeRoom: () => localStorage.removeItem("bulk"),
     tempo: () => Number(slider().value),
     isOn: name => button(name).ariaPressed === "true",
     stored: key => JSON.parse(localStorage.getItem(key)),

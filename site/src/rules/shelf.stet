@@ -7,7 +7,19 @@ pub data Shelf { dances: List<Dance> = [], sent: Dance? = none }
 pub Shelf is Json
 
 // The dance that the page starts with can be had again, and so can one that's still as it was sent.
-fn Shelf.is_own(self, dance: Dance) -> Bool { dance != Dance {} and dance != @sent }
+pub fn Shelf.is_own(self, dance: Dance) -> Bool {
+  claim result or dance == @sent or dance == Dance {}
+
+  dance != Dance {} and dance != @sent
+}
+
+// Puts a dance at the far end, unless it's waiting already.
+pub fn Shelf.keep(edit self, dance: Dance) {
+  claim @dances.has(dance) and @sent == old @sent
+  claim every other in old @dances { @dances.has(other) }
+
+  if not @dances.has(dance) { @dances.insert(0, dance) }
+}
 
 // Call this before `sent` takes the place of `current`.
 pub fn Shelf.make_way(edit self, current: Dance, sent: Dance) {
@@ -33,10 +45,7 @@ pub fn Shelf.take_back(edit self, current: Dance) -> Dance? {
   }
 
   back = try @dances.pop()
-  if @is_own(current) and current != back and not @dances.has(current) {
-    @dances.insert(0, current)
-  }
-
+  if @is_own(current) and current != back { @keep(current) }
   @sent = none
   back
 }

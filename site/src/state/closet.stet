@@ -8,6 +8,7 @@ import ../rules/shoes { Shoes }
 live saved = storage.slot("shoes", List<Shoes>())
 
 pub live rack = family + @saved.value
+pub live is_saved = not @saved.has_failed
 
 pub fn is_own(id: Str) -> Bool { @saved.value.any(shoes => shoes.id == id) }
 

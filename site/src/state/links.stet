@@ -3,6 +3,7 @@ import browser
 import router
 import storage
 import widgets/toasts
+import ../rules/dance { Dance }
 import ../rules/parcel { Parcel, unpack }
 import ../rules/shelf { Shelf }
 import ./closet
@@ -35,16 +36,72 @@ task open_links {
 }
 
 fn receive(parcel: Parcel) {
+  current = studio.newest_dance()
+  if not set_aside_for(parcel.dance, it => it.make_way(current, parcel.dance)) {
+    refuse("That link wasn’t opened.")
+    return
+  }
+
   stand.close()
-  current = copy studio.dance
-  @shelf.change(it => it.make_way(current, parcel.dance))
   for shoes in parcel.shoes { closet.add(shoes) }
   studio.load(parcel.dance)
-  aside = if @can_go_back { " “Back to mine” brings back your own." } else { "" }
-  toasts.show("Someone has sent you a dance. Press Play to hear it.{aside}", duration: 10s)
+
+  var news = "Someone has sent you a dance. Press Play to hear it."
+  if not studio.is_saved or not (closet.is_saved or parcel.shoes.is_empty()) {
+    news.add(" It’s open unsaved, since this browser couldn’t keep it.")
+  }
+
+  if @can_go_back {
+    news.add(" “Back to mine” brings back your own")
+    news.add(if @shelf.has_failed { ", but only until you leave this page." } else { "." })
+  }
+
+  toasts.show(news, duration: 10s)
 }
 
 pub fn go_back() {
-  current = copy studio.dance
-  if @shelf.change(it => it.take_back(current)) is some(own) { studio.load(own) }
+  @shelf.read_again()
+  (before, current) = (copy @shelf.value, studio.newest_dance())
+  own = before.dances.last() else return
+  if set_aside_for(own, it => _ = it.take_back(current)) {
+    studio.load(own)
+    if studio.is_saved or @shelf.has_failed { return }
+
+    // It has left the stored shelf and isn't stored anywhere else, so all goes back as it was.
+    @shelf.change(it => it = before)
+    studio.load(current)
+  }
+
+  refuse("You can’t go back just now.")
+}
+
+// Rearranges the shelf, and says whether `next` may now be saved over the stored dance. If it may
+// not, the shelf is as it was.
+pub fn set_aside_for(next: Dance, rearrange: pure fn(edit Shelf)) -> Bool {
+  @shelf.read_again()
+  before = copy @shelf.value
+  at_risk: Dance? = if studio.stored_dance() is some(stored)
+      and stored != next
+      and before.is_own(stored) {
+    stored
+  } else {
+    none
+  }
+
+  @shelf.change(it => {
+    rearrange(edit it)
+    if at_risk is some(own) { it.keep(own) }
+  })
+
+  if at_risk is none or not @shelf.has_failed { return true }
+  @shelf.change(it => it = before)
+  false
+}
+
+fn refuse(outcome: Str) {
+  toasts.show(
+    "{outcome} This browser has no room to keep both dances, so yours are left as they were.",
+    kind: :error,
+    duration: 10s,
+  )
 }

@@ -1,9 +1,11 @@
 import codec
+import json
 import test_tabs { BrowserTab, css, open_blank_tab, open_tab, role }
 import ../helpers {
-  FakeSpeaker, is_on, keep_a_take_set_right, leans_shown, share, swung_times, tap_a_take,
+  FakeSpeaker, is_on, keep_a_take_set_right, leans_shown, open_song, share, swung_times, tap_a_take,
 }
 import ../rules/dance { Dance, Tempo }
+import ../song/samples { five_notes }
 import ../sound/speaker { Speaker }
 
 with test_tabs, Speaker = FakeSpeaker {}
@@ -120,6 +122,52 @@ test "a link's dance that has been changed is set aside for the next link too" {
   tab.type("Tempo", "70")
   open_link_at(tab, 180)
   expect List.filled_by(3, _ => tempo_back(tab)) == ["70", "99", "70"]
+}
+
+test "a link is refused if a saved dance can't be set aside, and then changes nothing" {
+  tab = open_tab("/")
+  tab.type("Tempo", "99")
+  open_song(tab, five_notes())
+  tab.set_storage_full(true)
+  open_link_at(tab, 60)
+  expect tab.has_text(css(".toasts"), "That link wasn’t opened")
+  expect not tab.is_visible(role(:button, "Back to mine"))
+  tab.click("Close the song")
+  expect tab.value("Tempo") == "99"
+  tab.set_storage_full(false)
+  open_link_at(tab, 60)
+  expect tab.value("Tempo") == "60" and tempo_back(tab) == "99"
+}
+
+test "with no saved dance to lose, a link opens unsaved, and the page says so" {
+  tab = open_tab("/")
+  tab.set_storage_full(true)
+  tab.type("Tempo", "99")
+  open_link_at(tab, 60)
+  expect tab.has_text(css(".toasts"), "It’s open unsaved")
+    and tab.has_text(css(".toasts"), "brings back your own, but only until you leave this page.")
+  expect tab.value("Tempo") == "60" and tempo_back(tab) == "99"
+}
+
+test "with no room, Back to mine only leaves a link's dance that hasn't been changed" {
+  tab = open_tab("/")
+  tab.type("Tempo", "99")
+  open_link_at(tab, 60)
+  is_changed = each(true, false)
+  if is_changed { tab.type("Tempo", "70") }
+  tab.set_storage_full(true)
+  expect tempo_back(tab) == if is_changed { "70" } else { "99" }
+  expect tab.has_text(css(".toasts"), "You can’t go back just now") == is_changed
+  tab.set_storage_full(false)
+  tab.reload()
+  expect tempo_back(tab) == "99"
+}
+
+test "a link sets aside a dance that another tab saved while this one slept" {
+  tab = open_tab("/")
+  tab.store(:local, "dance", json.encode(Dance { tempo: 99 }), is_heard: false)
+  open_link_at(tab, 60)
+  expect tempo_back(tab) == "99"
 }
 
 type Move = write | open_slow | open_fast | share_own | open_own | reload | go_back

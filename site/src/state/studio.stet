@@ -1,4 +1,5 @@
 // The dance that's being worked on, which the browser keeps.
+import json
 import storage
 import extra/undo
 import ../rules/dance { Dance, Tempo }
@@ -22,6 +23,8 @@ live share = @dance.share
 live feel = @cast.feel(@share)
 pub live groove = Groove(@feel, if @is_riding { @dance.strength } else { 0 })
 
+pub live is_saved = not @saved.has_failed
+
 pub live can_undo = @history.can_undo()
 pub live can_redo = @history.can_redo()
 
@@ -29,9 +32,20 @@ pub fn set_riding(is_riding: Bool) { @is_riding = is_riding }
 
 pub fn set_tempo(tempo: Tempo) { @saved.change(it => it.tempo = tempo) }
 
+// A tab that has been asleep may not have heard of another's changes.
+pub fn newest_dance() -> Dance {
+  @saved.read_again()
+  @dance
+}
+
+// The dance that the next visit would find, which after a failed save isn't the one that's showing.
+pub fn stored_dance() -> Dance? { json.try_decode<Dance>(try Storage.get(:local, "dance")) }
+
+// It's one save, so that if it fails, the stored dance isn't left with half of this one.
 pub fn load(loaded: Dance) {
-  set_pattern(loaded.pattern)
+  if loaded.pattern != @dance.pattern { @history.record(@dance.pattern) }
   change_lilt(it => it = loaded)
+  @last_written = loaded.pattern
 }
 
 pub fn wear(id: Str) {
