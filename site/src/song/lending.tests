@@ -1,3 +1,4 @@
+import ../rules/family { grandfather }
 import ../rules/feel { Feel, Lean }
 import ../rules/groove { Strength }
 import ./notes { Note }
@@ -13,6 +14,7 @@ const swing = Feel { leans: [0, 250, 0, 250, 0, 250, 0, 250] }
 const skip = Feel { leans: [0, 500, 0, 500, 0, 500, 0, 500] }
 const drag = Feel { leans: [-100, -100, 100, 100, -100, -100, 100, 100] }
 const snatch = Feel { leans: [0, -250, 0, -250, 0, -250, 0, -250] }
+const hard_snatch = Feel { leans: [0, -300, 0, -300, 0, -300, 0, -300] }
 
 fn saved(file: [u8], feel: Feel, strength: Strength = 100) -> Midi {
   read_midi(write_midi(lend(Groove(feel, strength), read_midi(file))))
@@ -196,6 +198,35 @@ test "a track's end keeps its lilt and stays last, unless it's also a note's end
   })
 
   expect ends == [([840, 800], 840), ([800, 760], 800), ([800, 800], 800)]
+}
+
+test "what's written with a triplet's note goes with it, and a pedal stays on its own side" {
+  ahead: List<Timed> = [(40, [0xc0, 5]), (40, [0xff, 5, 1, 'a'])]
+  later: List<Timed> = [(60, [0xe0, 0, 70]), (79, [0xb0, 64, 0]), (180, [0xb0, 64, 127])]
+  file = midi_file([
+    track_chunk(ahead + notes_at([0, 40, 80], length: 40) + later, 480),
+    track_chunk([(80, [0xff, 5, 1, 'b'])], 480),
+  ])
+
+  after = saved_even(file, swing)
+  expect ticks(after.tracks[0]) == [0, 320, 320, 320, 320, 600, 638, 640, 640, 960, 1560]
+  expect ticks(after.tracks[1]) == [640]
+  expect after.tracks[0].events.map(event => event.message)
+    == read_midi(file).tracks[0].events.map(event => event.message)
+}
+
+fn grandfathers() -> Feel { grandfather.feel() else panic("he has a feel") }
+
+test "a short note on the & keeps a quarter of its length" {
+  file = midi_file([
+    track_chunk(notes_at([120, 160, 200], length: 40), 480),
+    track_chunk(notes_at([180], length: 15), 480),
+  ])
+
+  after = saved_even(file, grandfathers())
+  expect starts(after) == [960, 1280, 1599] and ticks(after.tracks[1]) == [1559, 1589]
+  expect against_a_triplet(notes_at([60, 180], length: 10), skip) == [600, 620, 1680, 1720]
+  expect against_a_triplet(notes_at([60, 180], length: 10), hard_snatch) == [360, 440, 1296, 1400]
 }
 
 test "a finely timed triplet keeps its ticks, and a half rounds up" {
