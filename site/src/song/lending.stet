@@ -98,6 +98,27 @@ pub proof fn with_no_triplets_all_keep_their_lilt(
   ticks_are_never_reordered(groove, event.tick, track.end, division)
 }
 
+// This holds of notes, pedals, lyrics and the like, in one track or in two.
+pub proof fn events_keep_their_order_and_their_room(
+  groove: Groove,
+  one: Event,
+  other: Event,
+  division: Division,
+  triplets: Triplets,
+) {
+  require one.message is not :tempo(_) and other.message is not :tempo(_) and one.tick <= other.tick
+
+  spec end = 1 << 56
+  claim if moved(groove, one, division, triplets, end) returns first {
+    if moved(groove, other, division, triplets, end) returns second {
+      (written, saved) = ((other.tick - one.tick) * refinement(division), second.tick - first.tick)
+
+      // Those that were together stay so. Any others keep 15% of their gap, to the nearest tick.
+      if written == 0 { saved == 0 } else { 100 * (saved + 1) > 15 * written }
+    }
+  }
+}
+
 pub proof fn no_triplet_moves_a_bar_line(
   groove: Groove,
   track: Track,

@@ -1,7 +1,6 @@
 import ../rules/family { grandfather }
 import ../rules/feel { Feel, Lean }
 import ../rules/groove { Strength }
-import ./notes { Note }
 import ./reader { read_midi }
 import ./samples {
   Jotting, Sketch, sketched_song, finely_timed, five_notes, jotted_track, midi_file, notes_at,
@@ -234,55 +233,68 @@ test "a finely timed triplet keeps its ticks, and a half rounds up" {
   expect ticks(saved_even(file, drag).tracks[0]) == [0, 6, 1650, 1656, 3300, 3306]
 }
 
-// This follows README.md's words. It gives the saved tick for each one that has a start or an end.
-fn plainly_evened(song: Song, leans: [Int]) -> Map<Int, Int> {
+// The ticks at which a triplet's note starts, or ends within its beat.
+fn plain_pins(song: Song) -> List<Int> {
   division = song.file.division
-  var places = Map<Int, Int>(), even = List<Int>()
+  var pins = List<Int>()
   for note in song.notes {
     beat = note.start / division
     thirds = [0, 1, 2].map(third => beat * division + third * division / 3)
     is_triplet = thirds.has(note.start)
       and thirds.all(tick => song.notes.any(it => it.part == note.part and it.start == tick))
-    for tick in [note.start, note.end] {
-      if is_triplet and tick < (beat + 1) * division {
-        (gone, left) = (tick - beat * division, (beat + 1) * division - tick)
-        shift =
-          left * (leans[2 * beat % 8] - leans[0]) + gone * (leans[(2 * beat + 2) % 8] - leans[0])
-        places[tick] = (8 * (tick * 2000 + shift) + 1000) / 2000
-        even.push(tick)
-      } else if not places.has(tick) {
-        places[tick] = plainly_moved(tick, leans, division, 8)
-      }
-    }
+    if is_triplet { pins.push(note.start) }
+    if is_triplet and note.end / division == beat { pins.push(note.end) }
   }
 
-  // The others are pushed away from each even one, in both directions, until none is crowded.
-  in_order = places.keys().sorted()
-  for i, tick in in_order {
-    if not even.has(tick) { continue }
-    for j, other in in_order {
-      room = places[tick] + j - i
-      places[other] = if j < i { min(places[other], room) } else { max(places[other], room) }
-    }
-  }
-
-  places
+  pins
 }
 
-test "any song's triplets on any shoes are saved as a plain model says, and no note is out of turn" (
+// Where a tick would be if its beat were wholly even, in 2,000ths of a tick.
+fn plainly_even(tick: Int, leans: [Int], division: Int) -> Int {
+  (beat, gone) = (tick / division, tick % division)
+  tick * 2000
+    + (division - gone) * (leans[2 * beat % 8] - leans[0])
+    + gone * (leans[(2 * beat + 2) % 8] - leans[0])
+}
+
+// This follows the ticket's words, and gives the saved tick.
+fn plainly_evened(tick: Int, pins: [Int], leans: [Int], division: Int, scale: Int) -> Int {
+  var marks = pins.filter(pin => pin / division == tick / division)
+  if not marks.is_empty() { marks.push((tick / division + 1) * division) }
+  var place = plainly_moved(tick, leans, division, 2000)
+  for mark in marks {
+    at = plainly_even(mark, leans, division)
+    distance = min((tick - mark).abs() * 2000 / 4, (plainly_even(tick, leans, division) - at).abs())
+    if tick <= mark { place = min(place, at - distance) }
+    if tick >= mark { place = max(place, at + distance) }
+  }
+
+  (place * scale + 1000) / 2000
+}
+
+test "any song's triplets on any shoes are saved as a plain model says, and nothing is out of turn" (
   sketches: List<Sketch>,
   leans: [Lean; 8],
   strength: Strength,
 ) {
   feel = Feel { leans: leans.list() }
-  for division in [12, 120] {
+  for (division, scale) in [(12, 8), (120, 8), (4104, 1)] {
     file = sketched_song(sketches, division)
-    (before, after) =
-      (Song("", file), Song("", write_midi(saved_even(file, feel, strength: strength))))
-    places = plainly_evened(before, Groove(feel, strength).leans)
-    expect after.notes
-      == before.notes.map(note => Note { ..note, start: places[note.start], end: places[note.end] })
-    in_order = places.keys().sorted().map(tick => places[tick])
-    expect every i in 1..in_order.size { in_order[i - 1] < in_order[i] }
+    (song, after) = (Song("", file), saved_even(file, feel, strength: strength))
+    (pins, groove) = (plain_pins(song), Groove(feel, strength))
+    var places = List<(Int, Int)>()
+    for number, track in song.file.tracks {
+      wanted = track.events.map(event => {
+        Event { ..event, tick: plainly_evened(event.tick, pins, groove.leans, division, scale) }
+      })
+
+      expect after.tracks[number].events == wanted
+      for i, event in track.events { places.push((event.tick, wanted[i].tick)) }
+    }
+
+    places.sort()
+    for i in 1..places.size {
+      expect (places[i - 1].0 < places[i].0) == (places[i - 1].1 < places[i].1)
+    }
   }
 }

@@ -153,10 +153,11 @@ pub fn little_band() -> List<u8> {
 
 pub type Twelfths = Int where 0 <= it < 60
 
-// A generated note, or a triplet in its beat. Its times are in twelfths of a beat.
+// A generated note, or a triplet in its beat, and a pedal. Its times are in twelfths of a beat.
 pub data Sketch {
   start: Twelfths,
   length: Twelfths,
+  pedal: Twelfths = 0,
   is_triplet: Bool,
   is_low: Bool,
   is_second: Bool,
@@ -169,8 +170,10 @@ pub fn sketched_song(sketches: [Sketch], division: Int) -> List<u8> {
   for i, sketch in [opening] + sketches[..min(sketches.size, 16)].list() {
     beat = sketch.start / 12 * 12
     starts: List<Int> = if sketch.is_triplet { [beat, beat + 4, beat + 8] } else { [sketch.start] }
+    edit track = tracks[if sketch.is_second { 1 } else { 0 }]
+    track.push((sketch.pedal * division / 12, [0xb0, 64, u8(i)]))
     for j, start in starts {
-      tracks[if sketch.is_second { 1 } else { 0 }] += notes_at(
+      track += notes_at(
         [start * division / 12],
         length: sketch.length % 15 * division / 12,
         pitch: u8(3 * i + j),
