@@ -4,11 +4,6 @@ Tap a few bars with your own lilt, and the page finds that feel and lends it to 
 
 It's written in Stet, whose pages are experimental. It has only been tried in Chromium.
 
-## Open questions
-
-- An even triplet and the lilt of the notes around it can't always both be had without reordering them. Here the triplet stays even, and the other note gives way (see **Triplets** below). Would you rather that such a triplet kept its lilt?
-- Should a pedal, a bend or a lyric that's written with a triplet's note go with it? Here it keeps its lilt, as the rest of the song does.
-
 ## Using it
 
 1. Press **Play**, and switch between **On her own** and **On the shoes** to hear the same steps stiff and swung.
@@ -71,8 +66,9 @@ The taps alone can't settle this, so the person does.
 
 **Triplets.** A triplet is three notes, on one channel of one track, that start on a beat and exactly one third and two thirds of the way through it. A beat is a quarter note. Any note of that track and channel that starts with one of the three belongs to it too. A song that has one shows the switch **Keep triplets even**, which is off whenever a song is opened, and is never stored or sent. While it's on:
 - A triplet's notes ignore the "&". Their starts, and those of their ends that are in that beat, keep their share of the way from where the beat now falls to where the next one does.
-- The rest of the song keeps its lilt, unless that would break the rule that notes are never reordered or parted. So another note's start or end, in any track, goes with a triplet's if they were together. If its lilt would take it onto or past one, it stops just short, leaving an eighth of the opened file's tick for each start or end on the way. A hard swing's "&" then falls just before the triplet's third note, and a note that lay wholly between the two becomes very short.
-- Pedals, bends, lyrics and the like aren't notes, and keep their lilt even if that takes them past a triplet's note. But if a track's end is what ends a note, it moves as a note's end does, and they don't pass it.
+- Everything else in that beat but a change of tempo, in any track, makes way for them. What was written on the same tick as one of those starts or ends goes with it, so a staccato triplet can straighten the "&".
+- The rest of the beat keeps its lilt as nearly as it can, while staying on its own side of each of those starts and ends, and of the next beat. It keeps at least a quarter of its written distance from each, or what a wholly even beat would give it if that's less.
+- A beat with no triplet doesn't change.
 
 **Seeing.** The song takes the grid's place, and its bars are shown in pairs: 1 and 2, then 3 and 4. Notes of one pitch that start in the same 128th of a bar are drawn as one, unless keeping a triplet even could part them. The keys for undo and redo do nothing while her steps are hidden.
 
@@ -114,16 +110,16 @@ The proofs are about calls that return, so they don't rule out a panic. All that
 - Proved: the sound that's mixed for the WAV is eight bars long, and each of its 64 steps is given the nearest sample to where the feel puts it, in order.
 - Only tested: that the player and the WAV are handed the feel that was chosen, that sounds are mixed in at those samples without clipping, that the file holds them, and that the speaker plays every voice of each step at its time. A note that can't be played on time and in its turn is left out. If the device's latency jumps, a note that it already has is heard that much out of place. After a stall of over five seconds, the band goes on from where it was.
 
-**Lending a feel to a song never reorders its notes' starts and ends, and those that were together stay together.**
-- Proved, for any feel, with triplets kept even or not: starts and ends that were together are saved together, across tracks too, and a later one is never saved before an earlier one. With eight times the ticks, those that were apart stay apart. A track's events that share a tick keep their old order.
-- Proved, with no triplets kept even: every event but a change of tempo is saved at the nearest tick to where the rules above put it. So pedals, lyrics and the like keep their order with the notes too. With triplets kept even they may not.
+**Lending a feel to a song never reorders its notes, pedals, lyrics and the like, and those that were together stay together.**
+- Proved of every event but a change of tempo, for any feel, with triplets kept even or not: those that were together are saved together, across tracks too, and a later one is never saved before an earlier one. The gap between any two keeps at least 15% of its length, before rounding. With eight times the ticks, those that were apart stay apart. A track's events that share a tick keep their old order.
+- Proved, with no triplets kept even: every event but a change of tempo is saved at the nearest tick to where the rules above put it.
 - One case is left out, here and in the next rule. If a track's end waits for a change of tempo, so does any note that lasts until it for want of an end of its own. That note is saved longer than it's drawn and heard, and its end can pass other notes.
 - Proved: however the feel changes as a song plays, each step begins where the last one ended, has at least 15% of its length, and keeps its notes in order. While the feel stays the same from a bar line on, notes are timed just as they're saved, before rounding. Both hold with triplets kept even too.
 - Only tested: that the player takes those steps and plays each note once, at its tempo, pitch and loudness and without clipping, and that the player, the panel and the save are handed the feel that was chosen.
 
 **The switch keeps a song's triplets even, and the rest keeps its lilt where it can.**
 - Proved: the triplets that are found among a song's notes are just those that **Triplets** describes. For any feel, their starts, and their ends in that beat, are saved at the nearest tick to their share of the beat.
-- Proved: another note's start or end keeps its lilt, except in two cases. If it was written on the same tick as one of those starts or ends, it goes with it, so a staccato triplet can straighten the "&" in every track. And it may give way if its lilt, or that of one between it and the triplet's, would pass the triplet's or come within an eighth of a tick of it.
+- Proved: everything else in a triplet's beat, but for a change of tempo, keeps the distances that **Triplets** asks for, and no other place that keeps them is nearer to its lilt. A beat with no triplet keeps its lilt exactly. Both are said of the times before they're rounded.
 - Only tested: which track, channel and end each note has, that the panel and the player put notes where they're saved, that they and the save follow the switch, and that it's off when a song is opened.
 
 **Every bar of a song begins when it did, and lasts as long.**

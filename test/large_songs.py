@@ -48,40 +48,41 @@ def triplet_song():
     return tracks, 2000
 
 
-# Each song, and whether its triplets are kept even.
+# Each song, and the spacing of its triplets' notes if they're to be kept even.
 RUNS = [
-    (long_song, False),
-    (crowded_song, False),
-    (rushed_song, False),
-    (triplet_song, True),
-    (crowded_song, True),
+    (long_song, None),
+    (crowded_song, None),
+    (rushed_song, None),
+    (triplet_song, 40),
+    (crowded_song, 40),
 ]
 
 
-def moved(tick, data):
+# This and the next are in 2,000ths of a tick.
+def swung(tick):
+    step, gone = divmod(tick, 60)
+    return 2 * (tick * 1000 + LEANS[step % 8] * (60 - gone) + LEANS[(step + 1) % 8] * gone)
+
+
+def even(tick):
+    beat, gone = divmod(tick, 120)
+    return tick * 2000 + LEANS[2 * beat % 8] * (120 - gone) + LEANS[(2 * beat + 2) % 8] * gone
+
+
+def moved(tick, data, spacing):
+    """If there's a `spacing`, every beat has a triplet whose notes are that many ticks apart."""
     if data.startswith(b"\xff\x51"):
         return tick * 8
-    step, gone = divmod(tick, 60)
-    lean = LEANS[step % 8] * (60 - gone) + LEANS[(step + 1) % 8] * gone
-    return (8 * (tick * 1000 + lean) + 500) // 1000
+
+    place = swung(tick)
+    if spacing:
+        before, after = tick - tick % spacing, tick + -tick % spacing
+        place = max(place, even(before) + 500 * (tick - before))
+        place = min(place, even(after) - 500 * (after - tick))
+    return (8 * place + 1000) // 2000
 
 
-def moved_evenly(ticks):
-    """Gives each of the ticks its saved one, in a song that has a triplet on every beat."""
-    places = {}
-    for tick in ticks:
-        beat, gone = divmod(tick, 120)
-        lean = LEANS[2 * beat % 8] * (120 - gone) + LEANS[(2 * beat + 2) % 8] * gone
-        places[tick] = moved(tick, b"") if gone % 40 else (8 * (tick * 2000 + lean) + 1000) // 2000
-
-    # Grandfather's swing takes the others late, so they only ever give way to what follows them.
-    for tick, following in reversed(list(zip(ticks, ticks[1:]))):
-        if tick % 40:
-            places[tick] = min(places[tick], places[following] - 1)
-    return places
-
-
-def problems_with(browser, song, is_even):
+def problems_with(browser, song, spacing):
     tracks, bars = song()
     file = midi.write(tracks, bars * 480)
     assert 990_000 < len(file) * 3 // 4 <= 1_000_000
@@ -90,7 +91,7 @@ def problems_with(browser, song, is_even):
         extent = run("document.querySelector('.extent').textContent")
         times["play"] = run("stopwatch.press('Play')")
         run("stopwatch.listen(1000)")
-        if is_even:
+        if spacing:
             times["switch"] = run("stopwatch.flipSwitch()")
             run("stopwatch.listen(1000)")
         times["exaggerate"] = max(run(f"stopwatch.exaggerate({to})") for to in [250, 30, 100])
@@ -108,11 +109,7 @@ def problems_with(browser, song, is_even):
         yield f"the page shows {extent}"
 
     opened = midi.read(file)[1]
-    if is_even:
-        places = moved_evenly(sorted({tick for track in opened for tick, _ in track}))
-        wanted = [[(places[tick], data) for tick, data in track] for track in opened]
-    else:
-        wanted = [[(moved(tick, data), data) for tick, data in track] for track in opened]
+    wanted = [[(moved(tick, data, spacing), data) for tick, data in track] for track in opened]
     if saved != (960, [sorted(track, key=lambda event: event[0]) for track in wanted]):
         yield "the saved file has other events or times"
 
@@ -124,10 +121,10 @@ def main():
 
     failures = 0
     with chromium.showing(os.environ["SITE"], time_limit=240) as browser:
-        for song, is_even in RUNS:
-            for problem in problems_with(browser, song, is_even):
+        for song, spacing in RUNS:
+            for problem in problems_with(browser, song, spacing):
                 failures += 1
-                print(f"FAILED {song.__name__}{', kept even' * is_even}: {problem}")
+                print(f"FAILED {song.__name__}{', kept even' * bool(spacing)}: {problem}")
     return 1 if failures else 0
 
 

@@ -1,14 +1,10 @@
-// Where a beat's notes start and end while its triplets are kept even.
+// Where the events of a beat fall while its triplets are kept even.
 import ../rules/groove { Groove }
 import ./lilt { grains_per_tick, lilted_grain, nearest_tick }
 import ./midi { Division }
 import ./stride { Stride }
-import ./triplet_rules { Span, exact_note_grain, exact_note_tick, span_of }
+import ./triplet_rules { Span, exact_placed_grain, exact_placed_tick, span_of }
 import ./triplets { Triplets }
-
-// An edge that has to give way stays this many grains from the next, which is one of the saved
-// file's finer ticks.
-const least_room = grains_per_tick / 8
 
 // A beat's own step, and its "&".
 pub type Beat { pub readonly first: Stride, pub readonly second: Stride }
@@ -32,17 +28,25 @@ spec fn Beat.span(self) -> Span {
   Span { beat: @first.step / 2, from: @first.from, middle: @first.to, to: @second.to }
 }
 
-// A pin goes to its even place. Any other tick keeps its lilt, so far as that leaves it between
-// the pins on either side, with room for the edges on the way.
+// A pin goes to its even place. Any other tick of its beat keeps its lilt, so far as that leaves it
+// room from the pins on either side, and from the next beat.
 pub fn Beat.grain_of(self, tick: Size, division: Division, triplets: Triplets) -> Int {
   claim result == @span().placed(tick, division, triplets)
 
-  start = @start(division)
+  (start, swung) = (@start(division), @swung_grain(tick, division))
+  if not triplets.has_pin_in(start, start + division) { return swung }
   (before, after) = triplets.pins_around(tick, start, start + division)
-  rank = triplets.edges_before(tick)
-  earliest = @even_grain(before, division) + least_room * (rank - triplets.edges_before(before))
-  latest = @even_grain(after, division) - least_room * (triplets.edges_before(after) - rank)
-  @swung_grain(tick, division).clamp(earliest, latest)
+  earliest = @even_grain(before, division) + @room(before, tick, division)
+  latest = @even_grain(after, division) - @room(tick, after, division)
+  swung.clamp(earliest, latest)
+}
+
+// A quarter of the written distance between two ticks, or what an even beat gives if that's less.
+fn Beat.room(self, earlier: Size, later: Size, division: Division) -> Int {
+  claim result == @span().room(earlier, later, division)
+
+  even = @even_grain(later, division) - @even_grain(earlier, division)
+  min((later - earlier) * grains_per_tick / 4, even)
 }
 
 fn Beat.even_grain(self, tick: Size, division: Division) -> Int {
@@ -58,9 +62,9 @@ fn Beat.swung_grain(self, tick: Size, division: Division) -> Int {
   stride.grain_of(tick, division)
 }
 
-// Where a note's start or end falls, if these triplets are kept even.
-pub fn note_grain(groove: Groove, tick: Size, division: Division, triplets: Triplets) -> Int {
-  claim result == exact_note_grain(groove, tick, division, triplets)
+// Where a tick of the song falls, if these triplets are kept even.
+pub fn placed_grain(groove: Groove, tick: Size, division: Division, triplets: Triplets) -> Int {
+  claim result == exact_placed_grain(groove, tick, division, triplets)
 
   if triplets.is_empty() { return lilted_grain(groove, tick, division) }
   beat = Beat(Stride.at(groove, tick / division * 2), groove)
@@ -68,8 +72,8 @@ pub fn note_grain(groove: Groove, tick: Size, division: Division, triplets: Trip
 }
 
 // The saved file's tick for it.
-pub fn note_tick(groove: Groove, tick: Size, division: Division, triplets: Triplets) -> Size {
-  claim result == exact_note_tick(groove, tick, division, triplets)
+pub fn placed_tick(groove: Groove, tick: Size, division: Division, triplets: Triplets) -> Size {
+  claim result == exact_placed_tick(groove, tick, division, triplets)
 
-  nearest_tick(note_grain(groove, tick, division, triplets), division)
+  nearest_tick(placed_grain(groove, tick, division, triplets), division)
 }

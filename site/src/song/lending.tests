@@ -165,38 +165,52 @@ fn against_a_triplet(others: [Timed], feel: Feel) -> List<Int> {
   ticks(file.tracks[1])
 }
 
-test "a note in a triplet's beat keeps its lilt, however near that takes it" {
+test "a note in a triplet's beat keeps its lilt, if that leaves it a quarter of its distance" {
   expect against_a_triplet(notes_at([60]), swing) == [600, 780]
+  gentle = Feel { leans: [0, 200, 0, 200, 0, 200, 0, 200] }
+  expect against_a_triplet(notes_at([60]), gentle) == [576, 768]
   nearly = Feel { leans: [0, 331, 0, 331, 0, 331, 0, 331] }
-  expect against_a_triplet(notes_at([60]), nearly) == [639, 799]
+  expect against_a_triplet(notes_at([60]), nearly) == [600, 799]
 }
 
 test "a note that starts or ends with a triplet's stays with it" {
   expect against_a_triplet(notes_at([20, 80], length: 20), swing) == [200, 320, 640, 840]
 }
 
-test "a note stops just short of a triplet's note that it would have met or passed" {
+test "a note stays clear of a triplet's note that it would have met or passed" {
   meeting = Feel { leans: [0, 333, 0, 333, 0, 333, 0, 333] }
-  expect against_a_triplet(notes_at([60]), meeting) == [639, 800]
-  expect against_a_triplet(notes_at([60]), skip) == [639, 840]
-  expect against_a_triplet(notes_at([50, 70], length: 10), skip) == [600, 638, 639, 640]
-  expect against_a_triplet(notes_at([45, 85], length: 5), snatch) == [321, 322, 641, 660]
+  expect against_a_triplet(notes_at([60]), meeting) == [600, 800]
+  expect against_a_triplet(notes_at([60]), skip) == [600, 840]
+  expect against_a_triplet(notes_at([50, 70], length: 10), skip) == [580, 600, 620, 640]
+  expect against_a_triplet(notes_at([45, 85], length: 5), snatch) == [330, 340, 650, 660]
 }
 
-test "a pedal and a lyric keep their lilt through a triplet, and a tempo stays put" {
+test "a note stays clear of the next beat too, but only in a triplet's beat" {
+  hardest = Feel { leans: [0, 850, 0, 850, 0, 850, 0, 850] }
+  expect against_a_triplet(notes_at([110, 230], length: 5), hardest) == [940, 950, 1908, 1914]
+}
+
+test "in a beat that has under a quarter of its length, all is even" {
+  squeezed = Feel { leans: [0, 400, 800, -50, -800, -400, 0, 0] }
+  file = one_track(notes_at([120, 160, 200], length: 40) + notes_at([180], pitch: 64))
+  expect starts(saved_even(file, squeezed)) == [1344, 1408, 1440, 1472]
+}
+
+test "a pedal and a lyric move as a note does in a triplet's beat, and a tempo stays put" {
   others: List<Timed> = [(40, [0xb0, 64, 127]), tempo_at(60, 400_000), (60, [0xff, 5, 1, 'a'])]
-  expect against_a_triplet(others, skip) == [480, 480, 720]
+  expect against_a_triplet(others, skip) == [320, 480, 600]
 }
 
-test "a track's end keeps its lilt and stays last, unless it's also a note's end" {
+test "a track's end moves as any event does, whether or not it's also a note's end" {
   (pedal, unended): (Timed, Timed) = ((100, [0xb0, 64, 0]), (80, [0x90, 64, 100]))
-  events = notes_at([0, 40, 80], length: 20) + [pedal]
-  ends = [(events, swing), (events, snatch), (events + [unended], swing)].map(((jotted, feel)) => {
-    track = saved_even(one_track(jotted, end: 100), feel).tracks[0]
+  (long, short) = (notes_at([0, 40, 80], length: 20), notes_at([0, 40, 80], length: 10))
+  songs = [(long, swing), (long, snatch), (short, swing), (short + [unended], swing)]
+  ends = songs.map(((jotted, feel)) => {
+    track = saved_even(one_track(jotted + [pedal], end: 100), feel).tracks[0]
     (ticks(track).reversed()[..2].list(), Int(track.end))
   })
 
-  expect ends == [([840, 800], 840), ([800, 760], 800), ([800, 800], 800)]
+  expect ends == [([800, 800], 800), ([800, 800], 800), ([840, 720], 840), ([800, 720], 800)]
 }
 
 test "what's written with a triplet's note goes with it, and a pedal stays on its own side" {

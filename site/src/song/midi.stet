@@ -60,8 +60,6 @@ pub fn Message.starts_note(self) -> Bool {
   self is :channel(0x90..=0x9f, _, some(velocity)) and velocity > 0
 }
 
-pub fn Message.starts_or_ends_note(self) -> Bool { self is :channel(0x80..=0x9f, _, _) }
-
 // A song that ends as it starts still needs a bar for its notes.
 pub fn Midi.bars(self) -> Int {
   claim result >= 1 and every track in @tracks { track.end <= result * 4 * @division }

@@ -3,15 +3,7 @@ import ../rules/pattern { Voice }
 import ./midi { Midi, Track }
 
 // Each channel of each track is a `part`, with a number of its own.
-pub data Note {
-  start: Size,
-  end: Size,
-  part: Int,
-  voice: Voice,
-  pitch: u8,
-  velocity: u8,
-  has_own_end: Bool = false,
-}
+pub data Note { start: Size, end: Size, part: Int, voice: Voice, pitch: u8, velocity: u8 }
 
 // They're in order of their starts.
 pub fn notes_of(file: Midi) -> List<Note> {
@@ -19,13 +11,6 @@ pub fn notes_of(file: Midi) -> List<Note> {
   for number, track in file.tracks { add_notes(edit notes, track, number) }
   notes.sort_by(note => note.start)
   notes
-}
-
-// Whether a note is still sounding when its track ends.
-pub fn cuts_a_note_off(track: Track) -> Bool {
-  var notes = List<Note>()
-  add_notes(edit notes, track, 0)
-  notes.any(note => not note.has_own_end)
 }
 
 fn add_notes(edit notes: List<Note>, track: Track, number: Int) {
@@ -42,7 +27,6 @@ fn add_notes(edit notes: List<Note>, track: Track, number: Int) {
     } else if status < 0xa0 {
       if held.get_or_insert(place, Deque()).pop_front() is some(oldest) {
         notes[oldest].end = event.tick
-        notes[oldest].has_own_end = true
       }
     }
   }

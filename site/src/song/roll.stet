@@ -2,7 +2,7 @@
 import ../rules/bar { ticks_per_bar, ticks_per_step }
 import ../rules/groove { Groove }
 import ../rules/pattern { Voice }
-import ./beat { note_grain }
+import ./beat { placed_grain }
 import ./lilt { grains_per_tick, pinned_moment }
 import ./notes { Note }
 import ./song { Song }
@@ -45,8 +45,8 @@ pub fn mark_of(song: Song, bar: Int, note: Note, groove: Groove, triplets: Tripl
   Mark {
     pitch: note.pitch,
     written: start * grains_per_tick / division - bar_line,
-    from: note_grain(groove, start, division, triplets) / division - bar_line,
-    to: note_grain(groove, end, division, triplets) / division - bar_line,
+    from: placed_grain(groove, start, division, triplets) / division - bar_line,
+    to: placed_grain(groove, end, division, triplets) / division - bar_line,
     is_tied: note.start < start,
   }
 }

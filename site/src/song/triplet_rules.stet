@@ -1,9 +1,9 @@
-// Says where notes have to fall while triplets are kept even, and proves what follows from that.
+// Says where events have to fall while triplets are kept even, and proves what follows from that.
 // It's only for claims.
 import ../rules/groove { Groove }
 import ./lilt { exact_grain, no_gap_closes, refinement }
 import ./midi { Division }
-import ./triplets { Triplets, edges_are_counted_once }
+import ./triplets { Triplets }
 
 // The groove's ticks at which a beat, its "&" and the next beat fall.
 pub spec data Span { beat: Int, from: Int, middle: Int, to: Int }
@@ -43,16 +43,26 @@ pub spec fn Span.swung(self, tick: Int, division: Division) -> Int {
   @middle * division + past * if past <= 0 { @middle - @from } else { @to - @middle }
 }
 
-// That's its lilt, held between the pins on either side with 250 grains for each edge on the way.
+spec fn Span.has_triplet(self, division: Division, triplets: Triplets) -> Bool {
+  any pin in triplets.pins { @beat * division <= pin < @beat * division + division }
+}
+
+// A quarter of the written distance between two ticks, or what an even beat gives if that's less.
+pub spec fn Span.room(self, earlier: Int, later: Int, division: Division) -> Int {
+  min(500 * (later - earlier), @even(later, division) - @even(earlier, division))
+}
+
+// That's its lilt, which in a triplet's beat is held clear of the pins on either side.
 pub spec fn Span.placed(self, tick: Int, division: Division, triplets: Triplets) -> Int {
+  if not @has_triplet(division, triplets) { return @swung(tick, division) }
   before = triplets.pin_before(tick, @beat * division)
   after = triplets.pin_after(tick, @beat * division + division)
-  earliest = @even(before, division) + 250 * (triplets.rank(tick) - triplets.rank(before))
-  latest = @even(after, division) - 250 * (triplets.rank(after) - triplets.rank(tick))
+  earliest = @even(before, division) + @room(before, tick, division)
+  latest = @even(after, division) - @room(tick, after, division)
   min(max(@swung(tick, division), earliest), latest)
 }
 
-pub spec fn exact_note_grain(
+pub spec fn exact_placed_grain(
   groove: Groove,
   tick: Int,
   division: Division,
@@ -66,13 +76,15 @@ pub spec fn exact_note_grain(
 }
 
 // It's the nearest tick, and a half goes up.
-pub spec fn exact_note_tick(
+pub spec fn exact_placed_tick(
   groove: Groove,
   tick: Int,
   division: Division,
   triplets: Triplets,
 ) -> Int {
-  (exact_note_grain(groove, tick, division, triplets) * refinement(division) + 1000).floor_div(2000)
+  (exact_placed_grain(groove, tick, division, triplets) * refinement(division) + 1000).floor_div(
+    2000
+  )
 }
 
 // A tick moves by the leans of the beats on either side of it, each by how near it is to that beat.
@@ -89,14 +101,14 @@ pub proof fn a_triplet_is_always_even(
 ) {
   require triplets.pins.has(tick)
 
-  claim exact_note_grain(groove, tick, division, triplets)
+  claim exact_placed_grain(groove, tick, division, triplets)
     == exact_even_grain(groove, tick, division)
 
   a_span_follows_its_groove(groove, tick.floor_div(division), tick, division)
 }
 
-// A note's start or end goes by its tick alone, so this holds across tracks too.
-pub proof fn notes_are_never_reordered(
+// An event goes by its tick alone, so this holds across tracks too.
+pub proof fn events_are_never_reordered(
   groove: Groove,
   earlier: Size,
   later: Size,
@@ -105,15 +117,14 @@ pub proof fn notes_are_never_reordered(
 ) {
   require earlier <= later
 
-  spec first = exact_note_tick(groove, earlier, division, triplets)
-  spec second = exact_note_tick(groove, later, division, triplets)
+  spec first = exact_placed_tick(groove, earlier, division, triplets)
+  spec second = exact_placed_tick(groove, later, division, triplets)
   claim first <= second
 
   // With eight times the ticks, those that were apart stay apart.
-  claim if earlier < later and triplets.edges.has(earlier) and division <= 4095 { first < second }
+  claim if earlier < later and division <= 4095 { first < second }
 
-  edges_are_counted_once(triplets, earlier, later)
-  every_edge_has_room(groove, earlier, later, division, triplets)
+  no_placed_gap_closes(groove, earlier, later, division, triplets)
 }
 
 pub proof fn beats_stay_on_the_lilt(
@@ -122,7 +133,7 @@ pub proof fn beats_stay_on_the_lilt(
   division: Division,
   triplets: Triplets,
 ) {
-  claim exact_note_grain(groove, beat * division, division, triplets)
+  claim exact_placed_grain(groove, beat * division, division, triplets)
     == exact_grain(groove, beat * division, division)
 
   prove (beat * division).floor_div(division) == beat
@@ -130,65 +141,77 @@ pub proof fn beats_stay_on_the_lilt(
   a_beat_keeps_its_ends(span_of(groove, beat), division, triplets)
 }
 
-// Whether an edge's lilt would take it past a pin, or within an eighth of a tick of it.
-spec fn crowds(groove: Groove, edge: Int, pin: Int, division: Division) -> Bool {
-  lead = exact_even_grain(groove, pin, division) - exact_grain(groove, edge, division)
-  (edge < pin and lead < 250) or (edge > pin and lead > -250)
-}
-
-// An edge only gives way if it would crowd a pin, or if one on the way to that pin would.
-pub proof fn the_rest_keeps_its_lilt(
+pub proof fn a_beat_with_no_triplet_keeps_its_lilt(
   groove: Groove,
   tick: Size,
   division: Division,
   triplets: Triplets,
 ) {
-  require triplets.edges.has(tick) and not triplets.pins.has(tick)
-  require every pin in triplets.pins {
-    every edge in triplets.edges {
-      if (tick <= edge < pin or pin < edge <= tick) and not triplets.pins.has(edge) {
-        not crowds(groove, edge, pin, division)
-      }
-    }
+  spec start = tick.floor_div(division) * division
+  claim if not triplets.pins.any(pin => start <= pin < start + division) {
+    exact_placed_grain(groove, tick, division, triplets) == exact_grain(groove, tick, division)
   }
 
-  claim exact_note_grain(groove, tick, division, triplets) == exact_grain(groove, tick, division)
+  a_span_follows_its_groove(groove, tick.floor_div(division), tick, division)
+}
+
+// Whether a tick that's put at `grain` is on its own side of one that's kept even, and far enough
+// from it.
+spec fn is_clear_of(groove: Groove, grain: Int, tick: Int, mark: Int, division: Division) -> Bool {
+  at = exact_even_grain(groove, mark, division)
+  quarter = 500 * (tick - mark).abs()
+  least = min(quarter, (exact_even_grain(groove, tick, division) - at).abs())
+  (tick < mark or grain >= at + least) and (tick > mark or grain <= at - least)
+}
+
+// Whether it's clear of every pin in its beat, and of both the beat's ends.
+spec fn is_clear(
+  groove: Groove,
+  grain: Int,
+  tick: Int,
+  division: Division,
+  triplets: Triplets,
+) -> Bool {
+  start = tick.floor_div(division) * division
+  every mark in start..=start + division {
+    if mark == start or mark == start + division or any pin in triplets.pins { pin == mark } {
+      is_clear_of(groove, grain, tick, mark, division)
+    }
+  }
+}
+
+// In a triplet's beat, a tick goes to the clear place that's nearest to its lilt.
+pub proof fn the_rest_keeps_its_lilt_as_nearly_as_it_can(
+  groove: Groove,
+  tick: Size,
+  elsewhere: Int,
+  division: Division,
+  triplets: Triplets,
+) {
+  require span_of(groove, tick.floor_div(division)).has_triplet(division, triplets)
+
+  spec lilt = exact_grain(groove, tick, division)
+  spec placed = exact_placed_grain(groove, tick, division, triplets)
+  claim is_clear(groove, placed, tick, division, triplets)
+  claim if is_clear(groove, elsewhere, tick, division, triplets) {
+    (placed - lilt).abs() <= (elsewhere - lilt).abs()
+  }
 
   spec beat = tick.floor_div(division)
   spec (span, start) = (span_of(groove, beat), beat * division)
   spec (before, after) =
     (triplets.pin_before(tick, start), triplets.pin_after(tick, start + division))
   a_span_follows_its_groove(groove, beat, tick, division)
-  both_ways_meet_on_the_beat(span, division)
-  prove span.swung(tick, division)
-      >= span.even(before, division) + 250 * (triplets.rank(tick) - triplets.rank(before)) by {
-    if before == start {
-      both_ways_leave_room(span, start, tick, division, triplets)
-    } else {
-      // The edge that's next to the pin is clear of it, and the lilt leaves room for the others.
-      spec nearest = triplets.edges[triplets.rank(before) + 1]
-      prove before < nearest <= tick and triplets.rank(nearest) == triplets.rank(before) + 1
-      prove not triplets.pins.has(nearest)
-      prove not crowds(groove, nearest, before, division)
-      both_ways_leave_room(span, nearest, tick, division, triplets)
-      a_span_follows_its_groove(groove, beat, nearest, division)
-      a_span_follows_its_groove(groove, beat, before, division)
-    }
-  }
-
-  prove span.swung(tick, division)
-      <= span.even(after, division) - 250 * (triplets.rank(after) - triplets.rank(tick)) by {
-    if after == start + division {
-      both_ways_leave_room(span, tick, after, division, triplets)
-    } else {
-      spec nearest = triplets.edges[triplets.rank(after) - 1]
-      prove tick <= nearest < after and triplets.rank(nearest) == triplets.rank(after) - 1
-      prove not triplets.pins.has(nearest)
-      prove not crowds(groove, nearest, after, division)
-      both_ways_leave_room(span, tick, nearest, division, triplets)
-      a_span_follows_its_groove(groove, beat, nearest, division)
-      a_span_follows_its_groove(groove, beat, after, division)
-    }
+  a_span_follows_its_groove(groove, beat, before, division)
+  a_span_follows_its_groove(groove, beat, after, division)
+  prove every mark in start..=start + division {
+    if mark <= before or mark >= after { is_clear_of(groove, placed, tick, mark, division) }
+  } by {
+    a_span_follows_its_groove(groove, beat, mark, division)
+    both_ways_leave_room(span, before, tick, division)
+    both_ways_leave_room(span, tick, after, division)
+    if mark <= before { both_ways_leave_room(span, mark, before, division) }
+    if mark >= after { both_ways_leave_room(span, after, mark, division) }
   }
 }
 
@@ -200,10 +223,11 @@ pub proof fn a_beat_keeps_its_ends(span: Span, division: Division, triplets: Tri
   claim span.placed(start, division, triplets) == span.from * division
   claim span.placed(start + division, division, triplets) == span.to * division
 
-  both_ways_leave_room(span, start, triplets.pin_after(start, start + division), division, triplets)
+  both_ways_meet_on_the_beat(span, division)
+  both_ways_leave_room(span, start, triplets.pin_after(start, start + division), division)
 }
 
-pub proof fn a_beat_keeps_its_notes_in_turn(
+pub proof fn a_beat_keeps_its_events_in_turn(
   span: Span,
   earlier: Int,
   later: Int,
@@ -216,27 +240,24 @@ pub proof fn a_beat_keeps_its_notes_in_turn(
     and earlier <= later
 
   claim span.placed(later, division, triplets) - span.placed(earlier, division, triplets)
-    >= 250 * (triplets.rank(later) - triplets.rank(earlier))
+    >= 300 * (later - earlier)
 
   spec (start, end) = (span.beat * division, span.beat * division + division)
-  both_ways_leave_room(span, earlier, later, division, triplets)
-  both_ways_leave_room(
-    span,
-    triplets.pin_before(earlier, start),
-    triplets.pin_before(later, start),
-    division,
-    triplets,
-  )
-  both_ways_leave_room(
-    span,
-    triplets.pin_after(earlier, end),
-    triplets.pin_after(later, end),
-    division,
-    triplets,
-  )
+  spec (first_before, first_after) =
+    (triplets.pin_before(earlier, start), triplets.pin_after(earlier, end))
+  spec (last_before, last_after) =
+    (triplets.pin_before(later, start), triplets.pin_after(later, end))
+  both_ways_leave_room(span, earlier, later, division)
+  both_ways_leave_room(span, first_before, last_before, division)
+  both_ways_leave_room(span, first_after, last_after, division)
+  both_ways_leave_room(span, first_before, earlier, division)
+  both_ways_leave_room(span, earlier, first_after, division)
+  both_ways_leave_room(span, last_before, later, division)
+  both_ways_leave_room(span, later, last_after, division)
 }
 
-proof fn every_edge_has_room(
+// Any stretch of a song keeps at least 15% of its length.
+pub proof fn no_placed_gap_closes(
   groove: Groove,
   earlier: Int,
   later: Int,
@@ -245,28 +266,28 @@ proof fn every_edge_has_room(
 ) {
   require earlier <= later
 
-  claim exact_note_grain(groove, later, division, triplets)
-      - exact_note_grain(groove, earlier, division, triplets)
-    >= 250 * (triplets.rank(later) - triplets.rank(earlier))
+  claim exact_placed_grain(groove, later, division, triplets)
+      - exact_placed_grain(groove, earlier, division, triplets)
+    >= 300 * (later - earlier)
 
   decreases later - earlier
 
   if earlier < later {
-    every_edge_has_room(groove, earlier, later - 1, division, triplets)
-    one_edge_has_room(groove, later - 1, division, triplets)
+    no_placed_gap_closes(groove, earlier, later - 1, division, triplets)
+    no_placed_tick_closes(groove, later - 1, division, triplets)
   }
 }
 
-proof fn one_edge_has_room(groove: Groove, tick: Int, division: Division, triplets: Triplets) {
-  claim exact_note_grain(groove, tick + 1, division, triplets)
-      - exact_note_grain(groove, tick, division, triplets)
-    >= 250 * (triplets.rank(tick + 1) - triplets.rank(tick))
+proof fn no_placed_tick_closes(groove: Groove, tick: Int, division: Division, triplets: Triplets) {
+  claim exact_placed_grain(groove, tick + 1, division, triplets)
+      - exact_placed_grain(groove, tick, division, triplets)
+    >= 300
 
   spec beat = tick.floor_div(division)
   if triplets.pins.is_empty() {
     no_gap_closes(groove, tick, tick + 1, division)
   } else {
-    a_beat_keeps_its_notes_in_turn(span_of(groove, beat), tick, tick + 1, division, triplets)
+    a_beat_keeps_its_events_in_turn(span_of(groove, beat), tick, tick + 1, division, triplets)
     if tick + 1 < beat * division + division {
       prove (tick + 1).floor_div(division) == beat
     } else {
@@ -277,20 +298,14 @@ proof fn one_edge_has_room(groove: Groove, tick: Int, division: Division, triple
   }
 }
 
-proof fn both_ways_leave_room(
-  span: Span,
-  earlier: Int,
-  later: Int,
-  division: Division,
-  triplets: Triplets,
-) {
+proof fn both_ways_leave_room(span: Span, earlier: Int, later: Int, division: Division) {
   require span.is_roomy() and earlier <= later
 
-  spec room = 250 * (triplets.rank(later) - triplets.rank(earlier))
-  claim span.even(later, division) - span.even(earlier, division) >= room
-  claim span.swung(later, division) - span.swung(earlier, division) >= room
-
-  edges_are_counted_once(triplets, earlier, later)
+  spec (written, even) =
+    (later - earlier, span.even(later, division) - span.even(earlier, division))
+  claim even >= 300 * written
+  claim if span.to - span.from >= 500 { even >= 500 * written } else { even <= 500 * written }
+  claim span.swung(later, division) - span.swung(earlier, division) >= 300 * written
 }
 
 proof fn both_ways_meet_on_the_beat(span: Span, division: Division) {
@@ -300,13 +315,18 @@ proof fn both_ways_meet_on_the_beat(span: Span, division: Division) {
 }
 
 proof fn a_span_follows_its_groove(groove: Groove, beat: Int, tick: Int, division: Division) {
-  require beat * division <= tick < beat * division + division
+  require span_of(groove, beat).has(tick, division)
 
   claim span_of(groove, beat).swung(tick, division) == exact_grain(groove, tick, division)
   claim span_of(groove, beat).even(tick, division) == exact_even_grain(groove, tick, division)
 
   spec gone = tick - beat * division
-  prove (tick.floor_div(division), tick.floor_mod(division)) == (beat, gone)
+  spec wholes = (tick.floor_div(division), tick.floor_mod(division))
   spec halves = ((2 * tick).floor_div(division), (2 * tick).floor_mod(division))
-  if 2 * gone >= division { prove halves == (2 * beat + 1, 2 * gone - division) }
+  if gone == division {
+    prove wholes == (beat + 1, 0) and halves == (2 * beat + 2, 0)
+  } else {
+    prove wholes == (beat, gone)
+    if 2 * gone >= division { prove halves == (2 * beat + 1, 2 * gone - division) }
+  }
 }

@@ -2,11 +2,9 @@
 import ./midi { Division }
 import ./notes { Note }
 
-// An edge is a tick at which any note starts or ends. A pin is an edge at which a triplet's note
-// starts, or ends within its beat.
-pub type Triplets { pub readonly pins: List<Size>, pub readonly edges: List<Size> }
-  claim is_ascending(@pins) and is_ascending(@edges)
-  claim every pin in @pins { @edges.has(pin) }
+// A pin is a tick at which a triplet's note starts, or ends within its beat.
+pub type Triplets { pub readonly pins: List<Size> }
+  claim is_ascending(@pins)
 
 spec fn is_ascending(ticks: [Size]) -> Bool {
   every later in 0..ticks.size {
@@ -14,13 +12,9 @@ spec fn is_ascending(ticks: [Size]) -> Bool {
   }
 }
 
-pub const no_triplets = Triplets { pins: [], edges: [] }
+pub const no_triplets = Triplets { pins: [] }
 
 pub fn Triplets.new(notes: [Note], division: Division) -> Triplets {
-  claim every tick: Size {
-    result.edges.has(tick) == any note in notes { tick == note.start or tick == note.end }
-  }
-
   claim every tick: Size {
     result.pins.has(tick) == any note in notes { is_pinned_by(note, tick, notes, division) }
   }
@@ -35,18 +29,12 @@ pub fn Triplets.new(notes: [Note], division: Division) -> Triplets {
     if 3 * note.start % division == 0 { struck.add((note.part, 3 * note.start / division)) }
   }
 
-  var pins = Set<Size>(), edges = Set<Size>()
+  var pins = Set<Size>()
   for at, note in notes {
-    invariant every tick: Size {
-      edges.has(tick) == any done in notes[..at] { tick == done.start or tick == done.end }
-    }
-
     invariant every tick: Size {
       pins.has(tick) == any done in notes[..at] { is_pinned_by(done, tick, notes, division) }
     }
 
-    edges.add(note.start)
-    edges.add(note.end)
     beat = note.start / division
     belongs = 3 * note.start % division == 0
       and every third in 0..3 { struck.has((note.part, 3 * beat + third)) }
@@ -60,7 +48,7 @@ pub fn Triplets.new(notes: [Note], division: Division) -> Triplets {
     }
   }
 
-  Triplets { pins: in_order(pins), edges: in_order(edges) }
+  Triplets { pins: in_order(pins) }
 }
 
 fn in_order(ticks: Set<Size>) -> List<Size> {
@@ -91,6 +79,12 @@ spec fn is_pinned_by(note: Note, tick: Size, notes: [Note], division: Division) 
 }
 
 pub fn Triplets.is_empty(self) -> Bool { @pins.is_empty() }
+
+pub fn Triplets.has_pin_in(self, from: Size, to: Size) -> Bool {
+  claim result == any pin in @pins { from <= pin < to }
+
+  @pins.get(@pins.partition_point(pin => pin < from)) is some(next) and next < to
+}
 
 // The nearest pins at or before a tick and at or after it, looking no further than `from` and `to`.
 pub fn Triplets.pins_around(self, tick: Size, from: Size, to: Size) -> (Size, Size) {
@@ -123,43 +117,6 @@ pub spec fn Triplets.pin_after(self, tick: Int, to: Int) -> Int {
   decreases to - tick
 
   if tick >= to or any pin in @pins { pin == tick } { tick } else { @pin_after(tick + 1, to) }
-}
-
-pub fn Triplets.edges_before(self, tick: Size) -> Int {
-  claim result == @rank(tick)
-
-  @edges.partition_point(edge => edge < tick)
-}
-
-// How many edges come before a tick.
-pub spec fn Triplets.rank(self, tick: Int) -> Int {
-  opaque
-
-  claim 0 <= result <= @edges.size
-  claim every i, edge in @edges { (edge < tick) == (i < result) }
-
-  @edges.partition_point(edge => edge < tick)
-}
-
-// There's at most one edge on each tick.
-pub proof fn edges_are_counted_once(triplets: Triplets, earlier: Int, later: Int) {
-  require earlier <= later
-
-  spec (first, next) = (triplets.rank(earlier), triplets.rank(later))
-  claim 0 <= next - first <= later - earlier
-  claim if earlier < later and any edge in triplets.edges { edge == earlier } { first < next }
-
-  if first < next { ticks_spread(triplets.edges, first, next - 1) }
-}
-
-proof fn ticks_spread(ticks: [Size], first: Int, last: Int) {
-  require is_ascending(ticks) and 0 <= first <= last < ticks.size
-
-  claim ticks[last] - ticks[first] >= last - first
-
-  decreases last - first
-
-  if first < last { ticks_spread(ticks, first, last - 1) }
 }
 
 // Numbers each pin and each stretch between two, in order of time.

@@ -7,7 +7,6 @@ test "a triplet's starts are pinned, and those of its ends that are in its beat"
   chord = notes_at([160], length: 5, pitch: 64) + notes_at([200], length: 100, pitch: 64)
   file = one_track(notes_at([0, 120, 160, 200]) + chord + notes_at([140], length: 1, pitch: 50))
   expect pins(file) == [120, 150, 160, 165, 190, 200, 230]
-  expect Song("", file).triplets.edges == [0, 30, 120, 140, 141, 150, 160, 165, 190, 200, 230, 300]
 }
 
 test "it takes three notes, just on the thirds of one beat" {

@@ -132,7 +132,7 @@ test "a triplet is heard evenly, ends and all, even if its third note is ahead o
   expect in_words(lifts(touches)) == "166.7 333.3 500.0 812.5 1000.0"
   skipped =
     touches_of(triplet_against(notes_at([60])), 1900, [skip()], evens: [true], is_strict: true)
-  expect in_words(presses(skipped)) == "0.0 166.7 332.8 333.3"
+  expect in_words(presses(skipped)) == "0.0 166.7 312.5 333.3"
 }
 
 test "a flip of the switch, or a change of feel while it's on, is heard from the next beat" {

@@ -6,7 +6,7 @@ import ../helpers {
 import ../rules/takes { Take, Tap }
 import ../song/samples {
   chunk, file_of_size, finely_timed, five_notes, meter_at, midi_file, notes_at, one_track,
-  track_chunk, triplet_and_pair,
+  track_chunk, triplet_against, triplet_and_pair,
 }
 import ../sound/speaker { Speaker }
 
@@ -186,6 +186,14 @@ test "on shoes that drag, a triplet is saved evenly through its beat" {
   open_song(tab, one_track(notes_at([0, 40, 80, 120, 160, 200], length: 40)))
   tab.click(switch)
   expect saved_starts(tab) == [0, 352, 704, 1056, 1344, 1632]
+}
+
+test "on shoes that snatch, a note beside a triplet is saved clear of it, and padding is kept" {
+  tab = open_wearing(Take { pace: :brisk, taps: steady_times(30, -90).map(time => Tap(time)) })
+  open_song(tab, triplet_against(notes_at([60, 180], length: 10)) + ['\n'])
+  tab.click(switch)
+  expect saved_starts(tab) == [0, 320, 360, 640, 1296]
+  expect tab.downloads()[0].body.ends_with([0xff, 0x2f, 0, '\n'])
 }
 
 test "the switch is off whenever a song is opened, and leaves no trace once it's off" {
