@@ -242,6 +242,13 @@ test "a short note on the & keeps a quarter of its length" {
   expect against_a_triplet(notes_at([60, 180], length: 10), hard_snatch) == [360, 440, 1296, 1400]
 }
 
+test "six notes to a beat are all kept even, but five aren't" {
+  six = saved_even(one_track(notes_at([0, 20, 40, 60, 80, 100], length: 19)), swing)
+  expect ticks(six.tracks[0]) == [0, 152, 160, 312, 320, 472, 480, 632, 640, 792, 800, 952]
+  five = saved_even(one_track(notes_at([0, 20, 40, 60, 80], length: 19)), skip)
+  expect ticks(five.tracks[0]) == [0, 152, 240, 318, 320, 472, 600, 638, 640, 792]
+}
+
 test "a finely timed triplet keeps its ticks, and a half rounds up" {
   file = one_track(notes_at([0, 1500, 3000], length: 5), end: 18_000, division: 4500)
   expect ticks(saved_even(file, drag).tracks[0]) == [0, 6, 1650, 1656, 3300, 3306]
