@@ -260,9 +260,11 @@ fn plain_pins(song: Song) -> List<Int> {
   var pins = List<Int>()
   for note in song.notes {
     beat = note.start / division
+    struck = song.notes.filter(it => it.part == note.part).map(it => Int(it.start))
     thirds = [0, 1, 2].map(third => beat * division + third * division / 3)
-    is_triplet = thirds.has(note.start)
-      and thirds.all(tick => song.notes.any(it => it.part == note.part and it.start == tick))
+    sixths = thirds + thirds.map(tick => tick + division / 6)
+    is_triplet =
+      [thirds, sixths].any(ticks => ticks.has(note.start) and ticks.all(tick => struck.has(tick)))
     if is_triplet { pins.push(note.start) }
     if is_triplet and note.end / division == beat { pins.push(note.end) }
   }

@@ -153,30 +153,39 @@ pub fn little_band() -> List<u8> {
 
 pub type Twelfths = Int where 0 <= it < 60
 
-// A generated note, or a triplet in its beat, and a pedal. Its times are in twelfths of a beat.
+// A note, a triplet in its beat, or one on each of the other three sixths of it, or on all six.
+pub type Figure = single | triplet | other_sixths | six
+
+// A generated figure, and a pedal. Its times are in twelfths of a beat.
 pub data Sketch {
   start: Twelfths,
   length: Twelfths,
   pedal: Twelfths = 0,
-  is_triplet: Bool,
+  figure: Figure,
   is_low: Bool,
   is_second: Bool,
 }
 
 // It has two bars in two tracks, and begins with a triplet. Each note has a key of its own.
 pub fn sketched_song(sketches: [Sketch], division: Int) -> List<u8> {
-  opening = Sketch { start: 0, length: 4, is_triplet: true, is_low: false, is_second: false }
+  opening = Sketch { start: 0, length: 4, figure: :triplet, is_low: false, is_second: false }
   var tracks: List<List<Timed>> = [[], []]
   for i, sketch in [opening] + sketches[..min(sketches.size, 16)].list() {
     beat = sketch.start / 12 * 12
-    starts: List<Int> = if sketch.is_triplet { [beat, beat + 4, beat + 8] } else { [sketch.start] }
+    starts: List<Int> = match sketch.figure {
+      :single => [sketch.start]
+      :triplet => [beat, beat + 4, beat + 8]
+      :other_sixths => [beat + 2, beat + 6, beat + 10]
+      :six => List.filled_by(6, sixth => beat + 2 * sixth)
+    }
+
     edit track = tracks[if sketch.is_second { 1 } else { 0 }]
     track.push((sketch.pedal * division / 12, [0xb0, 64, u8(i)]))
     for j, start in starts {
       track += notes_at(
         [start * division / 12],
         length: sketch.length % 15 * division / 12,
-        pitch: u8(3 * i + j),
+        pitch: u8(6 * i + j),
         channel: if sketch.is_low { 2 } else { 1 },
       )
     }

@@ -23,7 +23,7 @@ pub fn Triplets.new(notes: [Note], division: Division) -> Triplets {
   var struck = Set<(Int, Int)>()
   for at, note in notes {
     invariant every part: Int, third: Int {
-      struck.has((part, third)) == strikes(notes[..at], part, third, division)
+      struck.has((part, third)) == strikes(notes[..at], part, 2 * third, division)
     }
 
     if 3 * note.start % division == 0 { struck.add((note.part, 3 * note.start / division)) }
@@ -38,9 +38,9 @@ pub fn Triplets.new(notes: [Note], division: Division) -> Triplets {
     beat = note.start / division
     belongs = 3 * note.start % division == 0
       and every third in 0..3 { struck.has((note.part, 3 * beat + third)) }
-    prove struck.has((note.part, 3 * beat)) == strikes(notes, note.part, 3 * beat, division)
-    prove struck.has((note.part, 3 * beat + 1)) == strikes(notes, note.part, 3 * beat + 1, division)
-    prove struck.has((note.part, 3 * beat + 2)) == strikes(notes, note.part, 3 * beat + 2, division)
+    prove struck.has((note.part, 3 * beat)) == strikes(notes, note.part, 2 * (3 * beat), division)
+    prove struck.has((note.part, 3 * beat + 1)) == strikes(notes, note.part, 2 * (3 * beat + 1), division)
+    prove struck.has((note.part, 3 * beat + 2)) == strikes(notes, note.part, 2 * (3 * beat + 2), division)
     prove belongs == is_in_triplet(note, notes, division)
     if belongs {
       pins.add(note.start)
@@ -58,19 +58,25 @@ fn in_order(ticks: Set<Size>) -> List<Size> {
   ticks.keys().sorted()
 }
 
-// Whether a part starts a note just this many thirds of a beat into the song.
-spec fn strikes(notes: [Note], part: Int, thirds: Int, division: Division) -> Bool {
-  any note in notes { note.part == part and 3 * note.start == thirds * division }
+// Whether a part starts a note just this many sixths of a beat into the song.
+spec fn strikes(notes: [Note], part: Int, sixths: Int, division: Division) -> Bool {
+  any note in notes { note.part == part and 6 * note.start == sixths * division }
+}
+
+// Whether a note's part starts a note on this sixth of its beat, and on every other one after it.
+spec fn has_three_from(sixth: Int, note: Note, notes: [Note], division: Division) -> Bool {
+  first = 6 * (note.start / division) + sixth
+  strikes(notes, note.part, first, division)
+    and strikes(notes, note.part, first + 2, division)
+    and strikes(notes, note.part, first + 4, division)
 }
 
 spec fn is_in_triplet(note: Note, notes: [Note], division: Division) -> Bool {
   opaque
 
-  first = 3 * (note.start / division)
-  3 * note.start % division == 0
-    and strikes(notes, note.part, first, division)
-    and strikes(notes, note.part, first + 1, division)
-    and strikes(notes, note.part, first + 2, division)
+  has_three_from(0, note, notes, division)
+    and (3 * note.start % division == 0
+      or (6 * note.start % division == 0 and has_three_from(1, note, notes, division)))
 }
 
 spec fn is_pinned_by(note: Note, tick: Size, notes: [Note], division: Division) -> Bool {
