@@ -64,7 +64,7 @@ The taps alone can't settle this, so the person does.
 - An event on a step moves by that step's lean, and one between two steps keeps its share of the way.
 - Every event moves so but a change of tempo. A track's end stays last, so it waits for a change of tempo that it would have passed.
 
-**Triplets.** A triplet is three notes, on one channel of one track, that start on a beat and exactly one third and two thirds of the way through it. A beat is a quarter note. Any note of that track and channel that starts with one of the three belongs to it too. A song that has one shows the switch **Keep triplets even**, which is off whenever a song is opened, and is never stored or sent. While it's on:
+**Triplets.** A triplet is three notes, on one channel of one track, that start on a beat and exactly one third and two thirds of the way through it. A beat is a quarter note. Any note of that track and channel that starts with one of the three belongs to it too. So do those on the beat's other three sixths, if that track and channel start a note on each. A song that has one shows the switch **Keep triplets even**, which is off whenever a song is opened, and is never stored or sent. While it's on:
 - A triplet's notes ignore the "&". Their starts, and those of their ends that are in that beat, keep their share of the way from where the beat now falls to where the next one does.
 - Everything else in that beat but a change of tempo, in any track, makes way for them. What was written on the same tick as one of those starts or ends goes with it, so a staccato triplet can straighten the "&".
 - The rest of the beat keeps its lilt as nearly as it can, while staying on its own side of each of those starts and ends, and of the next beat. It keeps at least a quarter of its written distance from each, or what a wholly even beat would give it if that's less.

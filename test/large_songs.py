@@ -54,7 +54,7 @@ RUNS = [
     (crowded_song, None),
     (rushed_song, None),
     (triplet_song, 40),
-    (crowded_song, 40),
+    (crowded_song, 20),
 ]
 
 

@@ -19,14 +19,14 @@ pub fn Triplets.new(notes: [Note], division: Division) -> Triplets {
     result.pins.has(tick) == any note in notes { is_pinned_by(note, tick, notes, division) }
   }
 
-  // This has the thirds of a beat, counted from the song's start, on which each part starts a note.
+  // This has the sixths of a beat, counted from the song's start, on which each part starts a note.
   var struck = Set<(Int, Int)>()
   for at, note in notes {
-    invariant every part: Int, third: Int {
-      struck.has((part, third)) == strikes(notes[..at], part, 2 * third, division)
+    invariant every part: Int, sixth: Int {
+      struck.has((part, sixth)) == strikes(notes[..at], part, sixth, division)
     }
 
-    if 3 * note.start % division == 0 { struck.add((note.part, 3 * note.start / division)) }
+    if 6 * note.start % division == 0 { struck.add((note.part, 6 * note.start / division)) }
   }
 
   var pins = Set<Size>()
@@ -35,20 +35,33 @@ pub fn Triplets.new(notes: [Note], division: Division) -> Triplets {
       pins.has(tick) == any done in notes[..at] { is_pinned_by(done, tick, notes, division) }
     }
 
-    beat = note.start / division
-    belongs = 3 * note.start % division == 0
-      and every third in 0..3 { struck.has((note.part, 3 * beat + third)) }
-    prove struck.has((note.part, 3 * beat)) == strikes(notes, note.part, 2 * (3 * beat), division)
-    prove struck.has((note.part, 3 * beat + 1)) == strikes(notes, note.part, 2 * (3 * beat + 1), division)
-    prove struck.has((note.part, 3 * beat + 2)) == strikes(notes, note.part, 2 * (3 * beat + 2), division)
-    prove belongs == is_in_triplet(note, notes, division)
-    if belongs {
+    if belongs_to_triplet(note, struck, notes, division) {
       pins.add(note.start)
-      if note.end / division == beat { pins.add(note.end) }
+      if note.end / division == note.start / division { pins.add(note.end) }
     }
   }
 
   Triplets { pins: in_order(pins) }
+}
+
+// A note on a third of its beat needs all three thirds struck, and one on another sixth all six.
+fn belongs_to_triplet(
+  note: Note,
+  struck: Set<(Int, Int)>,
+  notes: [Note],
+  division: Division,
+) -> Bool {
+  proved require every part: Int, sixth: Int {
+    struck.has((part, sixth)) == strikes(notes, part, sixth, division)
+  }
+
+  claim result == is_in_triplet(note, notes, division)
+
+  if 6 * note.start % division != 0 { return false }
+  (first, is_on_third) = (6 * (note.start / division), 3 * note.start % division == 0)
+  every sixth in 0..6 {
+    (is_on_third and sixth % 2 == 1) or struck.has((note.part, first + sixth))
+  }
 }
 
 fn in_order(ticks: Set<Size>) -> List<Size> {

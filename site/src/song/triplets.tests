@@ -1,4 +1,4 @@
-import ./samples { midi_file, notes_at, one_track, track_chunk }
+import ./samples { midi_file, notes_at, one_track, track_chunk, triplet_against }
 import ./song { Song }
 
 fn pins(file: [u8]) -> List<Size> { Song("", file).triplets.pins }
@@ -28,4 +28,14 @@ test "all three have to be on one channel of one track" {
 test "another channel's note doesn't belong to a triplet that it starts with" {
   file = one_track(notes_at([0, 40, 80], length: 40) + notes_at([40], length: 5, channel: 2))
   expect pins(file) == [0, 40, 80]
+}
+
+test "the other sixths belong to a triplet if its own channel has all three, chords and all" {
+  (thirds, two) = (notes_at([0, 40, 80], length: 40), notes_at([20, 60], length: 20))
+  chord = notes_at([100], length: 5) + notes_at([100], length: 50, pitch: 64)
+  stray = notes_at([10], length: 1, pitch: 50)
+  expect pins(one_track(thirds + two + chord + stray)) == [0, 20, 40, 60, 80, 100, 105]
+  expect pins(one_track(thirds + two + notes_at([100], channel: 2))) == [0, 40, 80]
+  expect pins(triplet_against(two + chord)) == [0, 40, 80]
+  expect pins(one_track(notes_at([0, 40]) + two + chord)) == []
 }
