@@ -3,12 +3,13 @@ window.stopwatch = (() => {
   const sleep = ms => new Promise(done => setTimeout(done, ms))
   const frame = () => new Promise(done => requestAnimationFrame(done))
 
-  let download, notesStarted = 0
+  let download, context, notesStarted = 0
   const createObjectURL = URL.createObjectURL
   URL.createObjectURL = blob => createObjectURL(download = blob)
   const start = AudioBufferSourceNode.prototype.start
   AudioBufferSourceNode.prototype.start = function (when) {
     notesStarted++
+    context = this.context
     start.call(this, when)
   }
 
@@ -35,7 +36,8 @@ window.stopwatch = (() => {
   }
 
   const press = label => time(() => {
-    [...document.querySelectorAll("button")].find(it => it.textContent.trim() === label).click()
+    const buttons = [...document.querySelectorAll("button")]
+    buttons.find(it => (it.ariaLabel ?? it.textContent.trim()) === label).click()
   })
 
   const flipSwitch = () => time(() => document.querySelector("[role=switch]").click())
@@ -52,6 +54,17 @@ window.stopwatch = (() => {
     await sleep(ms)
   }
 
+  // Listens for this long. It says how many notes there have been, and how many seconds passed, were
+  // played by the audio device, and found it with nothing to play.
+  async function measure(ms) {
+    const read = () => [performance.now() / 1000, context.currentTime, context.playbackStats.underrunDuration]
+    await listen(0)
+    const before = read()
+    await sleep(ms)
+    const [passed, played, dry] = read().map((after, i) => after - before[i])
+    return { notes: notesStarted, passed, played, dry }
+  }
+
   // The last download, in base64.
   const saved = () => new Promise(done => {
     const reader = new FileReader()
@@ -59,5 +72,5 @@ window.stopwatch = (() => {
     reader.readAsDataURL(download)
   })
 
-  return { openSong, press, flipSwitch, exaggerate, listen, saved }
+  return { openSong, press, flipSwitch, exaggerate, listen, measure, saved }
 })()
