@@ -284,6 +284,29 @@ def test_stop_silences_a_song_and_it_can_be_played_again(browser):
         expect((page.peak(stopped + 200, stopped + 1000) < 0.001, len(page.heard())), (True, 2))
 
 
+def test_the_device_works_on_no_note_of_any_song_once_it_has_died_away(browser):
+    for seed, (ms, button) in enumerate([(10_000, "Stop"), (1500, "Stop"), (3000, "Close the song")]):
+        draw = random.Random(seed)
+
+        # At 125 beats a minute, a tick is 4 ms. A key dies away in 150 ms, or in 4 s if it's held.
+        events, wanted = midi.tempo(0, 480_000), []
+        for pitch, start in enumerate([0] + sorted(draw.sample(range(1, 1400), 100))):
+            length, is_drum = draw.choice([0, 5, 110, 900, 1500]), draw.random() < 0.2
+            events += midi.note(start, start + length, pitch, channel=10 if is_drum else 1)
+            wanted.append(4 * start + (400 if is_drum else min(4 * length + 150, 4000)))
+
+        with open_page(browser, latency=10) as page:
+            page.press("On her own")
+            play_song(page, events, end=9600)
+            page.wait(ms)
+            page.press(button)
+            spans, silent_at = page.spans(), page.now() + 10 + 150
+            expect(len(spans) > 10, True)
+            began = spans[0][0]
+            wanted = [min(end, silent_at - began) for end in wanted[: len(spans)]]
+            expect_times([end - began for _, end in spans], wanted)
+
+
 def test_a_song_keeps_time_through_a_stall_and_goes_on_after_a_long_one(browser):
     for stall, wanted in [(1000, [0, 1500, 2000]), (60_000, [0, 60_500, 61_000])]:
         with open_page(browser, latency=10) as page:

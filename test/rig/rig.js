@@ -42,7 +42,7 @@ window.rig = (() => {
   // `synthesis` over each sound that it makes.
   const device = { startup: 0, latency: 0, wobble: 0, reading: 0, synthesis: 0 }
   const sampleRate = 44100
-  const starts = []
+  const starts = [], spans = new Map()
   let context, began, readings = 0, overdue = 0
   const earTime = seconds => began + seconds * 1000 + device.latency
 
@@ -80,7 +80,17 @@ window.rig = (() => {
     const when = Math.max(asked, context.currentTime)
     if (when > asked) overdue++
     starts.push(when)
+    spans.set(this, { from: when, to: when + this.buffer.duration })
     start.call(this, when)
+  }
+
+  // The device works on a sound until it runs out or is stopped, however quiet it is.
+  const stop = AudioBufferSourceNode.prototype.stop
+  AudioBufferSourceNode.prototype.stop = function (asked = 0) {
+    stop.call(this, asked)
+    const span = spans.get(this)
+    if (span.to <= context.currentTime) return
+    span.to = Math.min(Math.max(asked, context.currentTime), span.from + this.buffer.duration)
   }
 
   let rendered
@@ -159,5 +169,6 @@ window.rig = (() => {
     change: settings => { Object.assign(device, settings) },
     overdue: () => overdue,
     starts: () => starts.map(earTime),
+    spans: () => [...spans.values()].map(it => [earTime(it.from), earTime(it.to)]),
   }
 })()
