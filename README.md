@@ -75,7 +75,8 @@ The taps alone can't settle this, so the person does.
 **Hearing.** The song goes round and round at its own tempos, which are 120 until it gives one. Of two tempos on one tick, the later in the file counts.
 - Notes have their own pitch, loudness and length, in one piano-like voice that dies away in four seconds. On channel 10, notes 35 and 36 are Stomp, 37 to 40 Brush, and the rest Cymbal. Pedals, bends and other controls are moved and saved, but not heard.
 - A change of feel is heard from the next step on. While triplets are kept even, it waits for the next beat, and so does a flip of that switch.
-- Notes that are too dense to play on time are left out of the sound, and never out of the saved file. That's any past 256 sounding at once, and some at a tempo of over 10,000 steps a second.
+- Notes that are too dense to play on time are left out of the sound, and never out of the saved file. That's any past 256 sounding at once, and some at a tempo of over 10,000 steps a second. A key counts as sounding until 150 ms after its end, and a drum for 400 ms. After that it costs nothing.
+- On an idle machine with four cores, chords of 24 and of 48 on every sixteenth at 120 beats a minute kept time for 90 seconds, with every note. Songs that go past the limit kept time too. None ran dry for over 0.02 seconds in all. A slower device may manage less.
 
 **Saving.** "tune.mid" is saved as "tune-lilt.mid", and only its times change. Every save starts from the file as it was opened.
 - It has eight times the ticks to a quarter note, or the same number if that would pass 32,767. Times round to the nearest tick, and a half goes up. A track's events that share a tick keep their old order.
@@ -115,7 +116,7 @@ The proofs are about calls that return, so they don't rule out a panic. All that
 - Proved, with no triplets kept even: every event but a change of tempo is saved at the nearest tick to where the rules above put it.
 - One case is left out, here and in the next rule. If a track's end waits for a change of tempo, so does any note that lasts until it for want of an end of its own. That note is saved longer than it's drawn and heard, and its end can pass other notes.
 - Proved: however the feel changes as a song plays, each step begins where the last one ended, has at least 15% of its length, and keeps its notes in order. While the feel stays the same from a bar line on, notes are timed just as they're saved, before rounding. Both hold with triplets kept even too.
-- Only tested: that the player takes those steps and plays each note once, at its tempo, pitch and loudness and without clipping, and that the player, the panel and the save are handed the feel that was chosen.
+- Only tested: that the player takes those steps and plays each note once, at its tempo, pitch and loudness and without clipping, that a note is stopped once it has died away, and that the player, the panel and the save are handed the feel that was chosen.
 
 **The switch keeps a song's triplets even, and the rest keeps its lilt where it can.**
 - Proved: the triplets that are found among a song's notes are just those that **Triplets** describes. For any feel, their starts, and their ends in that beat, are saved at the nearest tick to their share of the beat.
@@ -139,7 +140,7 @@ The proofs are about calls that return, so they don't rule out a panic. All that
 
 Recording, saving, the rest of links, the synthesizer and all that's drawn are only tested.
 
-Most tests of timing use a fake speaker. test/timing.py runs the built page in Chromium, with the real Web Audio code, and finds when each sound begins in what that renders. Its clock and its audio device are simulated, so it says nothing about a device that misreports its own latency. Nobody has yet judged the band by ear. test/large_songs.py times the largest songs by the real clock, and checks each event that's saved. test/full_storage.py opens links against Chromium's real limit on storage. All the MIDI files that have been tried were made by the tests.
+Most tests of timing use a fake speaker. test/timing.py runs the built page in Chromium, with the real Web Audio code, and finds when each sound begins in what that renders. Its clock and its audio device are simulated, so it says nothing about a device that misreports its own latency. Nobody has yet judged the band by ear. test/large_songs.py times the largest songs by the real clock, and checks each event that's saved. slow/busy_songs.py plays thick chords by the real clock, which takes three minutes, so it's run by hand. test/full_storage.py opens links against Chromium's real limit on storage. All the MIDI files that have been tried were made by the tests.
 
 ## The code
 

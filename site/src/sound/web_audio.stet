@@ -2,7 +2,7 @@
 import browser
 import ./performance { Touch, damping_ms }
 import ./speaker { Speaker, now }
-import ./synth { Sound, band_volume, render, sample_rate }
+import ./synth { Sound, band_volume, length_in_ms, render, sample_rate }
 
 var audio: AudioContext? = none
 var buffers = Map<Sound, AudioBuffer>()
@@ -14,8 +14,11 @@ var bus: GainNode? = none
 var limiter: DynamicsCompressorNode? = none
 const limiter_delay = 0.006
 
-// The volume of the note that each of a song's fingers last pressed.
-var fingers = Map<Int, GainNode>()
+// A note of a song. The device works on it until `ends_at` on the audio clock, however quiet it is.
+data Sounding { source: AudioBufferSourceNode, volume: GainNode, ends_at: F64 }
+
+// The note that each of a song's fingers last pressed.
+var fingers = Map<Int, Sounding>()
 
 // The audio clock less the page's, in seconds.
 var clock_gap = 0.0
@@ -39,7 +42,7 @@ pub WebAudio is Speaker {
   fn play(self, sound: Sound, heard_at: F64) {
     context = running_context() else return
     source = source_for(context, sound, open_bus(context))
-    start_on_time(source, heard_at, audio_time(context, heard_at))
+    _ = start_on_time(source, heard_at, audio_time(context, heard_at))
   }
 
   fn prepare(self, sound: Sound) { make_ahead(sound) }
@@ -91,37 +94,46 @@ fn audio_time(context: AudioContext, page_time: F64) -> F64 {
 }
 
 // Making the sound may have used up its notice, and the audio clock may have jumped since the last.
-fn start_on_time(source: AudioBufferSourceNode, heard_at: F64, start: F64) {
+// Then it's left out, and this returns false.
+fn start_on_time(source: AudioBufferSourceNode, heard_at: F64, start: F64) -> Bool {
   is_out_of_turn = heard_at > @last_heard_at and start <= @last_start
-  if start < source.context.current_time or is_out_of_turn { return }
+  if start < source.context.current_time or is_out_of_turn { return false }
   source.start(start)
   @last_heard_at = heard_at
   @last_start = start
+  true
 }
 
 // The clocks are only read once, so that the notes of a chord stay together.
 fn play_touches(context: AudioContext, touches: [Touch], began_at: F64) {
-  origin = audio_time(context, began_at)
+  origin = audio_time(context, began_at) - limiter_delay
   for touch in touches {
     match touch {
       :press(finger, sound, loudness, at) => {
         volume = GainNode(context, gain: loudness)
+        (source, start) = (source_for(context, sound, volume), origin + at / 1000.0)
+        if not start_on_time(source, began_at + at, start) { continue }
         volume.connect(open_limiter(context))
-        @fingers[finger] = volume
-        start_on_time(
-          source_for(context, sound, volume),
-          began_at + at,
-          origin + at / 1000.0 - limiter_delay,
-        )
+        ends_at = start + F64(length_in_ms(sound)) / 1000.0
+        @fingers[finger] = Sounding { source, volume, ends_at }
       }
       :lift(finger, at) => {
-        // The note may have been pressed before the device had begun.
-        volume = @fingers.get(finger) else continue
-        end = max(origin + at / 1000.0 - limiter_delay, context.current_time)
-        volume.gain.set_target_at_time(0, end, damping_ms / 1000.0 / 6.0)
+        // The note may have been left out, or pressed before the device had begun.
+        if edit @fingers.get(finger) is some(note) {
+          note.damp(max(origin + at / 1000.0, context.current_time))
+        }
       }
     }
   }
+}
+
+// Fades it out from this time on, and then stops it.
+fn Sounding.damp(edit self, time: F64) {
+  fade = damping_ms / 1000.0
+  if @ends_at <= time { return }
+  @volume.gain.set_target_at_time(0, time, fade / 6.0)
+  @ends_at = min(@ends_at, time + fade)
+  @source.stop(@ends_at)
 }
 
 fn source_for(context: AudioContext, sound: Sound, output: AudioNode) -> AudioBufferSourceNode {
@@ -162,9 +174,12 @@ fn open_limiter(context: AudioContext) -> DynamicsCompressorNode {
   fresh
 }
 
-// The bus fades quickly, since cutting it dead would pop.
+// The bus fades quickly, since cutting it dead would pop. A song's notes would go on behind it.
 fn close_bus() {
   @limiter = none
   closing = @bus.take() else return
-  closing.gain.set_target_at_time(0, closing.context.current_time, 0.02)
+  time = closing.context.current_time
+  closing.gain.set_target_at_time(0, time, 0.02)
+  for _, edit note in @fingers { note.damp(time) }
+  @fingers.clear()
 }
