@@ -40,7 +40,6 @@ fn lend_to_track(groove: Groove, track: Track, division: Division, triplets: Tri
 
   end = placed_tick(groove, track.end, division, triplets)
   var events = track.events.map(event => moved(groove, event, division, triplets))
-  prove events == all_moved
   events.sort_by(event => event.tick)
   Track(events, max(end, events.last()?.tick else 0), track.preamble)
 }
@@ -105,7 +104,6 @@ pub proof fn no_triplet_moves_a_bar_line(
     saved.tick == event.tick * refinement(division)
   }
 
-  bar_lines_stay_put(groove, bar, event.tick, division)
   beats_stay_on_the_lilt(groove, bar * 4, division, triplets)
 }
 

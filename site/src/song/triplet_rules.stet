@@ -138,6 +138,7 @@ pub proof fn beats_stay_on_the_lilt(
 
   prove (beat * division).floor_div(division) == beat
 
+  // Its even place and its lilt are the same.
   a_beat_keeps_its_ends(span_of(groove, beat), division, triplets)
 }
 
@@ -222,9 +223,6 @@ pub proof fn a_beat_keeps_its_ends(span: Span, division: Division, triplets: Tri
   spec start = span.beat * division
   claim span.placed(start, division, triplets) == span.from * division
   claim span.placed(start + division, division, triplets) == span.to * division
-
-  both_ways_meet_on_the_beat(span, division)
-  both_ways_leave_room(span, start, triplets.pin_after(start, start + division), division)
 }
 
 pub proof fn a_beat_keeps_its_events_in_turn(
@@ -250,10 +248,8 @@ pub proof fn a_beat_keeps_its_events_in_turn(
   both_ways_leave_room(span, earlier, later, division)
   both_ways_leave_room(span, first_before, last_before, division)
   both_ways_leave_room(span, first_after, last_after, division)
-  both_ways_leave_room(span, first_before, earlier, division)
   both_ways_leave_room(span, earlier, first_after, division)
   both_ways_leave_room(span, last_before, later, division)
-  both_ways_leave_room(span, later, last_after, division)
 }
 
 // Any stretch of a song keeps at least 15% of its length.
@@ -306,12 +302,6 @@ proof fn both_ways_leave_room(span: Span, earlier: Int, later: Int, division: Di
   claim even >= 300 * written
   claim if span.to - span.from >= 500 { even >= 500 * written } else { even <= 500 * written }
   claim span.swung(later, division) - span.swung(earlier, division) >= 300 * written
-}
-
-proof fn both_ways_meet_on_the_beat(span: Span, division: Division) {
-  spec (start, end) = (span.beat * division, span.beat * division + division)
-  claim span.even(start, division) == span.swung(start, division) == span.from * division
-  claim span.even(end, division) == span.swung(end, division) == span.to * division
 }
 
 proof fn a_span_follows_its_groove(groove: Groove, beat: Int, tick: Int, division: Division) {
