@@ -14,7 +14,7 @@ It's written in Stet, whose pages are experimental. It has only been tried in Ch
 
 The browser keeps your shoes and your dance, and nothing is sent anywhere. A browser that's killed can lose its last minute of saves. **Throw these out** asks first, naming the pair, and they can then be put back for ten seconds. Escape or a reload drops a take that hasn't been kept, without asking. A preset or Clear can be undone until a reload, or until another tab changes her steps, which ends Undo and Redo in this one. Its other choices, such as shoes or tempo, leave them alone.
 
-A saved dance of your own is never saved over unless it has been set aside. If there's no room for that, a link is refused and changes nothing, and so is **Back to mine**. A link that puts no saved dance at risk always opens, even where the browser allows no storage. If it can't be saved, the page says that it's open unsaved, and if what it set aside couldn't be, that this only lasts until you leave.
+A saved dance of your own is never saved over unless it has been set aside. If there's no room for that, a link or **Back to mine** is refused, and the page says so. A link that puts no saved dance at risk always opens, even where the browser allows no storage, and the page says if it's open unsaved. **Back to mine** still works then, but a dance that was never saved only waits until you leave the page.
 
 `?` lists the keyboard's shortcuts. The taps of Grandfather, Aunt Rosa and Uncle Theo are made up, and are read just as yours are.
 
@@ -84,7 +84,7 @@ The taps alone can't settle this, so the person does.
 - Finer times take more bytes, so a large song's saved file may be too large to open here again.
 - A name keeps an ending of .mid, .midi or .kar, and any other name gets "-lilt.mid" added.
 
-Opening or closing a song stops the band. A reload closes the song, and so does opening a link, unless the link is damaged. It's never stored or sent, and links and the WAV still hold her steps.
+Opening or closing a song stops the band. A reload closes the song, and so does opening a link, unless the link is damaged or refused. It's never stored or sent, and links and the WAV still hold her steps.
 
 ## The rules that it keeps
 
@@ -134,7 +134,7 @@ The proofs are about calls that return, so they don't rule out a panic. All that
 **The rest of the page.**
 - Proved: adding or removing a note changes no other note.
 - Proved: opening a link or going back sets aside the dance that was showing, and drops none that's waiting. Two dances aren't set aside: the one that the page starts with, and one that's still just as the last link had it.
-- Proved: the function that puts another dance in place of yours is only called once the one that sets yours aside has said that it may be.
+- Proved: the function that puts another dance in place of yours is only called after the one that sets yours aside has allowed it. When that allows it is only tested.
 - Proved: the function that takes shoes off the rack is only called after a yes.
 - Only tested: that the page hands those rules the dance that's showing, that no saved dance is lost however little room there is, that the question names the right pair, and Undo.
 

@@ -57,3 +57,6 @@ dialog { background: var(--sheet); }
 dialog h2 { font-size: 1.5rem; }
 
 .hint { color: var(--muted-foreground); font-size: 0.85rem; }
+
+/* The notice of a failed save would cover the toast that says what became of a link. */
+body:has(#notices p) .toasts { --toasts-inset: auto 1rem 5rem auto; }

@@ -46,17 +46,11 @@ fn receive(parcel: Parcel) {
   for shoes in parcel.shoes { closet.add(shoes) }
   studio.load(parcel.dance)
 
-  var news = "Someone has sent you a dance. Press Play to hear it."
-  if not studio.is_saved or not (closet.is_saved or parcel.shoes.is_empty()) {
-    news.add(" It’s open unsaved, since this browser couldn’t keep it.")
-  }
-
-  if @can_go_back {
-    news.add(" “Back to mine” brings back your own")
-    news.add(if @shelf.has_failed { ", but only until you leave this page." } else { "." })
-  }
-
-  toasts.show(news, duration: 10s)
+  is_saved = studio.is_saved and (closet.is_saved or parcel.shoes.is_empty())
+  is_promised = @can_go_back and not @shelf.has_failed
+  unsaved = if is_saved { "" } else { ", which is open unsaved" }
+  aside = if is_promised { " “Back to mine” brings back your own." } else { "" }
+  toasts.show("Someone has sent you a dance{unsaved}. Press Play to hear it.{aside}", duration: 10s)
 }
 
 pub fn go_back() {
@@ -80,14 +74,8 @@ pub fn go_back() {
 pub fn set_aside_for(next: Dance, rearrange: pure fn(edit Shelf)) -> Bool {
   @shelf.read_again()
   before = copy @shelf.value
-  at_risk: Dance? = if studio.stored_dance() is some(stored)
-      and stored != next
-      and before.is_own(stored) {
-    stored
-  } else {
-    none
-  }
-
+  var at_risk = studio.stored_dance()
+  if at_risk is some(stored) and (stored == next or not before.is_own(stored)) { at_risk = none }
   @shelf.change(it => {
     rearrange(edit it)
     if at_risk is some(own) { it.keep(own) }

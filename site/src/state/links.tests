@@ -1,6 +1,6 @@
 import codec
 import json
-import test_tabs { BrowserTab, css, open_blank_tab, open_tab, role }
+import test_tabs { BrowserTab, css, open_blank_tab, open_tab, role, wait }
 import ../helpers {
   FakeSpeaker, is_on, keep_a_take_set_right, leans_shown, open_song, share, swung_times, tap_a_take,
 }
@@ -144,9 +144,20 @@ test "with no saved dance to lose, a link opens unsaved, and the page says so" {
   tab.set_storage_full(true)
   tab.type("Tempo", "99")
   open_link_at(tab, 60)
-  expect tab.has_text(css(".toasts"), "It’s open unsaved")
-    and tab.has_text(css(".toasts"), "brings back your own, but only until you leave this page.")
+  expect tab.has_text(css(".toasts"), "which is open unsaved")
+    and not tab.has_text(css(".toasts"), "brings back your own")
   expect tab.value("Tempo") == "60" and tempo_back(tab) == "99"
+}
+
+test "on a phone, what's said of a link isn't covered by the notice of a failed save" {
+  set_time_limit(120s)
+  tab = open_tab("/")
+  tab.resize(340, 700)
+  tab.set_storage_full(true)
+  open_link_at(tab, 60)
+  wait(1s)
+  toast = tab.bounding_box(css(".toast"))
+  expect toast.y + toast.height <= tab.bounding_box(css("#notices p")).y
 }
 
 test "with no room, Back to mine only leaves a link's dance that hasn't been changed" {
