@@ -59,4 +59,5 @@ dialog h2 { font-size: 1.5rem; }
 .hint { color: var(--muted-foreground); font-size: 0.85rem; }
 
 /* The notice of a failed save would cover the toast that says what became of a link. */
-body:has(#notices p) .toasts { --toasts-inset: auto 1rem 5rem auto; }
+body:has(#notices p) { --toasts-bottom: 5rem; }
+.toasts { --toasts-inset: auto 1rem var(--toasts-bottom, 1rem) auto; }
