@@ -317,6 +317,10 @@ proof fn a_span_follows_its_groove(groove: Groove, beat: Int, tick: Int, divisio
     prove wholes == (beat + 1, 0) and halves == (2 * beat + 2, 0)
   } else {
     prove wholes == (beat, gone)
-    if 2 * gone >= division { prove halves == (2 * beat + 1, 2 * gone - division) }
+    if 2 * gone >= division {
+      prove halves == (2 * beat + 1, 2 * gone - division)
+    } else {
+      prove halves == (2 * beat, 2 * gone)
+    }
   }
 }
