@@ -16,6 +16,8 @@ The browser keeps your shoes and your dance, and nothing is sent anywhere. A bro
 
 A saved dance of your own is never saved over unless it has been set aside. If there's no room for that, a link or **Back to mine** is refused, and the page says so. A link that puts no saved dance at risk always opens, even where the browser allows no storage, and the page says if it's open unsaved. **Back to mine** still works then, but a dance that was never saved only waits until you leave the page.
 
+If your latest change wasn't saved, both the dance that's showing and the one that was last saved are set aside, and the one that was showing comes back first. If a link's shoes don't fit, the page says that the dance is open unsaved, and the next visit has that dance on Grandfather. Undo takes back the steps that a link brought, and leaves its tempo and shoes.
+
 `?` lists the keyboard's shortcuts. The taps of Grandfather, Aunt Rosa and Uncle Theo are made up, and are read just as yours are.
 
     stet run --watch    # serves it at http://127.0.0.1:8080, and needs Node 22.15 or later
@@ -141,6 +143,13 @@ The proofs are about calls that return, so they don't rule out a panic. All that
 Recording, saving, the rest of links, the synthesizer and all that's drawn are only tested.
 
 Most tests of timing use a fake speaker. test/timing.py runs the built page in Chromium, with the real Web Audio code, and finds when each sound begins in what that renders. Its clock and its audio device are simulated, so it says nothing about a device that misreports its own latency. Nobody has yet judged the band by ear. test/large_songs.py times the largest songs by the real clock, and checks each event that's saved. slow/busy_songs.py plays thick chords by the real clock, which takes three minutes, so it's run by hand. test/full_storage.py opens links against Chromium's real limit on storage. All the MIDI files that have been tried were made by the tests.
+
+## Limits
+
+- In a hidden tab, a song can stay silent after a rest of about 18 bars.
+- A pause that's written as a slow tempo magnifies the lean.
+- An extra tap after every beat can lose the swing.
+- Quarter-note triplets and ones with a rest aren't kept even, and a file whose ticks to a quarter note don't divide by three never shows the switch.
 
 ## The code
 
