@@ -35,8 +35,8 @@ def open_tab(browser, visitor, address="", first_script=""):
         yield tab
 
 
-def link_to(**dance):
-    parcel = json.dumps({"dance": dance, "shoes": []}).encode()
+def link_to(shoes=(), **dance):
+    parcel = json.dumps({"dance": dance, "shoes": shoes}).encode()
     return "#dance=" + base64.urlsafe_b64encode(parcel).decode().rstrip("=")
 
 
@@ -137,6 +137,21 @@ def test_going_back_is_undone_if_the_dance_that_comes_back_cannot_be_saved(brows
         tab.press("Back to mine")
         assert "can’t go back" in tab.news() and tab.isOn("March"), "it went back"
         assert saved_tempos(tab) == [61, 130], f"{saved_tempos(tab)} are saved"
+
+
+def test_a_link_whose_shoes_do_not_fit_is_open_unsaved_and_leaves_its_dance(browser):
+    swing = [step * 300 + 30 + step % 2 * 75 for step in range(32)]
+    tapped = {"pace": "brisk", "taps": sorted(swing * 10)}
+    nana = {"id": "nana", "name": "Nana", "leather": "gold", "tapped": tapped}
+    with browser.visitor() as visitor:
+        with open_tab(browser, visitor) as tab:
+            tab.leaveRoom(600)
+            tab.follow(link_to(shoes=[nana], tempo=60, lead="nana"))
+            assert tab.isOn("Nana"), "she isn't on Nana's shoes"
+            assert "is open unsaved" in tab.news(), "it doesn't say that it's unsaved"
+
+        with open_tab(browser, visitor) as tab:
+            assert tab.tempo() == 60 and tab.isOn("Grandfather"), "the next visit has another dance"
 
 
 def test_links_open_where_the_browser_allows_no_storage(browser):

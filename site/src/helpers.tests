@@ -93,9 +93,14 @@ pub fn open_wearing(tapped: Take, dance: Dance = Dance {}) -> BrowserTab {
   tab
 }
 
-pub fn open_on_swing() -> BrowserTab {
-  open_wearing(Take { pace: :brisk, taps: swung_times().map(time => Tap(time)) })
+fn open_on(times: [Int]) -> BrowserTab {
+  open_wearing(Take { pace: :brisk, taps: times.map(time => Tap(time)) })
 }
+
+pub fn open_on_swing() -> BrowserTab { open_on(swung_times()) }
+
+// Each beat is 30 ms late, and each "&" is 60 ms early.
+pub fn open_on_snatch() -> BrowserTab { open_on(steady_times(30, -90)) }
 
 pub fn open_song(tab: BrowserTab, file: [u8], name: Str = "tune.mid") {
   tab.add_file(name, "audio/midi", file)

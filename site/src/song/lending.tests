@@ -3,8 +3,9 @@ import ../rules/feel { Feel, Lean }
 import ../rules/groove { Strength }
 import ./reader { read_midi }
 import ./samples {
-  Jotting, Sketch, sketched_song, finely_timed, five_notes, jotted_track, midi_file, notes_at,
-  one_track, slowing_triplet, tempo_at, Timed, track_chunk, triplet_against, triplet_and_pair,
+  Jotting, Sketch, close_neighbors, slow_pause, unended_note, sketched_song, finely_timed,
+  five_notes, jotted_track, midi_file, notes_at, one_track, slowing_triplet, tempo_at, Timed,
+  track_chunk, triplet_against, triplet_and_pair,
 }
 import ./song { Song }
 import ./writer { write_midi }
@@ -74,6 +75,22 @@ test "an event can pass a change of tempo, and keeps its old order if they meet"
 test "a track's end waits for a change of tempo that it would have passed" {
   track = saved(one_track(notes_at([0]) + [tempo_at(60, 400_000)], end: 60), snatch).tracks[0]
   expect ticks(track) == [0, 180, 480] and track.end == 480
+}
+
+test "notes that are a tick apart in two tracks are saved in the order of their ticks" {
+  expect saved(close_neighbors(), swing).tracks.map(ticks) == [[0, 100, 606, 666], [600, 660]]
+}
+
+test "a note with no end lasts until its track's, though that waits for a change of tempo" {
+  file = saved(unended_note(), hard_snatch)
+  expect ticks(file.tracks[0]) == [0, 480] and file.tracks[0].end == 480
+  expect ticks(file.tracks[1]) == [0, 336, 336, 960]
+}
+
+test "a note that starts with a slow tempo leans past it" {
+  events = saved(slow_pause(), swing).tracks[0].events
+  expect events[2..4].map(event => (Int(event.tick), event.message.starts_note()))
+    == [(3360, false), (3480, true)]
 }
 
 test "the longest rest can be saved at the finest ticks" {
@@ -175,6 +192,17 @@ test "a note in a triplet's beat keeps its lilt, if that leaves it a quarter of 
 
 test "a note that starts or ends with a triplet's stays with it" {
   expect against_a_triplet(notes_at([20, 80], length: 20), swing) == [200, 320, 640, 840]
+}
+
+test "a staccato triplet straightens the & that one of its notes ends on" {
+  file = midi_file([
+    track_chunk(notes_at([0, 40, 80], length: 20), 480),
+    track_chunk(notes_at([0, 60], length: 60), 480),
+  ])
+
+  expect ticks(saved(file, swing).tracks[1]) == [0, 600, 600, 960]
+  expect saved_even(file, swing).tracks.map(ticks)
+    == [[0, 160, 320, 480, 640, 800], [0, 480, 480, 960]]
 }
 
 test "a note stays clear of a triplet's note that it would have met or passed" {

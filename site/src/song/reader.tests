@@ -85,6 +85,17 @@ test "a header that doesn't fit its file is damage" {
   expect read_midi(midi_file([track + [0, 0x90, 60, 100], track])) fails :bad_track(1)
 }
 
+test "what stands where a promised track should be decides the reason" {
+  track = track_chunk(notes_at([0]), 480)
+  (junk, filler): (List<u8>, List<u8>) = ([1, 2, 3, 4], [0, 0, 0x1a, 0, 0])
+  expect read_midi(midi_file([junk])) fails :bad_track(1)
+  expect read_midi(midi_file([track, track, junk])) fails :bad_track(2)
+  expect read_midi(midi_file([track, junk[..3].list()])) fails :cut_off
+  expect read_midi(midi_file([track, chunk("XFIH", junk)[..9].list()])) fails :cut_off
+  expect read_midi(midi_file([track, chunk("XFIH", junk)])) fails :wrong_track_count
+  expect read_midi(midi_file([track, filler])) fails :wrong_track_count
+}
+
 const bad_tracks: List<List<u8>> = [
   [0, 0x90, 60, 100],                                   // It has no end.
   [0, 0xff, 0x2f, 0, 0, 0x90, 60, 100],                 // It goes on after its end.
@@ -167,4 +178,12 @@ test "a track that's inside an unknown chunk isn't a further one" {
 test "text that has a track's four letters is still padding" {
   after = concat(["Note: MTrk", each("", "\0", "\0\0\0\0", "\0\0 is a track", " is a track")])
   expect read_midi(five_notes() + after).trailer == after
+}
+
+test "a further track that's cut off is padding only if it's behind padding" {
+  (file, track) = (five_notes(), five_notes()[14..].list())
+  cut_track = track[..track.size - 1].list()
+  expect write_midi(read_midi(file + ['\n'] + cut_track)) == file + ['\n'] + cut_track
+  expect read_midi(file + cut_track) fails :wrong_track_count
+  expect read_midi(file + ['\n'] + track) fails :wrong_track_count
 }

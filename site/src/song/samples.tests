@@ -78,6 +78,22 @@ pub fn triplet_against(others: [Timed]) -> List<u8> {
   midi_file([track_chunk(notes_at([0, 40, 80], length: 40), 480), track_chunk(others, 480)])
 }
 
+// The second track's note starts a tick before the first track's last.
+pub fn close_neighbors() -> List<u8> {
+  midi_file([[0, 61].list(), [60].list()].map(it => track_chunk(notes_at(it, length: 10), 480)))
+}
+
+// The first track's note has no end of its own, and that track ends on a change of tempo.
+pub fn unended_note() -> List<u8> {
+  midi_file([
+    track_chunk([(0, [0x90, 64, 100]), tempo_at(60, 500_000)], 60),
+    track_chunk(notes_at([0, 60], length: 60), 480),
+  ])
+}
+
+// The tempo drops to 10 beats a minute for the "&" of 4.
+pub fn slow_pause() -> List<u8> { one_track([tempo_at(420, 6_000_000)] + notes_at([0, 420])) }
+
 // It uses running status, and ends its notes by a velocity of 0.
 pub fn finely_timed() -> List<u8> {
   var events: List<Timed> = [

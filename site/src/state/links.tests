@@ -149,6 +149,16 @@ test "with no saved dance to lose, a link opens unsaved, and the page says so" {
   expect tab.value("Tempo") == "60" and tempo_back(tab) == "99"
 }
 
+test "after a failed save, a link sets aside both the dance that's showing and the saved one" {
+  tab = open_tab("/")
+  tab.type("Tempo", "99")
+  tab.set_storage_full(true)
+  tab.type("Tempo", "130")
+  tab.set_storage_full(false)
+  open_link_at(tab, 60)
+  expect List.filled_by(3, _ => tempo_back(tab)) == ["130", "99", "130"]
+}
+
 test "on a phone, what's said of a link isn't covered by the notice of a failed save" {
   set_time_limit(120s)
   tab = open_tab("/")
@@ -179,6 +189,15 @@ test "a link sets aside a dance that another tab saved while this one slept" {
   tab.store(:local, "dance", json.encode(Dance { tempo: 99 }), is_heard: false)
   open_link_at(tab, 60)
   expect tempo_back(tab) == "99"
+}
+
+test "Back to mine does nothing if another tab emptied the shelf while this one slept" {
+  tab = open_tab("/")
+  tab.type("Tempo", "99")
+  open_link_at(tab, 60)
+  tab.store(:local, "shelf", json.encode(Shelf {}), is_heard: false)
+  expect tempo_back(tab) == "60" and not tab.is_visible(role(:button, "Back to mine"))
+  expect not tab.has_text(css(".toasts"), "You can’t go back just now")
 }
 
 type Move = write | open_slow | open_fast | share_own | open_own | reload | go_back

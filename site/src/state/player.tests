@@ -1,6 +1,8 @@
 import test_tabs { css, open_tab, wait }
-import ../helpers { FakeSpeaker, open_on_swing, open_song, times_of }
-import ../song/samples { five_notes, slowing_triplet, triplet_and_pair }
+import ../helpers { FakeSpeaker, leans_shown, open_on_swing, open_song, times_of }
+import ../song/samples {
+  close_neighbors, five_notes, slow_pause, slowing_triplet, triplet_and_pair,
+}
 
 with test_tabs, Speaker = FakeSpeaker {}
 
@@ -145,6 +147,23 @@ test "a song's tempos are heard, and the slider shows them" {
   tab.click("Play")
   wait(3800ms)
   expect song_times() == "0.00 208.33 500.00 3750.00" and tab.is_visible("60, the song’s own")
+}
+
+test "notes that are a tick apart in two tracks are all heard, in the order of their ticks" {
+  tab = open_on_swing()
+  open_song(tab, close_neighbors())
+  tab.click("Play")
+  wait(1s)
+  expect song_times() == "0.00 312.50 315.63"
+}
+
+test "a pause that's written as a slow tempo magnifies the lean, and keeps its length" {
+  tab = open_on_swing()
+  open_song(tab, slow_pause())
+  expect leans_shown(tab) == "0 +63 0 +63 0 +63 0 +750"
+  tab.click("Play")
+  wait(5s)
+  expect song_times() == "0.00 2500.00 4750.00"
 }
 
 test "a change of feel is heard while a song plays" {

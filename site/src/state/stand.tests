@@ -1,7 +1,7 @@
 import test_tabs { BrowserTab, css, open_tab, role, wait }
 import ../helpers {
-  FakeSpeaker, is_on, leans_shown, open_on_swing, open_song, open_wearing, share, steady_times,
-  tap_a_take,
+  FakeSpeaker, is_on, leans_shown, open_on_snatch, open_on_swing, open_song, open_wearing, share,
+  steady_times, tap_a_take,
 }
 import ../rules/takes { Take, Tap }
 import ../song/samples {
@@ -189,7 +189,7 @@ test "on shoes that drag, a triplet is saved evenly through its beat" {
 }
 
 test "on shoes that snatch, a note beside a triplet is saved clear of it, and padding is kept" {
-  tab = open_wearing(Take { pace: :brisk, taps: steady_times(30, -90).map(time => Tap(time)) })
+  tab = open_on_snatch()
   open_song(tab, triplet_against(notes_at([60, 180], length: 10)) + ['\n'])
   tab.click(switch)
   expect saved_starts(tab) == [0, 320, 360, 640, 1296]

@@ -3,6 +3,7 @@ import random
 import test_tabs { css, open_tab, role }
 import ../helpers { is_on }
 import ../rules/parcel { Parcel }
+import ../rules/pattern { silence }
 import ../rules/presets { Preset }
 
 with test_tabs
@@ -23,6 +24,19 @@ test "choosing shoes in another tab leaves Undo and Redo alone" {
   second.type("Tempo", "122")
   first.click("Redo")
   expect first.count(css(".note")) == 0 and first.value("Tempo") == "122"
+}
+
+test "Undo takes back a link's steps, and leaves its tempo and another tab's shoes" {
+  (first, second) = (open_tab("/"), open_tab("/"))
+  first.click("March")
+  sent = Dance { pattern: silence, tempo: 60 }
+  first.visit("/#dance={Parcel { dance: sent, shoes: [] }.pack()}")
+  second.click(role(:button, "Aunt Rosa"))
+  first.click("Undo")
+  expect is_on(first, "March") and is_on(first, role(:button, "Aunt Rosa"))
+  expect first.value("Tempo") == "60"
+  first.click("Redo")
+  expect first.count(css(".note")) == 0
 }
 
 type Move = pick | undo | redo | wear | blend | tempo | exaggerate | open_link

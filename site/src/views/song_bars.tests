@@ -1,11 +1,17 @@
 import test_tabs { BrowserTab, css, open_tab, wait }
-import ../helpers { FakeSpeaker, is_inside, leans_shown, open_on_swing, open_song }
+import ../helpers { FakeSpeaker, is_inside, leans_shown, open_on_snatch, open_on_swing, open_song }
 import ../song/samples {
-  five_notes, little_band, notes_at, one_track, slowing_triplet, triplet_and_pair,
+  five_notes, little_band, notes_at, one_track, slowing_triplet, triplet_and_pair, unended_note,
 }
 import ../sound/speaker { Speaker }
 
 with test_tabs, Speaker = FakeSpeaker {}
+
+// Where each stroke of a path begins and ends, in thousandths of a step.
+fn lengths(tab: BrowserTab) -> List<Text> {
+  strokes = tab.attribute(css(".lengths"), "d") else panic("that isn't a path")
+  strokes.split('M').list()[1..].map(it => "{it.cut(' ').0} to {it.cut('H').1 else "nowhere"}")
+}
 
 // How far across its bar each stroke of a path begins, where a step is 1,000.
 fn places(tab: BrowserTab, selector: Str) -> Text {
@@ -34,6 +40,12 @@ test "the switch puts a triplet's notes on their pegs" {
   expect places(tab, ".pegs") == "0 666 1333 2000 3000"
   tab.click("Keep triplets even")
   expect places(tab, ".heads") == "0 833 1500 2000 3250"
+}
+
+test "a note with no end is drawn as long as one that ends with its track" {
+  tab = open_on_snatch()
+  open_song(tab, unended_note())
+  expect lengths(tab) == ["0 to 700", "0 to 700", "700 to 2000"]
 }
 
 test "the figures say how far each step leans at the song's own tempo" {
