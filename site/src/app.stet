@@ -26,7 +26,7 @@ with Speaker = WebAudio {}
 claim before closet.remove(_) { dialog.confirm returned true }
 
 // Nor can a dance that has been saved over.
-claim before studio.load(_) { links.set_aside_for returned true }
+claim before studio.load(_) { links.set_aside_for returned some(_) }
 
 view Page() {
   <div class="page" on.keydown={keys.press(event)}>

@@ -3,9 +3,8 @@ import browser
 import router
 import storage
 import widgets/toasts
-import ../rules/dance { Dance }
 import ../rules/parcel { Parcel, unpack }
-import ../rules/shelf { Shelf }
+import ../rules/shelf { Shelf, Source, Swap }
 import ./closet
 import ./stand
 import ./studio
@@ -36,16 +35,16 @@ task open_links {
 }
 
 fn receive(parcel: Parcel) {
-  current = studio.newest_dance()
-  if not set_aside_for(parcel.dance, it => it.make_way(current, parcel.dance)) {
+  swap = set_aside_for(:link(parcel.dance)) else {
     refuse("That link wasn’t opened.")
     return
   }
 
   stand.close()
   for shoes in parcel.shoes { closet.add(shoes) }
-  studio.load(parcel.dance)
+  studio.load(swap.incoming)
 
+  // The link can be opened again, so its dance stays even if it couldn't be saved.
   is_saved = studio.is_saved and (closet.is_saved or parcel.shoes.is_empty())
   is_promised = @can_go_back and not @shelf.has_failed
   unsaved = if is_saved { "" } else { ", which is open unsaved" }
@@ -54,37 +53,40 @@ fn receive(parcel: Parcel) {
 }
 
 pub fn go_back() {
+  // A tab that has been asleep may not have heard that another has gone back already.
   @shelf.read_again()
-  (before, current) = (copy @shelf.value, studio.newest_dance())
-  own = before.dances.last() else return
-  if set_aside_for(own, it => _ = it.take_back(current)) {
-    studio.load(own)
-    if studio.is_saved or @shelf.has_failed { return }
+  studio.read_again()
+  if not @can_go_back { return }
 
-    // It has left the stored shelf and isn't stored anywhere else, so all goes back as it was.
-    @shelf.change(it => it = before)
-    studio.load(current)
+  if set_aside_for(:shelf) is some(swap) {
+    studio.load(swap.incoming)
+
+    // The dance that came back has to be stored somewhere. If the shelf's save failed, then the
+    // stored shelf still has it, and so going back works even with no storage at all.
+    is_still_on_stored_shelf = @shelf.has_failed
+    if studio.is_saved or is_still_on_stored_shelf { return }
+    restore_shelf(swap)
+    studio.load(swap.outgoing)
   }
 
   refuse("You can’t go back just now.")
 }
 
-// Rearranges the shelf, and says whether `next` may now be saved over the stored dance. If it may
-// not, the shelf is as it was.
-pub fn set_aside_for(next: Dance, rearrange: pure fn(edit Shelf)) -> Bool {
-  @shelf.read_again()
-  before = copy @shelf.value
-  var at_risk = studio.stored_dance()
-  if at_risk is some(stored) and (stored == next or not before.is_own(stored)) { at_risk = none }
-  @shelf.change(it => {
-    rearrange(edit it)
-    if at_risk is some(own) { it.keep(own) }
-  })
+// The shelf and the dance are two saves, and either can fail. So every swap saves the shelf here
+// first, and only the swap that this gives may be loaded. With none, the shelf is as it was.
+pub fn set_aside_for(source: Source) -> Swap? {
+  studio.read_again()
+  (showing, stored) = (copy studio.dance, studio.stored_dance())
+  swap = try @shelf.change(it => it.begin_swap(source, showing, stored))
+  if swap.needs_saved_shelf and @shelf.has_failed {
+    restore_shelf(swap)
+    return none
+  }
 
-  if at_risk is none or not @shelf.has_failed { return true }
-  @shelf.change(it => it = before)
-  false
+  swap
 }
+
+fn restore_shelf(swap: Swap) { @shelf.change(it => it = swap.old_shelf) }
 
 fn refuse(outcome: Str) {
   toasts.show(

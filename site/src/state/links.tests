@@ -191,12 +191,13 @@ test "a link sets aside a dance that another tab saved while this one slept" {
   expect tempo_back(tab) == "99"
 }
 
-test "Back to mine does nothing if another tab emptied the shelf while this one slept" {
+test "Back to mine only catches up if another tab went back while this one slept" {
   tab = open_tab("/")
   tab.type("Tempo", "99")
   open_link_at(tab, 60)
   tab.store(:local, "shelf", json.encode(Shelf {}), is_heard: false)
-  expect tempo_back(tab) == "60" and not tab.is_visible(role(:button, "Back to mine"))
+  tab.store(:local, "dance", json.encode(Dance { tempo: 99 }), is_heard: false)
+  expect tempo_back(tab) == "99" and not tab.is_visible(role(:button, "Back to mine"))
   expect not tab.has_text(css(".toasts"), "You can’t go back just now")
 }
 

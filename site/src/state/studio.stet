@@ -11,7 +11,7 @@ import ./closet
 live saved = storage.slot("dance", Dance {}, on.outside_change: end_history_if_overtaken())
 var history = undo.History<Pattern>.new()
 
-// Her steps as this tab's last edit, undo or redo left them.
+// Her steps as this tab last wrote them.
 var last_written: Pattern? = none
 
 // She can step off the shoes, to hear the pattern stiff again.
@@ -33,19 +33,15 @@ pub fn set_riding(is_riding: Bool) { @is_riding = is_riding }
 pub fn set_tempo(tempo: Tempo) { @saved.change(it => it.tempo = tempo) }
 
 // A tab that has been asleep may not have heard of another's changes.
-pub fn newest_dance() -> Dance {
-  @saved.read_again()
-  @dance
-}
+pub fn read_again() { @saved.read_again() }
 
 // The dance that the next visit would find, which after a failed save isn't the one that's showing.
 pub fn stored_dance() -> Dance? { json.try_decode<Dance>(try Storage.get(:local, "dance")) }
 
-// It's one save, so that if it fails, the stored dance isn't left with half of this one.
+// Undo takes back a loaded dance's steps as it does any edit, and leaves its other choices.
 pub fn load(loaded: Dance) {
-  if loaded.pattern != @dance.pattern { @history.record(@dance.pattern) }
-  change_lilt(it => it = loaded)
-  @last_written = loaded.pattern
+  edit_steps(loaded.pattern, choices: loaded)
+  @is_riding = true
 }
 
 pub fn wear(id: Str) {
@@ -77,23 +73,29 @@ pub fn toggle_note(voice: Voice, column: Column) {
 }
 
 pub fn set_pattern(pattern: Pattern) {
-  if pattern == @dance.pattern { return }
-  @history.record(@dance.pattern)
-  save_pattern(pattern)
+  if pattern != @dance.pattern { edit_steps(pattern) }
 }
 
 pub fn undo_edit() {
   var pattern = copy @dance.pattern
-  if @history.undo(edit pattern) { save_pattern(pattern) }
+  if @history.undo(edit pattern) { save_steps(pattern) }
 }
 
 pub fn redo_edit() {
   var pattern = copy @dance.pattern
-  if @history.redo(edit pattern) { save_pattern(pattern) }
+  if @history.redo(edit pattern) { save_steps(pattern) }
 }
 
-fn save_pattern(pattern: Pattern) {
-  @saved.change(it => it.pattern = pattern)
+// Saves her steps so that Undo can bring back the old ones.
+fn edit_steps(pattern: Pattern, choices: read Dance? = none) {
+  if pattern != @dance.pattern { @history.record(@dance.pattern) }
+  save_steps(pattern, choices: choices)
+}
+
+// If there's a dance to take the other `choices` from, they go in the same save. So if that fails,
+// the stored dance isn't left with half of the new one.
+fn save_steps(pattern: Pattern, choices: read Dance? = none) {
+  @saved.change(it => it = Dance { ..(choices else it), pattern })
   @last_written = pattern
 }
 
