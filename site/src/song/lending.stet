@@ -1,7 +1,7 @@
 // The file that's saved: a song with a groove's times in place of its own.
 import ../rules/groove { Groove }
 import ./beat { placed_tick }
-import ./lilt { bar_lines_stay_put, lilted_tick, refinement }
+import ./lilt { exact_grain, refinement }
 import ./midi { Division, Event, Midi, Track }
 import ./triplet_rules { beats_stay_on_the_lilt, exact_placed_tick, no_placed_gap_closes }
 import ./triplets { Triplets, no_triplets }
@@ -66,7 +66,9 @@ pub proof fn with_no_triplets_all_keep_their_lilt(
 ) {
   require triplets.is_empty()
 
-  claim exact_placed_tick(groove, tick, division, triplets) == lilted_tick(groove, tick, division)
+  // It's the nearest tick, and a half goes up.
+  spec saved = exact_placed_tick(groove, tick, division, triplets)
+  claim -1000 < 2000 * saved - exact_grain(groove, tick, division) * refinement(division) <= 1000
 }
 
 // This holds of notes, pedals, lyrics and the like, in one track or in two.

@@ -42,14 +42,7 @@ pub fn refinement(division: Division) -> Int {
   if Division.of(8 * division) is none { 1 } else { 8 }
 }
 
-// The saved file's tick for one of the opened file's.
-pub fn lilted_tick(groove: Groove, tick: Size, division: Division) -> Size {
-  // It's the nearest tick, and a half goes up.
-  claim -1000 < 2000 * result - exact_grain(groove, tick, division) * refinement(division) <= 1000
-
-  nearest_tick(lilted_grain(groove, tick, division), division)
-}
-
+// It's the nearest of the saved file's ticks, and a half goes up.
 pub fn nearest_tick(grain: Int, division: Division) -> Size {
   require grain >= 0
 
@@ -58,41 +51,7 @@ pub fn nearest_tick(grain: Int, division: Division) -> Size {
   (grain * refinement(division) + grains_per_tick / 2) / grains_per_tick
 }
 
-// A note's start or end goes by its tick alone, so this holds across tracks too.
-pub proof fn ticks_are_never_reordered(
-  groove: Groove,
-  earlier: Size,
-  later: Size,
-  division: Division,
-) {
-  require earlier <= later
-
-  claim lilted_tick(groove, earlier, division) <= lilted_tick(groove, later, division)
-
-  // With eight times the ticks, those that were apart stay apart.
-  claim if earlier < later and division <= 4095 {
-    lilted_tick(groove, earlier, division) < lilted_tick(groove, later, division)
-  }
-
-  no_gap_closes(groove, earlier, later, division)
-}
-
-// Any stretch of a song keeps at least 15% of its length.
-pub proof fn no_gap_closes(groove: Groove, earlier: Int, later: Int, division: Division) {
-  require earlier <= later
-
-  spec gap = exact_grain(groove, later, division) - exact_grain(groove, earlier, division)
-  claim gap >= 300 * (later - earlier)
-
-  decreases later - earlier
-
-  if earlier < later {
-    no_gap_closes(groove, earlier, later - 1, division)
-    no_tick_closes(groove, later - 1, division)
-  }
-}
-
-proof fn no_tick_closes(groove: Groove, tick: Int, division: Division) {
+pub proof fn no_tick_closes(groove: Groove, tick: Int, division: Division) {
   claim exact_grain(groove, tick + 1, division) - exact_grain(groove, tick, division) >= 300
 
   // The next tick is in the same step or the next, unless a tick is two whole steps.
@@ -105,10 +64,4 @@ proof fn no_tick_closes(groove: Groove, tick: Int, division: Division) {
   } else {
     prove next == (step + 2, 0)
   }
-}
-
-pub proof fn bar_lines_stay_put(groove: Groove, bar: Size, tick: Size, division: Division) {
-  require tick == bar * 4 * division
-
-  claim lilted_tick(groove, tick, division) == tick * refinement(division)
 }

@@ -1,7 +1,7 @@
 // Says where events have to fall while triplets are kept even, and proves what follows from that.
 // It's only for claims.
 import ../rules/groove { Groove }
-import ./lilt { exact_grain, no_gap_closes, refinement }
+import ./lilt { exact_grain, no_tick_closes, refinement }
 import ./midi { Division }
 import ./triplets { Triplets }
 
@@ -281,7 +281,7 @@ proof fn no_placed_tick_closes(groove: Groove, tick: Int, division: Division, tr
 
   spec beat = tick.floor_div(division)
   if triplets.pins.is_empty() {
-    no_gap_closes(groove, tick, tick + 1, division)
+    no_tick_closes(groove, tick, division)
   } else {
     a_beat_keeps_its_events_in_turn(span_of(groove, beat), tick, tick + 1, division, triplets)
     if tick + 1 < beat * division + division {
