@@ -156,7 +156,7 @@ Most tests of timing use a fake speaker. test/timing.py runs the built page in C
 | In site/src | |
 |-|-|
 | rules/ | Plain values and functions, with the claims. Start at reading.stet and groove.stet. verdict_rules.stet and habit_rules.stet say what a reading has to be, and are only for claims |
-| song/ | Reading, retiming and writing a MIDI file, also as plain functions. The claims are mostly in lilt.stet, lending.stet and stride.stet, and in triplet_rules.stet, which is only for claims |
+| song/ | Reading, retiming and writing a MIDI file, also as plain functions. timing_rules.stet and promises.stet are only for claims |
 | sound/ | The synthesizer, the tune, a song's performance, the speaker and the WAV |
 | state/ | The dance, the rack, the open song, the player and the recorder |
 | scene/ | The picture of the dancers |

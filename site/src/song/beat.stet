@@ -3,7 +3,7 @@ import ../rules/groove { Groove }
 import ./lilt { grains_per_tick, lilted_grain, nearest_tick }
 import ./midi { Division }
 import ./stride { Stride }
-import ./triplet_rules { Span, exact_placed_grain, exact_placed_tick, span_of }
+import ./timing_rules { Span, exact_placed_grain, exact_placed_tick, span_of }
 import ./triplets { Triplets }
 
 // A beat's own step, and its "&".

@@ -1,9 +1,9 @@
 // The file that's saved: a song with a groove's times in place of its own.
 import ../rules/groove { Groove }
 import ./beat { placed_tick }
-import ./lilt { exact_grain, refinement }
+import ./lilt { refinement }
 import ./midi { Division, Event, Midi, Track }
-import ./triplet_rules { beats_stay_on_the_lilt, exact_placed_tick, no_placed_gap_closes }
+import ./timing_rules { exact_placed_tick }
 import ./triplets { Triplets, no_triplets }
 
 // `triplets` are those that are to be kept even.
@@ -44,7 +44,7 @@ fn lend_to_track(groove: Groove, track: Track, division: Division, triplets: Tri
   Track(events, max(end, events.last()?.tick else 0), track.preamble)
 }
 
-fn moved(groove: Groove, event: Event, division: Division, triplets: Triplets) -> Event {
+pub fn moved(groove: Groove, event: Event, division: Division, triplets: Triplets) -> Event {
   claim result.message == event.message
   claim result.tick == match event.message {
     :tempo(_) => event.tick * refinement(division)
@@ -56,57 +56,6 @@ fn moved(groove: Groove, event: Event, division: Division, triplets: Triplets) -
   } else {
     Event { ..event, tick: placed_tick(groove, event.tick, division, triplets) }
   }
-}
-
-pub proof fn with_no_triplets_all_keep_their_lilt(
-  groove: Groove,
-  tick: Size,
-  division: Division,
-  triplets: Triplets,
-) {
-  require triplets.is_empty()
-
-  // It's the nearest tick, and a half goes up.
-  spec saved = exact_placed_tick(groove, tick, division, triplets)
-  claim -1000 < 2000 * saved - exact_grain(groove, tick, division) * refinement(division) <= 1000
-}
-
-// This holds of notes, pedals, lyrics and the like, in one track or in two.
-pub proof fn events_keep_their_order_and_their_room(
-  groove: Groove,
-  one: Event,
-  other: Event,
-  division: Division,
-  triplets: Triplets,
-) {
-  require one.message is not :tempo(_) and other.message is not :tempo(_) and one.tick <= other.tick
-
-  claim if moved(groove, one, division, triplets) returns first {
-    if moved(groove, other, division, triplets) returns second {
-      (written, saved) = ((other.tick - one.tick) * refinement(division), second.tick - first.tick)
-
-      // Those that were together stay so. Any others keep 15% of their gap, to the nearest tick.
-      if written == 0 { saved == 0 } else { 100 * (saved + 1) > 15 * written }
-    }
-  }
-
-  no_placed_gap_closes(groove, one.tick, other.tick, division, triplets)
-}
-
-pub proof fn no_triplet_moves_a_bar_line(
-  groove: Groove,
-  event: Event,
-  bar: Size,
-  division: Division,
-  triplets: Triplets,
-) {
-  require event.tick == bar * 4 * division
-
-  claim if moved(groove, event, division, triplets) returns saved {
-    saved.tick == event.tick * refinement(division)
-  }
-
-  beats_stay_on_the_lilt(groove, bar * 4, division, triplets)
 }
 
 pub fn lilted_name(name: Str) -> Text {

@@ -5,6 +5,7 @@
 import ../rules/bar { ticks_per_step }
 import ../rules/groove { Groove }
 import ./midi { Division }
+import ./timing_rules { exact_grain }
 
 pub const grains_per_tick = 2 * ticks_per_step
 
@@ -27,14 +28,6 @@ pub fn lilted_grain(groove: Groove, tick: Size, division: Division) -> Int {
   grain_in_step(tick, division, step, pinned_moment(groove, step), pinned_moment(groove, step + 1))
 }
 
-// A tick moves by the leans of the steps on either side of it, each by how near it is to that step.
-pub spec fn exact_grain(groove: Groove, tick: Int, division: Division) -> Int {
-  (step, gone) = ((2 * tick).floor_div(division), (2 * tick).floor_mod(division))
-  lean = groove.leans[step.floor_mod(8)] - groove.leans[0]
-  next_lean = groove.leans[(step + 1).floor_mod(8)] - groove.leans[0]
-  2000 * tick + (division - gone) * lean + gone * next_lean
-}
-
 // How many of the saved file's ticks there are to one of the opened file's.
 pub fn refinement(division: Division) -> Int {
   claim result == if 8 * division <= 32_767 { 8 } else { 1 }
@@ -49,19 +42,4 @@ pub fn nearest_tick(grain: Int, division: Division) -> Size {
   claim -1000 < 2000 * result - grain * refinement(division) <= 1000
 
   (grain * refinement(division) + grains_per_tick / 2) / grains_per_tick
-}
-
-pub proof fn no_tick_closes(groove: Groove, tick: Int, division: Division) {
-  claim exact_grain(groove, tick + 1, division) - exact_grain(groove, tick, division) >= 300
-
-  // The next tick is in the same step or the next, unless a tick is two whole steps.
-  (step, gone) = ((2 * tick).floor_div(division), (2 * tick).floor_mod(division))
-  next = ((2 * tick + 2).floor_div(division), (2 * tick + 2).floor_mod(division))
-  if gone + 2 < division {
-    prove next == (step, gone + 2)
-  } else if division > 1 {
-    prove next == (step + 1, gone + 2 - division)
-  } else {
-    prove next == (step + 2, 0)
-  }
 }

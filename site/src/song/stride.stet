@@ -2,7 +2,7 @@
 // ended, and only its own end is taken from the groove. Its notes keep their share of the way.
 import ../rules/bar { steps_per_bar }
 import ../rules/groove { Groove, least_gap }
-import ./lilt { exact_grain, grain_in_step, pinned_moment }
+import ./lilt { grain_in_step, pinned_moment }
 import ./midi { Division }
 
 // A step, and the groove's ticks at which it begins and ends.
@@ -54,29 +54,4 @@ pub fn Stride.reaches(self, tick: Size, division: Division) -> Bool {
 
 pub fn Stride.grain_of(self, tick: Size, division: Division) -> Int {
   grain_in_step(tick, division, @step, @from, @to)
-}
-
-pub proof fn a_step_keeps_its_notes_in_turn(
-  stride: Stride,
-  earlier: Size,
-  later: Size,
-  division: Division,
-) {
-  require stride.step * division <= 2 * earlier < 2 * later <= (stride.step + 1) * division
-
-  claim stride.from * division <= stride.grain_of(earlier, division)
-  claim stride.grain_of(earlier, division) < stride.grain_of(later, division)
-  claim stride.grain_of(later, division) <= stride.to * division
-}
-
-pub proof fn what_is_heard_is_what_is_saved(
-  stride: Stride,
-  groove: Groove,
-  tick: Size,
-  division: Division,
-) {
-  require stride.is_on(groove)
-  require stride.step * division <= 2 * tick <= (stride.step + 1) * division
-
-  claim stride.grain_of(tick, division) == exact_grain(groove, tick, division)
 }

@@ -1,110 +1,34 @@
-// Says where events have to fall while triplets are kept even, and proves what follows from that.
-// It's only for claims.
+// What README.md promises of a song's timing. It's only for claims, and nothing here is built.
+//
+// Each `pub proof fn` is a promise. The private ones, at the end, are only steps toward those.
+// The promises reach the page through the claims on the code: `moved` in lending.stet, and
+// `Beat.grain_of` and `placed_grain` in beat.stet, each claim to give what timing_rules.stet says.
+//
+// Three more promises are about one function or type each, and stand on it: `lend` keeps every
+// event, `Triplets.new` finds just the triplets, and no `Stride` is crushed or moves a bar line.
 import ../rules/groove { Groove }
-import ./lilt { exact_grain, no_tick_closes, refinement }
-import ./midi { Division }
+import ./lending { moved }
+import ./lilt { refinement }
+import ./midi { Division, Event }
+import ./stride { Stride }
+import ./timing_rules {
+  Span, exact_even_grain, exact_grain, exact_placed_grain, exact_placed_tick, span_of,
+}
 import ./triplets { Triplets }
 
-// The groove's ticks at which a beat, its "&" and the next beat fall.
-pub spec data Span { beat: Int, from: Int, middle: Int, to: Int }
+// Promises about what's saved
 
-pub spec fn span_of(groove: Groove, beat: Int) -> Span {
-  claim result.is_roomy()
-
-  Span {
-    beat,
-    from: 2000 * beat + lean(groove, 2 * beat),
-    middle: 2000 * beat + 1000 + lean(groove, 2 * beat + 1),
-    to: 2000 * beat + 2000 + lean(groove, 2 * beat + 2),
-  }
-}
-
-spec fn lean(groove: Groove, step: Int) -> Int { groove.leans[step.floor_mod(8)] - groove.leans[0] }
-
-pub spec fn Span.is_roomy(self) -> Bool { @middle - @from >= 150 and @to - @middle >= 150 }
-
-// Like a step, a beat takes in the tick at its very end.
-spec fn Span.has(self, tick: Int, division: Division) -> Bool {
-  @beat * division <= tick <= @beat * division + division
-}
-
-// A tick's share of the way from this beat to the next.
-pub spec fn Span.even(self, tick: Int, division: Division) -> Int {
-  opaque
-
-  @from * division + (tick - @beat * division) * (@to - @from)
-}
-
-// Its share of the way to the "&", or on from it.
-pub spec fn Span.swung(self, tick: Int, division: Division) -> Int {
-  opaque
-
-  past = 2 * (tick - @beat * division) - division
-  @middle * division + past * if past <= 0 { @middle - @from } else { @to - @middle }
-}
-
-spec fn Span.has_triplet(self, division: Division, triplets: Triplets) -> Bool {
-  any pin in triplets.pins { @beat * division <= pin < @beat * division + division }
-}
-
-// A quarter of the written distance between two ticks, or what an even beat gives if that's less.
-pub spec fn Span.room(self, earlier: Int, later: Int, division: Division) -> Int {
-  min(500 * (later - earlier), @even(later, division) - @even(earlier, division))
-}
-
-// That's its lilt, which in a triplet's beat is held clear of the pins on either side.
-pub spec fn Span.placed(self, tick: Int, division: Division, triplets: Triplets) -> Int {
-  if not @has_triplet(division, triplets) { return @swung(tick, division) }
-  before = triplets.pin_before(tick, @beat * division)
-  after = triplets.pin_after(tick, @beat * division + division)
-  earliest = @even(before, division) + @room(before, tick, division)
-  latest = @even(after, division) - @room(tick, after, division)
-  min(max(@swung(tick, division), earliest), latest)
-}
-
-pub spec fn exact_placed_grain(
-  groove: Groove,
-  tick: Int,
-  division: Division,
-  triplets: Triplets,
-) -> Int {
-  if triplets.pins.is_empty() {
-    exact_grain(groove, tick, division)
-  } else {
-    span_of(groove, tick.floor_div(division)).placed(tick, division, triplets)
-  }
-}
-
-// It's the nearest tick, and a half goes up.
-pub spec fn exact_placed_tick(
-  groove: Groove,
-  tick: Int,
-  division: Division,
-  triplets: Triplets,
-) -> Int {
-  (exact_placed_grain(groove, tick, division, triplets) * refinement(division) + 1000).floor_div(
-    2000
-  )
-}
-
-// A tick moves by the leans of the beats on either side of it, each by how near it is to that beat.
-spec fn exact_even_grain(groove: Groove, tick: Int, division: Division) -> Int {
-  (beat, gone) = (tick.floor_div(division), tick.floor_mod(division))
-  2000 * tick + (division - gone) * lean(groove, 2 * beat) + gone * lean(groove, 2 * beat + 2)
-}
-
-pub proof fn a_triplet_is_always_even(
+pub proof fn with_no_triplets_all_keep_their_lilt(
   groove: Groove,
   tick: Size,
   division: Division,
   triplets: Triplets,
 ) {
-  require triplets.pins.has(tick)
+  require triplets.is_empty()
 
-  claim exact_placed_grain(groove, tick, division, triplets)
-    == exact_even_grain(groove, tick, division)
-
-  a_span_follows_its_groove(groove, tick.floor_div(division), tick, division)
+  // It's the nearest tick, and a half goes up.
+  spec saved = exact_placed_tick(groove, tick, division, triplets)
+  claim -1000 < 2000 * saved - exact_grain(groove, tick, division) * refinement(division) <= 1000
 }
 
 // An event goes by its tick alone, so this holds across tracks too.
@@ -125,6 +49,83 @@ pub proof fn events_are_never_reordered(
   claim if earlier < later and division <= 4095 { first < second }
 
   no_placed_gap_closes(groove, earlier, later, division, triplets)
+}
+
+// Any stretch of a song keeps at least 15% of its length.
+pub proof fn no_placed_gap_closes(
+  groove: Groove,
+  earlier: Int,
+  later: Int,
+  division: Division,
+  triplets: Triplets,
+) {
+  require earlier <= later
+
+  claim exact_placed_grain(groove, later, division, triplets)
+      - exact_placed_grain(groove, earlier, division, triplets)
+    >= 300 * (later - earlier)
+
+  decreases later - earlier
+
+  if earlier < later {
+    no_placed_gap_closes(groove, earlier, later - 1, division, triplets)
+    no_placed_tick_closes(groove, later - 1, division, triplets)
+  }
+}
+
+// This holds of notes, pedals, lyrics and the like, in one track or in two.
+pub proof fn events_keep_their_order_and_their_room(
+  groove: Groove,
+  one: Event,
+  other: Event,
+  division: Division,
+  triplets: Triplets,
+) {
+  require one.message is not :tempo(_) and other.message is not :tempo(_) and one.tick <= other.tick
+
+  claim if moved(groove, one, division, triplets) returns first {
+    if moved(groove, other, division, triplets) returns second {
+      (written, saved) = ((other.tick - one.tick) * refinement(division), second.tick - first.tick)
+
+      // Those that were together stay so. Any others keep 15% of their gap, to the nearest tick.
+      if written == 0 { saved == 0 } else { 100 * (saved + 1) > 15 * written }
+    }
+  }
+
+  no_placed_gap_closes(groove, one.tick, other.tick, division, triplets)
+}
+
+// Nor does any feel, since `triplets` may be empty.
+pub proof fn no_triplet_moves_a_bar_line(
+  groove: Groove,
+  event: Event,
+  bar: Size,
+  division: Division,
+  triplets: Triplets,
+) {
+  require event.tick == bar * 4 * division
+
+  claim if moved(groove, event, division, triplets) returns saved {
+    saved.tick == event.tick * refinement(division)
+  }
+
+  beats_stay_on_the_lilt(groove, bar * 4, division, triplets)
+}
+
+// Promises about triplets that are kept even
+
+pub proof fn a_triplet_is_always_even(
+  groove: Groove,
+  tick: Size,
+  division: Division,
+  triplets: Triplets,
+) {
+  require triplets.pins.has(tick)
+
+  claim exact_placed_grain(groove, tick, division, triplets)
+    == exact_even_grain(groove, tick, division)
+
+  a_span_follows_its_groove(groove, tick.floor_div(division), tick, division)
 }
 
 pub proof fn beats_stay_on_the_lilt(
@@ -216,6 +217,33 @@ pub proof fn the_rest_keeps_its_lilt_as_nearly_as_it_can(
   }
 }
 
+// Promises about what's played, however the feel changes
+
+pub proof fn a_step_keeps_its_notes_in_turn(
+  stride: Stride,
+  earlier: Size,
+  later: Size,
+  division: Division,
+) {
+  require stride.step * division <= 2 * earlier < 2 * later <= (stride.step + 1) * division
+
+  claim stride.from * division <= stride.grain_of(earlier, division)
+  claim stride.grain_of(earlier, division) < stride.grain_of(later, division)
+  claim stride.grain_of(later, division) <= stride.to * division
+}
+
+pub proof fn what_is_heard_is_what_is_saved(
+  stride: Stride,
+  groove: Groove,
+  tick: Size,
+  division: Division,
+) {
+  require stride.is_on(groove)
+  require stride.step * division <= 2 * tick <= (stride.step + 1) * division
+
+  claim stride.grain_of(tick, division) == exact_grain(groove, tick, division)
+}
+
 // This and the next hold of any beat that's played, so they do after a change of feel too.
 pub proof fn a_beat_keeps_its_ends(span: Span, division: Division, triplets: Triplets) {
   require span.is_roomy()
@@ -252,25 +280,20 @@ pub proof fn a_beat_keeps_its_events_in_turn(
   both_ways_leave_room(span, last_before, later, division)
 }
 
-// Any stretch of a song keeps at least 15% of its length.
-pub proof fn no_placed_gap_closes(
-  groove: Groove,
-  earlier: Int,
-  later: Int,
-  division: Division,
-  triplets: Triplets,
-) {
-  require earlier <= later
+// Steps toward the promises
 
-  claim exact_placed_grain(groove, later, division, triplets)
-      - exact_placed_grain(groove, earlier, division, triplets)
-    >= 300 * (later - earlier)
+proof fn no_tick_closes(groove: Groove, tick: Int, division: Division) {
+  claim exact_grain(groove, tick + 1, division) - exact_grain(groove, tick, division) >= 300
 
-  decreases later - earlier
-
-  if earlier < later {
-    no_placed_gap_closes(groove, earlier, later - 1, division, triplets)
-    no_placed_tick_closes(groove, later - 1, division, triplets)
+  // The next tick is in the same step or the next, unless a tick is two whole steps.
+  (step, gone) = ((2 * tick).floor_div(division), (2 * tick).floor_mod(division))
+  next = ((2 * tick + 2).floor_div(division), (2 * tick + 2).floor_mod(division))
+  if gone + 2 < division {
+    prove next == (step, gone + 2)
+  } else if division > 1 {
+    prove next == (step + 1, gone + 2 - division)
+  } else {
+    prove next == (step + 2, 0)
   }
 }
 
