@@ -4,10 +4,10 @@ import ./beat { placed_tick }
 import ./lilt { refinement }
 import ./midi { Division, Event, Midi, Track }
 import ./timing_rules { exact_placed_tick }
-import ./triplets { Triplets, no_triplets }
+import ./triplets { Triplets }
 
 // `triplets` are those that are to be kept even.
-pub fn lend(groove: Groove, file: Midi, triplets: Triplets = no_triplets) -> Midi {
+pub fn lend(groove: Groove, file: Midi, triplets: Triplets) -> Midi {
   claim result.format == file.format
     and result.division == file.division * refinement(file.division)
   claim result.header_rest == file.header_rest and result.trailer == file.trailer

@@ -8,6 +8,7 @@ import ./samples {
   track_chunk, triplet_against, triplet_and_pair,
 }
 import ./song { Song }
+import ./triplets { no_triplets }
 import ./writer { write_midi }
 
 const swing = Feel { leans: [0, 250, 0, 250, 0, 250, 0, 250] }
@@ -17,7 +18,7 @@ const snatch = Feel { leans: [0, -250, 0, -250, 0, -250, 0, -250] }
 const hard_snatch = Feel { leans: [0, -300, 0, -300, 0, -300, 0, -300] }
 
 fn saved(file: [u8], feel: Feel, strength: Strength = 100) -> Midi {
-  read_midi(write_midi(lend(Groove(feel, strength), read_midi(file))))
+  read_midi(write_midi(lend(Groove(feel, strength), read_midi(file), no_triplets)))
 }
 
 fn ticks(track: Track) -> List<Int> { track.events.map(event => Int(event.tick)) }
@@ -138,7 +139,7 @@ test "any song on any shoes is saved as a plain model says" (
 
 fn saved_even(file: [u8], feel: Feel, strength: Strength = 100) -> Midi {
   song = Song("", file)
-  read_midi(write_midi(lend(Groove(feel, strength), song.file, triplets: song.triplets)))
+  read_midi(write_midi(lend(Groove(feel, strength), song.file, song.triplets)))
 }
 
 test "a triplet is kept even, and the notes after it are swung" {

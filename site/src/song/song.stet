@@ -12,19 +12,20 @@ pub type Song {
   pub readonly bars: Int,
   pub readonly notes: List<Note>,
   pub readonly tempos: Tempos,
-  pub readonly triplets: Triplets,
+  pub readonly triplets: Frozen<Triplets>,
 }
 
 pub fn Song.new(name: Str, bytes: [u8]) -> Song {
   file = read_midi(bytes)
   notes = notes_of(file)
-  triplets = Triplets(notes, file.division)
+  triplets = Frozen.of(Triplets(notes, file.division))
   Song { name, bars: file.bars(), notes, tempos: Tempos(file), triplets, file }
 }
 
-// The triplets that are kept even, by whether the switch for that is on.
-pub fn Song.kept_even(self, is_even: Bool) -> read Triplets {
-  if is_even { @triplets } else { no_triplets }
+// The triplets that are kept even, by whether the switch for that is on. Saving, drawing and
+// playing all take the switch in this shape.
+pub fn Song.kept_even(self, is_even: Bool) -> Frozen<Triplets> {
+  if is_even { @triplets } else { Frozen.of(no_triplets) }
 }
 
 // The tick of the file at which a bar begins.

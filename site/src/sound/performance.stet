@@ -6,6 +6,7 @@ import ../song/beat { Beat }
 import ../song/notes { Note }
 import ../song/song { Song }
 import ../song/stride { Stride }
+import ../song/triplets { Triplets }
 import ./synth { Sound, length_in_ms }
 
 // Each note that's sounding takes a finger. With more than this, a device couldn't keep time.
@@ -30,20 +31,27 @@ pub data Passage { touches: List<Touch> = [], cues: List<Cue> = [] }
 data Finger { held_until: Size? = none, free_at: F64 = 0.0 }
 
 // A triplet's second note depends on where its beat will end. So while triplets are kept even, both
-// of a beat's steps are settled as it begins, and `beat` has them.
+// of a beat's steps are settled as it begins, and so are the triplets that it keeps.
+data SettledBeat { beat: Beat, triplets: Frozen<Triplets> }
+
 pub type Performance {
   song: Frozen<Song>,
   stride: Stride,
-  beat: Beat? = none,
+  settled: SettledBeat? = none,
   round_began: F64 = 0.0,
   next_note: Int = 0,
   fingers: List<Finger> = List.filled(most_fingers, Finger {}),
   passage: Passage = Passage {},
 }
 
-pub fn Performance.new(song: Frozen<Song>, groove: Groove, is_even: Bool = false) -> Performance {
+// Here and in `play`, `triplets` are those that are to be kept even.
+pub fn Performance.new(
+  song: Frozen<Song>,
+  groove: Groove,
+  triplets: Frozen<Triplets>,
+) -> Performance {
   var performance = Performance { song, stride: Stride(groove, 0) }
-  performance.begin_step(groove, is_even)
+  performance.begin_step(groove, triplets)
   performance
 }
 
@@ -51,16 +59,17 @@ pub fn Performance.new(song: Frozen<Song>, groove: Groove, is_even: Bool = false
 pub fn Performance.play(
   edit self,
   groove: Groove,
+  triplets: Frozen<Triplets>,
   earliest: F64,
   until: F64,
-  is_even: Bool = false,
 ) -> Passage {
   loop {
     @press_notes(earliest, until)
     if @time_at(@stride.to) > until { break }
-    @take_step(groove, is_even)
+    @move_on(groove)
+    @begin_step(groove, triplets)
     if @passage.cues.size >= most_steps_at_once {
-      @skip_to(groove, is_even, until)
+      if @skip_to(groove, until) { @begin_step(groove, triplets) }
       break
     }
   }
@@ -73,8 +82,8 @@ fn Performance.time_at(self, moment: Int) -> F64 { @round_began + @song.ms_at(mo
 
 // When a tick of the file is heard, which has to be one that's been reached.
 fn Performance.time_of(self, tick: Size) -> F64 {
-  grain = match @beat {
-    some(beat) => beat.grain_of(tick, @song.file.division, @song.triplets)
+  grain = match @settled {
+    some(settled) => settled.beat.grain_of(tick, @song.file.division, settled.triplets)
     none => @stride.grain_of(tick, @song.file.division)
   }
 
@@ -83,12 +92,13 @@ fn Performance.time_of(self, tick: Size) -> F64 {
 
 // A triplet's third note can come before a late "&", so a settled beat is all reached at once.
 fn Performance.reaches(self, tick: Size) -> Bool {
-  (@beat?.second else @stride).reaches(tick, @song.file.division)
+  (@settled?.beat.second else @stride).reaches(tick, @song.file.division)
 }
 
-fn Performance.take_step(edit self, groove: Groove, is_even: Bool) {
-  if @beat is some(beat) and is_beat(@stride.step) {
-    @stride = beat.second
+// Goes to the next step, or round to the first.
+fn Performance.move_on(edit self, groove: Groove) {
+  if @settled is some(settled) and is_beat(@stride.step) {
+    @stride = settled.beat.second
   } else if @stride.step + 1 < @song.bars * steps_per_bar {
     @stride = @stride.next(groove)
   } else {
@@ -96,13 +106,15 @@ fn Performance.take_step(edit self, groove: Groove, is_even: Bool) {
     @stride = Stride(groove, 0)
     @next_note = 0
   }
-
-  @begin_step(groove, is_even)
 }
 
-fn Performance.begin_step(edit self, groove: Groove, is_even: Bool) {
+fn Performance.begin_step(edit self, groove: Groove, triplets: Frozen<Triplets>) {
   if is_beat(@stride.step) {
-    @beat = if is_even { Beat(@stride, groove) } else { none }
+    @settled = if triplets.is_empty() {
+      none
+    } else {
+      SettledBeat { beat: Beat(@stride, groove), triplets }
+    }
   }
 
   length = @song.ms_at(@stride.to) - @song.ms_at(@stride.from)
@@ -110,13 +122,13 @@ fn Performance.begin_step(edit self, groove: Groove, is_even: Bool) {
   for finger in 0..most_fingers { @lift_if_due(finger) }
 }
 
-// Goes straight on to the bar that's being played at this time.
-fn Performance.skip_to(edit self, groove: Groove, is_even: Bool, time: F64) {
+// Goes straight on to the bar that's being played at this time. It's false if it was there already.
+fn Performance.skip_to(edit self, groove: Groove, time: F64) -> Bool {
   round_length = @song.ms_at(@song.bars * ticks_per_bar)
   rounds = ((time - @round_began) / round_length).floor()
   @round_began += rounds * round_length
   bar = (@song.bars - 1).partition_point(it => @time_at((it + 1) * ticks_per_bar) <= time)
-  if rounds == 0.0 and bar * steps_per_bar <= @stride.step { return }
+  if rounds == 0.0 and bar * steps_per_bar <= @stride.step { return false }
 
   @stride = Stride(groove, bar)
   @next_note = @song.first_note_in(bar)
@@ -125,7 +137,7 @@ fn Performance.skip_to(edit self, groove: Groove, is_even: Bool, time: F64) {
     if rounds > 0.0 or end < @song.start_of(bar) { @lift(finger, @time_at(@stride.from)) }
   }
 
-  @begin_step(groove, is_even)
+  true
 }
 
 fn Performance.press_notes(edit self, earliest: F64, until: F64) {

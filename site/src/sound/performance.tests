@@ -4,11 +4,14 @@ import ../song/samples {
   Sketch, Timed, five_notes, notes_at, one_track, sketched_song, slowing_triplet, tempo_at,
   triplet_against, triplet_and_pair,
 }
+import ../song/triplets { no_triplets }
 import ../song/writer { write_midi }
 
 fn swing() -> Groove {
   Groove(Feel { leans: [0, 250, 0, 250, 0, 250, 0, 250] }, 100)
 }
+
+fn switch_off() -> Frozen<Triplets> { Frozen.of(no_triplets) }
 
 // Plays it 20 ms at a time, taking each of the grooves and each setting of the switch in turn. If
 // it's strict, a note that misses its own 20 ms is left out.
@@ -19,12 +22,13 @@ fn touches_of(
   evens: List<Bool> = [false],
   is_strict: Bool = false,
 ) -> List<Touch> {
-  var performance = Performance(Frozen.of(Song("", file)), grooves[0], is_even: evens[0])
+  song = Frozen.of(Song("", file))
+  var performance = Performance(song, grooves[0], song.kept_even(evens[0]))
   var touches = List<Touch>()
   for turn in 0..=until / 20 {
-    (groove, is_even) = (grooves[turn % grooves.size], evens[turn % evens.size])
+    (groove, triplets) = (grooves[turn % grooves.size], song.kept_even(evens[turn % evens.size]))
     earliest = if is_strict { F64(turn * 20 - 20) } else { 0.0 }
-    touches += performance.play(groove, earliest, F64(turn * 20), is_even: is_even).touches
+    touches += performance.play(groove, triplets, earliest, F64(turn * 20)).touches
   }
 
   touches
@@ -93,9 +97,9 @@ test "however the feel changes, each note is played once and in turn, and no bar
 
 test "notes that are too late are left out, and a key that's down is still lifted" {
   file = one_track(notes_at([0, 120, 240, 360], length: 120))
-  var performance = Performance(Frozen.of(Song("", file)), swing())
-  expect presses(performance.play(swing(), 0.0, 100.0).touches) == [0.0]
-  touches = performance.play(swing(), 1400.0, 1600.0).touches
+  var performance = Performance(Frozen.of(Song("", file)), swing(), switch_off())
+  expect presses(performance.play(swing(), switch_off(), 0.0, 100.0).touches) == [0.0]
+  touches = performance.play(swing(), switch_off(), 1400.0, 1600.0).touches
   expect presses(touches) == [1500.0] and lifts(touches) == [500.0]
 }
 
@@ -106,9 +110,9 @@ test "a chord that's too thick is thinned, and what follows is all played" {
 
 test "at the fastest tempo that a file can have, it keeps up with the clock" {
   song = Song("", one_track(notes_at([0], length: 480) + [tempo_at(0, 1)]))
-  var performance = Performance(Frozen.of(song), swing())
+  var performance = Performance(Frozen.of(song), swing(), switch_off())
   for until in [20.0, 40.0, 86_400_000.0, 86_400_020.0] {
-    cues = performance.play(swing(), 0.0, until).cues
+    cues = performance.play(swing(), switch_off(), 0.0, until).cues
     expect cues.size < 300 and (cues[cues.size - 1].heard_at - until).abs() < 0.01
   }
 }
@@ -168,7 +172,7 @@ test "with its triplets even, any song on any shoes is heard where it's saved" (
   spans = spans_heard(touches_of(file, 3980, [groove], evens: [true], is_strict: true))
 
   // A saved tick is 500/960 ms, and the nearest is within half of one.
-  for note in Song("", write_midi(lend(groove, song.file, triplets: song.triplets))).notes {
+  for note in Song("", write_midi(lend(groove, song.file, song.triplets))).notes {
     (start, end) = spans[note.pitch]
     expect (start * 1.92 - F64(note.start)).abs() < 0.501
       and (end * 1.92 - F64(note.end)).abs() < 0.501

@@ -85,14 +85,14 @@ fn play_song(song: Frozen<Song>) {
     await sleep(0ms)
   }
 
-  var performance = Performance(song, studio.groove, is_even: stand.is_even)
+  var performance = Performance(song, studio.groove, song.kept_even(stand.is_even))
   var began_at = soonest(), until = 0.0
   loop {
     horizon = soonest() + F64(passage_length.ms())
     if now() - (began_at + until) > longest_stall { began_at = horizon - until }
     until = horizon - began_at
     earliest = now() + Speaker.latency() - began_at
-    passage = performance.play(studio.groove, earliest, until, is_even: stand.is_even)
+    passage = performance.play(studio.groove, song.kept_even(stand.is_even), earliest, until)
     if not passage.touches.is_empty() { Speaker.perform(passage.touches, began_at) }
     @cues.retain(cue => cue.heard_at + cue.length > now())
     for cue in passage.cues { @cues.push(Cue { ..cue, heard_at: began_at + cue.heard_at }) }

@@ -47,6 +47,6 @@ pub fn set_even(is_even: Bool) { @is_even = is_even }
 
 pub fn save() {
   opened = @song else return
-  bytes = write_midi(lend(studio.groove, opened.file, triplets: opened.kept_even(@is_even)))
+  bytes = write_midi(lend(studio.groove, opened.file, opened.kept_even(@is_even)))
   Files.download(Files.from_bytes(lilted_name(opened.name), "audio/midi", bytes))
 }

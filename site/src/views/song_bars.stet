@@ -71,12 +71,10 @@ view Bar(song: Frozen<Song>, bar: Int, voices: List<Voice>, compass: Compass) {
 data Strokes { lengths: Text = "", tails: Text = "", pegs: Text = "", heads: Text = "" }
 
 view Notes(song: Frozen<Song>, bar: Int, voice: Voice, compass: Compass) {
-  live notes = notes_shown(song, bar, voice, song.kept_even(stand.is_even))
-  live strokes = strokes_of(
-    @notes.map(it => mark_of(song, bar, it, studio.groove, song.kept_even(stand.is_even))),
-    voice,
-    compass,
-  )
+  live triplets = song.kept_even(stand.is_even)
+  live notes = notes_shown(song, bar, voice, @triplets)
+  live strokes =
+    strokes_of(@notes.map(it => mark_of(song, bar, it, studio.groove, @triplets)), voice, compass)
 
   <svg
     viewBox="0 0 {ticks_per_bar} 100"
