@@ -3,7 +3,8 @@
 
 pub const steps_per_bar = 8
 
-// Musical time is measured in ticks, so that it means the same at any tempo.
+// Musical time is measured in ticks, so that it means the same at any tempo. These are the groove's
+// ticks. A MIDI file has its own, and song/lilt.stet says how they fit together.
 pub const ticks_per_step = 1000
 pub const ticks_per_bar = steps_per_bar * ticks_per_step
 

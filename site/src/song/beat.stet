@@ -1,9 +1,9 @@
 // Where the events of a beat fall while its triplets are kept even.
 import ../rules/groove { Groove }
-import ./lilt { grains_per_tick, lilted_grain, nearest_tick }
+import ./lilt { grains_per_tick, lilted_grain, nearest_saved_tick }
 import ./midi { Division }
 import ./stride { Stride }
-import ./timing_rules { Span, exact_placed_grain, exact_placed_tick, span_of }
+import ./timing_rules { Span, exact_placed_grain, exact_saved_tick, span_of }
 import ./triplets { Triplets }
 
 // A beat's own step, and its "&".
@@ -72,8 +72,8 @@ pub fn placed_grain(groove: Groove, tick: Size, division: Division, triplets: Tr
 }
 
 // The saved file's tick for it.
-pub fn placed_tick(groove: Groove, tick: Size, division: Division, triplets: Triplets) -> Size {
-  claim result == exact_placed_tick(groove, tick, division, triplets)
+pub fn saved_tick(groove: Groove, tick: Size, division: Division, triplets: Triplets) -> Size {
+  claim result == exact_saved_tick(groove, tick, division, triplets)
 
-  nearest_tick(placed_grain(groove, tick, division, triplets), division)
+  nearest_saved_tick(placed_grain(groove, tick, division, triplets), division)
 }

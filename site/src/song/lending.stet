@@ -1,9 +1,9 @@
 // The file that's saved: a song with a groove's times in place of its own.
 import ../rules/groove { Groove }
-import ./beat { placed_tick }
+import ./beat { saved_tick }
 import ./lilt { refinement }
 import ./midi { Division, Event, Midi, Track }
-import ./timing_rules { exact_placed_tick }
+import ./timing_rules { exact_saved_tick }
 import ./triplets { Triplets }
 
 // `triplets` are those that are to be kept even.
@@ -34,11 +34,11 @@ fn lend_to_track(groove: Groove, track: Track, division: Division, triplets: Tri
   claim result.preamble == track.preamble
 
   // Its end moves as an event does, unless it has to wait for one.
-  spec moved_end = exact_placed_tick(groove, track.end, division, triplets)
+  spec moved_end = exact_saved_tick(groove, track.end, division, triplets)
   claim result.end >= moved_end
   claim result.end == moved_end or result.end == result.events.last()?.tick
 
-  end = placed_tick(groove, track.end, division, triplets)
+  end = saved_tick(groove, track.end, division, triplets)
   var events = track.events.map(event => moved(groove, event, division, triplets))
   events.sort_by(event => event.tick)
   Track(events, max(end, events.last()?.tick else 0), track.preamble)
@@ -48,13 +48,13 @@ pub fn moved(groove: Groove, event: Event, division: Division, triplets: Triplet
   claim result.message == event.message
   claim result.tick == match event.message {
     :tempo(_) => event.tick * refinement(division)
-    else => exact_placed_tick(groove, event.tick, division, triplets)
+    else => exact_saved_tick(groove, event.tick, division, triplets)
   }
 
   if event.message is :tempo(_) {
     Event { ..event, tick: event.tick * refinement(division) }
   } else {
-    Event { ..event, tick: placed_tick(groove, event.tick, division, triplets) }
+    Event { ..event, tick: saved_tick(groove, event.tick, division, triplets) }
   }
 }
 

@@ -1,4 +1,5 @@
 // What a standard MIDI file holds. Its ticks are the file's own, and are counted from its start.
+// lilt.stet says how they fit with the groove's.
 
 pub const most_bytes = 1_000_000
 pub const most_bars = 2000

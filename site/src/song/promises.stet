@@ -12,7 +12,7 @@ import ./lilt { refinement }
 import ./midi { Division, Event }
 import ./stride { Stride }
 import ./timing_rules {
-  Span, exact_even_grain, exact_grain, exact_placed_grain, exact_placed_tick, span_of,
+  Span, exact_even_grain, exact_grain, exact_placed_grain, exact_saved_tick, span_of,
 }
 import ./triplets { Triplets }
 
@@ -27,7 +27,7 @@ pub proof fn with_no_triplets_all_keep_their_lilt(
   require triplets.is_empty()
 
   // It's the nearest tick, and a half goes up.
-  spec saved = exact_placed_tick(groove, tick, division, triplets)
+  spec saved = exact_saved_tick(groove, tick, division, triplets)
   claim -1000 < 2000 * saved - exact_grain(groove, tick, division) * refinement(division) <= 1000
 }
 
@@ -41,8 +41,8 @@ pub proof fn events_are_never_reordered(
 ) {
   require earlier <= later
 
-  spec first = exact_placed_tick(groove, earlier, division, triplets)
-  spec second = exact_placed_tick(groove, later, division, triplets)
+  spec first = exact_saved_tick(groove, earlier, division, triplets)
+  spec second = exact_saved_tick(groove, later, division, triplets)
   claim first <= second
 
   // With eight times the ticks, those that were apart stay apart.

@@ -3,7 +3,7 @@ import ../rules/bar { ticks_per_bar, ticks_per_step }
 import ../rules/groove { Groove }
 import ../rules/pattern { Voice }
 import ./beat { placed_grain }
-import ./lilt { grains_per_tick, pinned_moment }
+import ./lilt { grains_per_tick, moment_in_song }
 import ./notes { Note }
 import ./song { Song }
 import ./triplets { Triplets }
@@ -25,18 +25,22 @@ pub fn notes_shown(song: Song, bar: Int, voice: Voice, triplets: Triplets) -> Li
   var shown = Map<Int, Note>()
   for note in song.notes[..count] {
     if note.voice != voice or (note.start < start and note.end <= start) { continue }
-    sliver = if note.start < start {
-      -1
-    } else {
-      // A pin can part two notes however near they were written, so it splits their sliver.
-      (note.start - start) * slivers_per_bar / song.start_of(1) + triplets.stretch_of(note.start)
-    }
 
-    edit longest = shown.get_or_insert(sliver * 128 + note.pitch, note)
+    // Notes that are tied over from earlier bars all begin at the bar line.
+    spot = if note.start < start { -1 } else { spot_of(song, note.start, start, triplets) }
+    edit longest = shown.get_or_insert(spot * 128 + note.pitch, note)
     if note.end > longest.end { longest = note }
   }
 
   shown.values()
+}
+
+// Two ticks of a bar have the same spot just when they share both a sliver and a stretch, since a
+// pin can part two notes however near they were written. Adding the two numbers is safe because
+// neither ever falls as the tick rises, so a rise in one can't be canceled by the other.
+fn spot_of(song: Song, tick: Size, bar_start: Int, triplets: Triplets) -> Int {
+  sliver = (tick - bar_start) * slivers_per_bar / song.start_of(1)
+  sliver + triplets.stretch_of(tick)
 }
 
 pub fn mark_of(song: Song, bar: Int, note: Note, groove: Groove, triplets: Triplets) -> Mark {
@@ -53,7 +57,7 @@ pub fn mark_of(song: Song, bar: Int, note: Note, groove: Groove, triplets: Tripl
 
 // How many milliseconds late a step is heard.
 pub fn lean_in_ms(song: Song, step: Int, groove: Groove) -> F64 {
-  song.ms_at(pinned_moment(groove, step)) - song.ms_at(step * ticks_per_step)
+  song.ms_at(moment_in_song(groove, step)) - song.ms_at(step * ticks_per_step)
 }
 
 // The lowest and highest pitches that the piano's lane has room for.

@@ -2,7 +2,7 @@
 // ended, and only its own end is taken from the groove. Its notes keep their share of the way.
 import ../rules/bar { steps_per_bar }
 import ../rules/groove { Groove, least_gap }
-import ./lilt { grain_in_step, pinned_moment }
+import ./lilt { grain_in_step, moment_in_song }
 import ./midi { Division }
 
 // A step, and the groove's ticks at which it begins and ends.
@@ -25,7 +25,7 @@ pub fn Stride.new(groove: Groove, bar: Int) -> Stride {
 pub fn Stride.at(groove: Groove, step: Int) -> Stride {
   claim result.step == step and result.is_on(groove)
 
-  Stride { step, from: pinned_moment(groove, step), to: pinned_moment(groove, step + 1) }
+  Stride { step, from: moment_in_song(groove, step), to: moment_in_song(groove, step + 1) }
 }
 
 pub fn Stride.next(self, groove: Groove) -> Stride {
@@ -36,7 +36,7 @@ pub fn Stride.next(self, groove: Groove) -> Stride {
   claim result.to == groove_puts(groove, @step + 2)
     or groove_puts(groove, @step + 2) < result.to == result.from + 150
 
-  Stride { step: @step + 1, from: @to, to: max(pinned_moment(groove, @step + 2), @to + least_gap) }
+  Stride { step: @step + 1, from: @to, to: max(moment_in_song(groove, @step + 2), @to + least_gap) }
 }
 
 pub spec fn Stride.is_on(self, groove: Groove) -> Bool {

@@ -90,7 +90,7 @@ pub spec fn exact_placed_grain(
 }
 
 // It's the nearest tick, and a half goes up.
-pub spec fn exact_placed_tick(
+pub spec fn exact_saved_tick(
   groove: Groove,
   tick: Int,
   division: Division,
