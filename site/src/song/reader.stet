@@ -1,5 +1,6 @@
 // Reads a MIDI file, and refuses any that the shoes can't be lent to.
 import cursor { Cursor }
+import ./chunks { has_further_track, opening_of }
 import ./midi {
   Division, Event, Message, Midi, QuarterLength, Track, end_of_track, most_bars, most_bytes,
   set_tempo, time_signature,
@@ -12,8 +13,20 @@ pub fn read_midi(file: [u8]) -> Midi fails Refusal {
   }
 
   if file.size > most_bytes { fail Refusal.too_large }
-  if not file.starts_with("MThd") { fail Refusal.not_midi }
-  found = read_chunks(file[4..]) catch cursor.Error(_) { fail Refusal.cut_off }
+  (header, after_header) = read_header(file)
+  (tracks, trailer) = read_tracks(after_header, header.track_count)
+  if has_further_track(trailer) or (header.format == 0 and tracks.size != 1) {
+    fail Refusal.wrong_track_count
+  }
+
+  found = Midi {
+    format: header.format,
+    division: header.division,
+    tracks,
+    header_rest: header.rest,
+    trailer,
+  }
+
   check_meter(found)
   if not found.tracks.any(track => track.events.any(event => event.message.starts_note())) {
     fail Refusal.no_notes
@@ -23,63 +36,51 @@ pub fn read_midi(file: [u8]) -> Midi fails Refusal {
   found
 }
 
-fn read_chunks(bytes: [u8]) -> Midi {
-  var file = cursor.new(bytes)
-  var header = cursor.new(file.bytes(Int(file.be32())))
-  if header.remaining() < 6 { fail Refusal.bad_header }
-  (format, track_count, timing) = (header.be16(), header.be16(), header.be16())
+// `rest` is what the header has after its three fields.
+data Header { format: u16, track_count: u16, division: Division, rest: [u8] }
+
+// This and the next also give the bytes that follow what they've read.
+fn read_header(file: [u8]) -> (Header, [u8]) {
+  if not file.starts_with("MThd") { fail Refusal.not_midi }
+  :whole(chunk) = opening_of(file) else fail Refusal.cut_off
+  var fields = cursor.new(chunk.body)
+  (format, track_count, timing) = (fields.be16(), fields.be16(), fields.be16()) catch _ {
+    fail Refusal.bad_header
+  }
+
   if format > 1 { fail Refusal.wrong_format(format) }
   if timing >= 0x8000 { fail Refusal.timed_in_frames }
   division = Division.of(timing) else fail Refusal.bad_header
+  (Header { format, track_count, division, rest: fields.rest }, file[chunk.size..])
+}
 
-  var tracks = List<Track>(), unknown = List<u8>()
-  while tracks.size < track_count {
+fn read_tracks(bytes: [u8], count: Int) -> (List<Track>, [u8]) {
+  var tracks = List<Track>(), unknown = List<u8>(), rest = bytes
+  while tracks.size < count {
     // With nothing left but the filler that some old programs add, a whole track is missing.
-    if file.rest.all(byte => byte is 0 | 0x1a) { fail Refusal.wrong_track_count }
-    start = file.position()
-    kind = file.bytes(4)
-    if not is_chunk_kind(kind) { fail Refusal.bad_track(max(tracks.size, 1)) }
-    body = file.bytes(Int(file.be32()))
-    if kind == "MTrk".bytes {
-      track = read_track(body, replace(edit unknown, [])) catch _ {
+    if rest.all(byte => byte is 0 | 0x1a) { fail Refusal.wrong_track_count }
+    chunk = match opening_of(rest) {
+      :whole(whole) => whole
+      :cut_off => fail Refusal.cut_off
+      // Junk where a chunk is due most likely means that the last track's size was wrong, so that
+      // one is blamed. If none has been read yet, it's the first that can't be.
+      :junk => fail Refusal.bad_track(max(tracks.size, 1))
+    }
+
+    if chunk.is_track() {
+      track = read_track(chunk.body, replace(edit unknown, [])) catch _ {
         fail Refusal.bad_track(tracks.size + 1)
       }
 
       tracks.push(track)
     } else {
-      unknown.extend(bytes[start..file.position()])
+      unknown.extend(rest[..chunk.size])
     }
+
+    rest = rest[chunk.size..]
   }
 
-  if has_a_track(file.rest) or (format == 0 and tracks.size != 1) { fail Refusal.wrong_track_count }
-  Midi { format, division, tracks, header_rest: header.rest, trailer: file.rest }
-}
-
-fn is_chunk_kind(kind: [u8]) -> Bool { kind.all(byte => byte is ' '..='~') }
-
-// Whether one of the chunks that come next is a track, or there's a whole one in what follows them.
-fn has_a_track(trailer: [u8]) -> Bool {
-  var rest = trailer
-  while not rest.starts_with("MTrk") {
-    body = chunk_body(rest) else return any at in 0..rest.size { opens_with_track(rest[at..]) }
-    rest = rest[8 + body.size..]
-  }
-
-  true
-}
-
-// Padding can have the same four letters by chance.
-fn opens_with_track(bytes: [u8]) -> Bool {
-  bytes.starts_with("MTrk")
-    and chunk_body(bytes) is some(body)
-    and body.ends_with([0xff, end_of_track, 0])
-}
-
-// This is none unless the bytes open with a whole chunk.
-fn chunk_body(bytes: [u8]) -> [u8]? {
-  size = Int(try bytes.be32(4))
-  if not is_chunk_kind(bytes[..4]) or size > bytes.size - 8 { return none }
-  bytes[8..8 + size]
+  (tracks, rest)
 }
 
 type BadEvent {}
