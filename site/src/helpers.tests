@@ -28,6 +28,11 @@ pub fn times_of(sound: Sound) -> List<Int> {
 // The figures under the grid's first bar.
 pub fn leans_shown(tab: BrowserTab) -> Text { tab.texts(css(".bar:first-child .lean")).join(" ") }
 
+// The figures under a chart of taps. The dialog has one chart, and `main` has another.
+pub fn habit(tab: BrowserTab, within: Str = "dialog") -> Text {
+  tab.texts(css("{within} .habit .figure")).join(" ")
+}
+
 pub fn is_on(tab: BrowserTab, control: Str) -> Bool {
   tab.attribute(control, "aria-pressed") == "true"
 }
@@ -46,12 +51,12 @@ pub fn start_the_click(tab: BrowserTab, pace: Pace = :brisk) {
 
 // The first bar begins this long after the button is pressed, if the speaker has no lag. That's the
 // time for a timer to be late, a pause, and a bar of count-in.
-pub const ms_to_first_bar = 120 + 400 + 2400
+pub fn ms_to_first_bar(pace: Pace) -> Int { 120 + 400 + 8 * pace.step_ms }
 
 // Takes the step `tap` at each of these times, which are in milliseconds after the first bar
-// begins.
-pub fn tap_at(times: [Int], tap: fn()) {
-  var last = -ms_to_first_bar
+// begins. The click has to have just been started, at this pace.
+pub fn tap_at(times: [Int], tap: fn(), pace: Pace = :brisk) {
+  var last = -ms_to_first_bar(pace)
   for time in times {
     wait(Duration.from_ms(time - last))
     tap()
@@ -70,9 +75,7 @@ pub fn swung_times() -> List<Int> { steady_times(30, 75) }
 pub fn tap_a_take(tab: BrowserTab, times: [Int], pace: Pace = :brisk) {
   tab.set_frame_rate(4)
   start_the_click(tab, pace: pace)
-
-  // `tap_at` allows for a count-in of 2400 ms.
-  tap_at(times.map(time => time + 8 * pace.step_ms - 2400), () => tab.press("space"))
+  tap_at(times, () => tab.press("space"), pace: pace)
   wait(13s)
 }
 
@@ -93,14 +96,14 @@ pub fn open_wearing(tapped: Take, dance: Dance = Dance {}) -> BrowserTab {
   tab
 }
 
-fn open_on(times: [Int]) -> BrowserTab {
+fn open_on_taps(times: [Int]) -> BrowserTab {
   open_wearing(Take { pace: :brisk, taps: times.map(time => Tap(time)) })
 }
 
-pub fn open_on_swing() -> BrowserTab { open_on(swung_times()) }
+pub fn open_on_swing() -> BrowserTab { open_on_taps(swung_times()) }
 
 // Each beat is 30 ms late, and each "&" is 60 ms early.
-pub fn open_on_snatch() -> BrowserTab { open_on(steady_times(30, -90)) }
+pub fn open_on_snatch() -> BrowserTab { open_on_taps(steady_times(30, -90)) }
 
 pub fn open_song(tab: BrowserTab, file: [u8], name: Str = "tune.mid") {
   tab.add_file(name, "audio/midi", file)

@@ -1,6 +1,6 @@
 import test_tabs { BrowserTab, css, open_blank_tab, open_tab, role, wait }
 import ../helpers {
-  FakeSpeaker, is_on, keep_a_take_set_right, leans_shown, swung_times, tap_a_take, times_of,
+  FakeSpeaker, habit, is_on, keep_a_take_set_right, leans_shown, swung_times, tap_a_take, times_of,
 }
 import ../rules/takes { Shift }
 import ../sound/speaker { Speaker }
@@ -51,12 +51,12 @@ test "in every reading, the shoes give the feel that was showing when they were 
   lates = [30, 120, 45, 90, 30, 105, 15, 150]
   tap_a_take(tab, List.filled_by(32, step => step * 300 + lates[step % 8]))
   tab.click(Shift.all[each(0..3)].label)
-  (name, habit) = (tab.texts(css("dialog h2")), tab.texts(css("dialog .figure")).join(" "))
+  (name, figures) = (tab.texts(css("dialog h2")), habit(tab))
   findings = tab.texts(css("dialog dd, dialog .rejected li"))
   tab.type(css("dialog input[type=range]"), "-40")
   tab.click("Dance on these shoes")
   tab.reload()
-  expect leans_shown(tab) == habit and tab.texts(css(".pair[aria-pressed=true] small")) == name
+  expect leans_shown(tab) == figures and tab.texts(css(".pair[aria-pressed=true] small")) == name
   expect tab.texts(css(".findings dd, .rejected li")) == findings
 }
 

@@ -1,13 +1,12 @@
 import test_tabs { BrowserTab, css, open_tab, role, wait }
 import ../helpers {
-  FakeSpeaker, ms_to_first_bar, start_the_click, swung_times, tap_a_take, tap_at, times_of,
+  FakeSpeaker, habit, ms_to_first_bar, start_the_click, steady_times, swung_times, tap_a_take,
+  tap_at, times_of,
 }
 
 with test_tabs, Speaker = FakeSpeaker {}
 
 fn findings(tab: BrowserTab) -> List<Text> { tab.texts(css("dialog dd")) }
-
-fn habit(tab: BrowserTab) -> Text { tab.texts(css("dialog .figure")).join(" ") }
 
 test "a swung take is read as a delay and a habit, without its stumble or its extra tap" {
   tab = open_tab("/")
@@ -23,17 +22,16 @@ test "a swung take is read as a delay and a habit, without its stumble or its ex
 }
 
 test "at every speed, the click keeps that speed and a take is read by it" {
-  (button, length) = each(("Slow 60", 500), ("Easy 80", 375), ("Quick 120", 250))
+  (speed, button, length) =
+    each((Pace.slow, "Slow 60", 500), (:easy, "Easy 80", 375), (:quick, "Quick 120", 250))
+  expect "{speed.label} {speed.beats_a_minute}" == button
   tab = open_tab("/")
   tab.set_frame_rate(4)
-  tab.click("Tap your own")
-  tab.click(button)
-  tab.click("Start the click")
+  start_the_click(tab, pace: speed)
 
-  // `tap_at` allows for a count-in of 2400 ms. Each "&" is a fifth of a step late.
+  // Each "&" is a fifth of a step late.
   swing = length / 5
-  times = List.filled_by(32, step => (8 + step) * length - 2400 + 25 + step % 2 * swing)
-  tap_at(times, () => tab.press("space"))
+  tap_at(steady_times(25, swing, step_ms: length), () => tab.press("space"), pace: speed)
   wait(2s)
   expect times_of(:click(true)) == List.filled_by(5, bar => bar * 8 * length)
   expect findings(tab) == ["32 of 32", "25 ms late"]
@@ -74,7 +72,7 @@ test "the click counts in for a bar and plays for four, and the pad counts along
   tab = open_tab("/")
   start_the_click(tab)
   expect tab.is_visible("Get ready…")
-  wait(Duration.from_ms(ms_to_first_bar - 100))
+  wait(Duration.from_ms(ms_to_first_bar(:brisk) - 100))
   expect tab.is_visible("Counting in…") and tab.texts(css(".pad .now")) == ["4"]
   wait(3200ms)
   expect tab.is_visible("Bar 2 of 4") and tab.texts(css(".pad .now")) == ["2"]
@@ -138,10 +136,8 @@ test "at every speed, taps are shown from a step before the count-in to two bars
 test "two slow beats too many still land on the pad" {
   tab = open_tab("/")
   tab.set_frame_rate(4)
-  tab.click("Tap your own")
-  tab.click("Slow 60")
-  tab.click("Start the click")
-  tap_at(List.filled_by(18, beat => (4 + beat) * 1000 - 2400), () => tab.click("Tap here"))
+  start_the_click(tab, pace: :slow)
+  tap_at(List.filled_by(18, beat => beat * 1000), () => tab.click("Tap here"), pace: :slow)
   wait(2s)
   expect findings(tab) == ["16 of 18", "None"]
 }
@@ -152,12 +148,10 @@ test "the pad stays for as long as someone goes on tapping, and then their take 
   (bars, taps_a_bar) = each((5, 4), (8, 4), (8, 8))
   tab = open_tab("/")
   tab.set_frame_rate(4)
-  tab.click("Tap your own")
-  tab.click("{speed.label} {speed.beats_a_minute}")
-  tab.click("Start the click")
+  start_the_click(tab, pace: speed)
   bar = 8 * speed.step_ms
-  times = List.filled_by(bars * taps_a_bar, i => bar - 2400 + i * bar / taps_a_bar)
-  tap_at(times, () => tab.click("Tap here"))
+  times = List.filled_by(bars * taps_a_bar, i => i * bar / taps_a_bar)
+  tap_at(times, () => tab.click("Tap here"), pace: speed)
   expect tab.is_visible("That’s it. You can stop.")
   wait(1500ms)
   expect tab.is_visible("Dance on these shoes")

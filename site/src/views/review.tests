@@ -1,6 +1,6 @@
 import test_tabs { BrowserTab, css, open_tab, wait }
 import ../helpers {
-  FakeSpeaker, is_inside, is_on, leans_shown, steady_times, swung_times, tap_a_take, tap_at,
+  FakeSpeaker, habit, is_inside, is_on, leans_shown, steady_times, swung_times, tap_a_take, tap_at,
 }
 import ../rules/takes { Pace }
 import ../sound/speaker { Speaker }
@@ -10,8 +10,6 @@ with test_tabs, Speaker = FakeSpeaker {}
 
 // The heading, the taps that were matched and the steady delay.
 fn summary(tab: BrowserTab) -> List<Text> { tab.texts(css("dialog h2, dialog dd")) }
-
-fn habit(tab: BrowserTab) -> Text { tab.texts(css("dialog .figure")).join(" ") }
 
 fn warnings(tab: BrowserTab) -> List<Text> { tab.texts(css("dialog .step-out p")) }
 
