@@ -1,21 +1,18 @@
 import ../rules/family { grandfather }
 import ../rules/feel { Feel, Lean }
 import ../rules/groove { Strength }
+import ./feels { drag, leaning_by, skip, snatch, swing }
 import ./reader { read_midi }
 import ./samples {
-  Jotting, Sketch, close_neighbors, slow_pause, unended_note, sketched_song, finely_timed,
-  five_notes, jotted_track, midi_file, notes_at, one_track, slowing_triplet, tempo_at, Timed,
-  track_chunk, triplet_against, triplet_and_pair,
+  Jotting, Sketch, Timed, close_neighbors, finely_timed, five_notes, jotted_track, midi_file,
+  notes_at, one_track, sketched_song, slow_pause, slowing_triplet, tempo_at, track_chunk,
+  triplet_against, triplet_and_pair, unended_note,
 }
 import ./song { Song }
 import ./triplets { no_triplets }
 import ./writer { write_midi }
 
-const swing = Feel { leans: [0, 250, 0, 250, 0, 250, 0, 250] }
-const skip = Feel { leans: [0, 500, 0, 500, 0, 500, 0, 500] }
-const drag = Feel { leans: [-100, -100, 100, 100, -100, -100, 100, 100] }
-const snatch = Feel { leans: [0, -250, 0, -250, 0, -250, 0, -250] }
-const hard_snatch = Feel { leans: [0, -300, 0, -300, 0, -300, 0, -300] }
+const mild_snatch = leaning_by(-250)
 
 fn saved(file: [u8], feel: Feel, strength: Strength = 100) -> Midi {
   read_midi(write_midi(lend(Groove(feel, strength), read_midi(file), no_triplets)))
@@ -74,7 +71,7 @@ test "an event can pass a change of tempo, and keeps its old order if they meet"
 }
 
 test "a track's end waits for a change of tempo that it would have passed" {
-  track = saved(one_track(notes_at([0]) + [tempo_at(60, 400_000)], end: 60), snatch).tracks[0]
+  track = saved(one_track(notes_at([0]) + [tempo_at(60, 400_000)], end: 60), mild_snatch).tracks[0]
   expect ticks(track) == [0, 180, 480] and track.end == 480
 }
 
@@ -83,7 +80,7 @@ test "notes that are a tick apart in two tracks are saved in the order of their 
 }
 
 test "a note with no end lasts until its track's, though that waits for a change of tempo" {
-  file = saved(unended_note(), hard_snatch)
+  file = saved(unended_note(), snatch)
   expect ticks(file.tracks[0]) == [0, 480] and file.tracks[0].end == 480
   expect ticks(file.tracks[1]) == [0, 336, 336, 960]
 }
@@ -100,7 +97,7 @@ test "the longest rest can be saved at the finest ticks" {
   expect file.tracks[0].end == 8000 * file.division
 }
 
-// This follows the ticket's words, in fractions of a tick whose denominator is 2,000.
+// This follows README.md's "Where things go", in 2,000ths of a tick.
 fn plainly_moved(tick: Int, leans: [Int], division: Int, scale: Int) -> Int {
   var step = 0
   while (step + 1) * division <= 2 * tick { step += 1 }
@@ -185,9 +182,9 @@ fn against_a_triplet(others: [Timed], feel: Feel) -> List<Int> {
 
 test "a note in a triplet's beat keeps its lilt, if that leaves it a quarter of its distance" {
   expect against_a_triplet(notes_at([60]), swing) == [600, 780]
-  gentle = Feel { leans: [0, 200, 0, 200, 0, 200, 0, 200] }
+  gentle = leaning_by(200)
   expect against_a_triplet(notes_at([60]), gentle) == [576, 768]
-  nearly = Feel { leans: [0, 331, 0, 331, 0, 331, 0, 331] }
+  nearly = leaning_by(331)
   expect against_a_triplet(notes_at([60]), nearly) == [600, 799]
 }
 
@@ -207,15 +204,15 @@ test "a staccato triplet straightens the & that one of its notes ends on" {
 }
 
 test "a note stays clear of a triplet's note that it would have met or passed" {
-  meeting = Feel { leans: [0, 333, 0, 333, 0, 333, 0, 333] }
+  meeting = leaning_by(333)
   expect against_a_triplet(notes_at([60]), meeting) == [600, 800]
   expect against_a_triplet(notes_at([60]), skip) == [600, 840]
   expect against_a_triplet(notes_at([50, 70], length: 10), skip) == [580, 600, 620, 640]
-  expect against_a_triplet(notes_at([45, 85], length: 5), snatch) == [330, 340, 650, 660]
+  expect against_a_triplet(notes_at([45, 85], length: 5), mild_snatch) == [330, 340, 650, 660]
 }
 
 test "a note stays clear of the next beat too, but only in a triplet's beat" {
-  hardest = Feel { leans: [0, 850, 0, 850, 0, 850, 0, 850] }
+  hardest = leaning_by(850)
   expect against_a_triplet(notes_at([110, 230], length: 5), hardest) == [940, 950, 1908, 1914]
 }
 
@@ -233,7 +230,7 @@ test "a pedal and a lyric move as a note does in a triplet's beat, and a tempo s
 test "a track's end moves as any event does, whether or not it's also a note's end" {
   (pedal, unended): (Timed, Timed) = ((100, [0xb0, 64, 0]), (80, [0x90, 64, 100]))
   (long, short) = (notes_at([0, 40, 80], length: 20), notes_at([0, 40, 80], length: 10))
-  songs = [(long, swing), (long, snatch), (short, swing), (short + [unended], swing)]
+  songs = [(long, swing), (long, mild_snatch), (short, swing), (short + [unended], swing)]
   ends = songs.map(((jotted, feel)) => {
     track = saved_even(one_track(jotted + [pedal], end: 100), feel).tracks[0]
     (ticks(track).reversed()[..2].list(), Int(track.end))
@@ -268,7 +265,7 @@ test "a short note on the & keeps a quarter of its length" {
   after = saved_even(file, grandfathers())
   expect starts(after) == [960, 1280, 1599] and ticks(after.tracks[1]) == [1559, 1589]
   expect against_a_triplet(notes_at([60, 180], length: 10), skip) == [600, 620, 1680, 1720]
-  expect against_a_triplet(notes_at([60, 180], length: 10), hard_snatch) == [360, 440, 1296, 1400]
+  expect against_a_triplet(notes_at([60, 180], length: 10), snatch) == [360, 440, 1296, 1400]
 }
 
 test "six notes to a beat are all kept even, but five aren't" {
@@ -309,7 +306,7 @@ fn plainly_even(tick: Int, leans: [Int], division: Int) -> Int {
     + gone * (leans[(2 * beat + 2) % 8] - leans[0])
 }
 
-// This follows the ticket's words, and gives the saved tick.
+// This follows README.md's "Triplets", and gives the saved tick.
 fn plainly_evened(tick: Int, pins: [Int], leans: [Int], division: Int, scale: Int) -> Int {
   var marks = pins.filter(pin => pin / division == tick / division)
   if not marks.is_empty() { marks.push((tick / division + 1) * division) }

@@ -1,9 +1,9 @@
-import ../rules/feel { Feel }
+import ./feels { as_tapped, swing }
 import ./samples { notes_at, one_track, triplet_against, triplet_and_pair }
 
 fn marks(file: [u8], bar: Int, is_even: Bool = false) -> List<(Int, Int, Int, Bool)> {
   song = Song("", file)
-  groove = Groove(Feel { leans: [0, 250, 0, 250, 0, 250, 0, 250] }, 100)
+  groove = as_tapped(swing)
   notes_shown(song, bar, :piano, song.kept_even(is_even)).map(note => {
     mark = mark_of(song, bar, note, groove, song.kept_even(is_even))
     (mark.written, mark.from, mark.to, mark.is_tied)
