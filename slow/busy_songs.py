@@ -4,17 +4,13 @@ long it ran dry. That takes minutes and an idle machine, so the gate doesn't run
 
     stet build && SITE=site/tmp/site slow/busy_songs.py
 """
-import json
-import os
 import pathlib
 import sys
 
 sys.dont_write_bytecode = True
-TEST = pathlib.Path(__file__).parent.parent / "test"
-sys.path.insert(0, str(TEST))
-from rig import chromium, midi
+sys.path.insert(0, str(pathlib.Path(__file__).parent.parent / "test"))
+from rig import harness, midi
 
-STOPWATCH = (TEST / "rig" / "stopwatch.js").read_text()
 SECONDS = 90
 
 
@@ -34,29 +30,23 @@ def problems_in(name, heard, seconds, most_dry):
 
 
 def problems_with(browser, keys):
-    with browser.open(STOPWATCH) as run:
-        run(f"stopwatch.openSong({json.dumps(chords(keys))})")
-        run("stopwatch.press('Play')")
-        heard = run(f"stopwatch.measure({SECONDS * 1000})")
+    with harness.open_page(browser, "stopwatch") as page:
+        page.openSong(chords(keys))
+        page.press("Play")
+        heard = page.measure(SECONDS * 1000)
         yield from problems_in(f"chords of {keys}", heard, SECONDS, most_dry=1)
         if heard["notes"] < keys * 8 * SECONDS:
             yield f"chords of {keys} had only {heard['notes']} notes"
 
-        run("stopwatch.press('Close the song')")
-        run("stopwatch.press('Play')")
-        heard = run("stopwatch.measure(5000)")
+        page.press("Close the song")
+        page.press("Play")
+        heard = page.measure(5000)
         yield from problems_in("her steps after that", heard, 5, most_dry=0.1)
 
 
-def main():
-    failures = 0
-    with chromium.showing(os.environ["SITE"], time_limit=600) as browser:
-        for keys in [24, 48]:
-            for problem in problems_with(browser, keys):
-                failures += 1
-                print(f"FAILED: {problem}")
-    return 1 if failures else 0
+def test_thick_chords_keep_time(browser):
+    harness.expect_no_problems(it for keys in [24, 48] for it in problems_with(browser, keys))
 
 
 if __name__ == "__main__":
-    sys.exit(main())
+    sys.exit(harness.run_tests(globals(), time_limit=600))

@@ -6,31 +6,16 @@ The tests in site/src can only have every save fail or none. Here a small one ca
 import base64
 import contextlib
 import json
-import os
-import pathlib
 import random
 import sys
 
 sys.dont_write_bytecode = True
-from rig import chromium
-
-VISITOR = (pathlib.Path(__file__).parent / "rig" / "visitor.js").read_text()
-
-
-class Tab:
-    """Each method calls the function of that name in visitor.js."""
-
-    def __init__(self, run):
-        self.run = run
-
-    def __getattr__(self, name):
-        return lambda *arguments: self.run(f"visitor.{name}(...{json.dumps(arguments)})")
+from rig import harness
 
 
 @contextlib.contextmanager
 def open_tab(browser, visitor, address="", first_script=""):
-    with browser.tab(visitor, first_script + VISITOR, address) as run:
-        tab = Tab(run)
+    with harness.open_page(browser, "visitor", visitor, address, first_script) as tab:
         tab.ready()
         yield tab
 
@@ -164,22 +149,5 @@ def test_links_open_where_the_browser_allows_no_storage(browser):
         assert tab.press("Back to mine") and tab.tempo() == 130 and not tab.press("Back to mine")
 
 
-def main():
-    if not chromium.find():
-        pathlib.Path(os.environ["SKIP_FILE"]).write_text("Chromium wasn't found.")
-        return 0
-
-    failures = 0
-    with chromium.showing(os.environ["SITE"], time_limit=240) as browser:
-        for name, test in globals().items():
-            if name.startswith("test_"):
-                try:
-                    test(browser)
-                except AssertionError as problem:
-                    failures += 1
-                    print(f"FAILED {name}: {problem}")
-    return 1 if failures else 0
-
-
 if __name__ == "__main__":
-    sys.exit(main())
+    sys.exit(harness.run_tests(globals()))

@@ -1,15 +1,10 @@
 #!/usr/bin/env python3
 """Opens, plays and saves the largest songs in the built page, in Chromium, by the real clock."""
-import json
-import os
-import pathlib
 import random
 import sys
 
 sys.dont_write_bytecode = True
-from rig import chromium, midi
-
-STOPWATCH = (pathlib.Path(__file__).parent / "rig" / "stopwatch.js").read_text()
+from rig import harness, midi
 
 # These are Grandfather's, in thousandths of a step.
 LEANS = [0, 320, 0, 360, -3, 320, 0, 370]
@@ -48,16 +43,6 @@ def triplet_song():
     return tracks, 2000
 
 
-# Each song, and the spacing of its triplets' notes if they're to be kept even.
-RUNS = [
-    (long_song, None),
-    (crowded_song, None),
-    (rushed_song, None),
-    (triplet_song, 40),
-    (crowded_song, 20),
-]
-
-
 # This and the next are in 2,000ths of a tick.
 def swung(tick):
     step, gone = divmod(tick, 60)
@@ -82,22 +67,23 @@ def moved(tick, data, spacing):
     return (8 * place + 1000) // 2000
 
 
-def problems_with(browser, song, spacing):
+def problems_with(browser, song, spacing=None):
+    """If the song's triplets are to be kept even, `spacing` is that of their notes."""
     tracks, bars = song()
     file = midi.write(tracks, bars * 480)
     assert 990_000 < len(file) * 3 // 4 <= 1_000_000
-    with browser.open(STOPWATCH) as run:
-        times = {"open": run(f"stopwatch.openSong({json.dumps(file)})")}
-        extent = run("document.querySelector('.extent').textContent")
-        times["play"] = run("stopwatch.press('Play')")
-        run("stopwatch.listen(1000)")
+    with harness.open_page(browser, "stopwatch") as page:
+        times = {"open": page.openSong(file)}
+        [extent] = page.texts(".extent")
+        times["play"] = page.press("Play")
+        page.listen(1000)
         if spacing:
-            times["switch"] = run("stopwatch.flipSwitch()")
-            run("stopwatch.listen(1000)")
-        times["exaggerate"] = max(run(f"stopwatch.exaggerate({to})") for to in [250, 30, 100])
-        times["stop"] = run("stopwatch.press('Stop')")
-        times["save"] = run("stopwatch.press('Save with the lilt')")
-        saved = midi.read(run("stopwatch.saved()"))
+            times["switch"] = page.flipSwitch()
+            page.listen(1000)
+        times["exaggerate"] = max(page.slide("Exaggerate", to) for to in [250, 30, 100])
+        times["stop"] = page.press("Stop")
+        times["save"] = page.press("Save with the lilt")
+        saved = midi.read(page.saved())
 
     print(song.__name__, {name: round(ms) for name, ms in times.items()})
     for name, ms in times.items():
@@ -114,19 +100,25 @@ def problems_with(browser, song, spacing):
         yield "the saved file has other events or times"
 
 
-def main():
-    if not chromium.find():
-        pathlib.Path(os.environ["SKIP_FILE"]).write_text("Chromium wasn't found.")
-        return 0
+def test_a_long_song(browser):
+    harness.expect_no_problems(problems_with(browser, long_song))
 
-    failures = 0
-    with chromium.showing(os.environ["SITE"], time_limit=240) as browser:
-        for song, spacing in RUNS:
-            for problem in problems_with(browser, song, spacing):
-                failures += 1
-                print(f"FAILED {song.__name__}{', kept even' * bool(spacing)}: {problem}")
-    return 1 if failures else 0
+
+def test_a_crowded_song(browser):
+    harness.expect_no_problems(problems_with(browser, crowded_song))
+
+
+def test_a_rushed_song(browser):
+    harness.expect_no_problems(problems_with(browser, rushed_song))
+
+
+def test_a_song_of_triplets_kept_even(browser):
+    harness.expect_no_problems(problems_with(browser, triplet_song, spacing=40))
+
+
+def test_a_crowded_song_kept_even(browser):
+    harness.expect_no_problems(problems_with(browser, crowded_song, spacing=20))
 
 
 if __name__ == "__main__":
-    sys.exit(main())
+    sys.exit(harness.run_tests(globals()))

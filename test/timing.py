@@ -4,16 +4,11 @@
 The tests in site/src put a fake in place of web_audio.stet, and handle each event at once.
 """
 import contextlib
-import json
-import os
-import pathlib
 import random
 import sys
 
 sys.dont_write_bytecode = True
-from rig import chromium, midi
-
-RIG = (pathlib.Path(__file__).parent / "rig" / "rig.js").read_text()
+from rig import harness, midi
 
 # At 120 beats a minute a step is 250 ms, and Grandfather leans by 0, 80, 0, 90, -1, 80, 0 and 92.5.
 STOMPS = {
@@ -27,20 +22,9 @@ STOMPS = {
 VOICES = ["Bell", "Piano", "Bass", "Cymbal", "Brush", "Stomp"]
 
 
-class Page:
-    """Each method calls the function of that name in rig.js."""
-
-    def __init__(self, run):
-        self.run = run
-
-    def __getattr__(self, name):
-        return lambda *arguments: self.run(f"rig.{name}(...{json.dumps(arguments)})")
-
-
 @contextlib.contextmanager
 def open_page(browser, **device):
-    with browser.open(RIG) as run:
-        page = Page(run)
+    with harness.open_page(browser, "rig") as page:
         page.load(device)
         yield page
 
@@ -236,7 +220,7 @@ def test_a_triplet_is_heard_evenly_once_the_switch_is_on(browser):
         # At 60 beats a minute, each note has died away before the next.
         play_song(page, midi.tempo(0, 1_000_000) + short_notes([120, 160, 200, 300]))
         page.wait(3000)
-        page.run("document.querySelector('[role=switch]').click()")
+        page.flipSwitch()
         page.wait(4800)
         heard = page.heard()
         wanted = [0, 453, 786, 1660, 4000, 4333, 4666, 5660]
@@ -377,22 +361,5 @@ def test_headphones_that_are_put_on_before_a_take_make_up_no_delay(browser):
         expect(page.texts("dialog dd"), ["32 of 32", "30 ms late"])
 
 
-def main():
-    if not chromium.find():
-        pathlib.Path(os.environ["SKIP_FILE"]).write_text("Chromium wasn't found.")
-        return 0
-
-    failures = 0
-    with chromium.showing(os.environ["SITE"], time_limit=240) as browser:
-        for name, test in globals().items():
-            if name.startswith("test_"):
-                try:
-                    test(browser)
-                except AssertionError as problem:
-                    failures += 1
-                    print(f"FAILED {name}: {problem}")
-    return 1 if failures else 0
-
-
 if __name__ == "__main__":
-    sys.exit(main())
+    sys.exit(harness.run_tests(globals()))

@@ -60,13 +60,8 @@ class Browser:
             self.call("Target.disposeBrowserContext", **context)
 
     @contextlib.contextmanager
-    def open(self, first_script):
-        """Opens the page with empty storage, and gives a function that runs JavaScript in it."""
-        with self.visitor() as visitor, self.tab(visitor, first_script) as run:
-            yield run
-
-    @contextlib.contextmanager
-    def tab(self, visitor, first_script, address=""):
+    def tab(self, visitor, first_script, address):
+        """Opens the page, and gives a function that runs JavaScript in it."""
         target = self.call("Target.createTarget", url="about:blank", **visitor)
         session = self.call("Target.attachToTarget", flatten=True, **target)["sessionId"]
         self.call("Page.enable", session)

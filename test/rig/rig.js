@@ -119,30 +119,19 @@ window.rig = (() => {
 
   // The person
 
-  const text = element => element.textContent.replace(/\s+/g, " ").trim()
-  const texts = selector => [...document.querySelectorAll(selector)].map(text)
+  const catchUp = () => waitUntil(now)
 
   async function press(label) {
-    const buttons = [...document.querySelectorAll("button")]
-    buttons.find(it => (it.ariaLabel ?? text(it)) === label).click()
-    await waitUntil(now)
+    controls.press(label)
+    await catchUp()
   }
 
   async function slide(label, value) {
-    const slider = document.querySelector(`input[aria-label="${label}"]`)
-    slider.value = value
-    slider.dispatchEvent(new Event("input", { bubbles: true }))
-    await waitUntil(now)
+    controls.slide(label, value)
+    await catchUp()
   }
 
-  async function openSong(base64) {
-    const chosen = new DataTransfer()
-    chosen.items.add(new File([Uint8Array.from(atob(base64), it => it.charCodeAt(0))], "tune.mid"))
-    const field = document.querySelector("input[type=file]")
-    field.files = chosen.files
-    field.dispatchEvent(new Event("change", { bubbles: true }))
-    while (!document.querySelector("#song-title")) await waitUntil(now)
-  }
+  const openSong = base64 => controls.openSong(controls.songFile(base64), catchUp)
 
   // The tap is made at `at`, but the page is busy for `busyFor` before it can handle it.
   async function tap(kind, at, busyFor) {
@@ -162,7 +151,9 @@ window.rig = (() => {
   }
 
   return {
-    load, press, slide, openSong, tap, texts, heard, peak,
+    load, press, slide, openSong, tap, heard, peak,
+    flipSwitch: controls.flipSwitch,
+    texts: controls.texts,
     wait: ms => waitUntil(now + ms),
     now: () => now,
     stall: ms => { now += ms },

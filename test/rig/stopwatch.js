@@ -24,29 +24,14 @@ window.stopwatch = (() => {
   }
 
   async function openSong(base64) {
-    while (!document.querySelector("input[type=file]")) await sleep(10)
-    const chosen = new DataTransfer()
-    chosen.items.add(new File([Uint8Array.from(atob(base64), it => it.charCodeAt(0))], "tune.mid"))
-    return time(async () => {
-      const field = document.querySelector("input[type=file]")
-      field.files = chosen.files
-      field.dispatchEvent(new Event("change", { bubbles: true }))
-      while (!document.querySelector("#song-title")) await sleep(10)
-    })
+    while (!controls.fileField()) await sleep(10)
+    const file = controls.songFile(base64)
+    return time(() => controls.openSong(file, () => sleep(10)))
   }
 
-  const press = label => time(() => {
-    const buttons = [...document.querySelectorAll("button")]
-    buttons.find(it => (it.ariaLabel ?? it.textContent.trim()) === label).click()
-  })
-
-  const flipSwitch = () => time(() => document.querySelector("[role=switch]").click())
-
-  const exaggerate = value => time(() => {
-    const slider = document.querySelector('input[aria-label="Exaggerate"]')
-    slider.value = value
-    slider.dispatchEvent(new Event("input", { bubbles: true }))
-  })
+  const press = label => time(() => controls.press(label))
+  const slide = (label, value) => time(() => controls.slide(label, value))
+  const flipSwitch = () => time(controls.flipSwitch)
 
   // Waits for the first note, and then for this long.
   async function listen(ms) {
@@ -72,5 +57,5 @@ window.stopwatch = (() => {
     reader.readAsDataURL(download)
   })
 
-  return { openSong, press, flipSwitch, exaggerate, listen, measure, saved }
+  return { openSong, press, slide, flipSwitch, listen, measure, saved, texts: controls.texts }
 })()

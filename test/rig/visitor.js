@@ -2,24 +2,20 @@
 window.visitor = (() => {
   const settle = () => new Promise(done => setTimeout(done, 10))
   const until = async isDone => { while (!isDone()) await settle() }
-  const label = it => (it.querySelector("strong") ?? it).textContent.trim()
-  const button = name => [...document.querySelectorAll("button")].find(it => label(it) === name)
-  const slider = () => document.querySelector('input[aria-label="Tempo"]')
 
   // The page takes a link out of the address once it has dealt with it.
-  const ready = () => until(() => slider() && !location.hash).then(settle)
+  const ready = () => until(() => controls.slider("Tempo") && !location.hash).then(settle)
 
   // Says whether there was such a button.
   async function press(name) {
-    const found = button(name)
+    const found = controls.button(name)
     found?.click()
     await settle()
     return found !== undefined
   }
 
   async function setTempo(tempo) {
-    slider().value = tempo
-    slider().dispatchEvent(new Event("input", { bubbles: true }))
+    controls.slide("Tempo", tempo)
     await settle()
   }
 
@@ -56,8 +52,8 @@ window.visitor = (() => {
   return {
     ready, press, setTempo, follow, news, leaveRoom,
     freeRoom: () => localStorage.removeItem("bulk"),
-    tempo: () => Number(slider().value),
-    isOn: name => button(name).ariaPressed === "true",
+    tempo: () => Number(controls.slider("Tempo").value),
+    isOn: name => controls.button(name).ariaPressed === "true",
     stored: key => JSON.parse(localStorage.getItem(key)),
   }
 })()
