@@ -8,12 +8,6 @@
   --paper: light-dark(#f6eddd, #1c1714);
   --sheet: light-dark(#fffaf1, #28211d);
   --rule: light-dark(#e0d0b6, #463a32);
-  --bell: light-dark(#b7800c, #e6b545);
-  --piano: light-dark(#c4513d, #ee8a72);
-  --bass: light-dark(#8a4a8f, #c78fcd);
-  --cymbal: light-dark(#23827d, #5cc2ba);
-  --brush: light-dark(#4470b3, #86abe6);
-  --stomp: light-dark(#63493b, #c4a794);
 }
 
 html, body { background: var(--paper); }
@@ -52,6 +46,17 @@ main { display: grid; grid-template-columns: minmax(0, 1fr); gap: 1rem; align-it
 }
 .panel > header { display: flex; flex-wrap: wrap; gap: 0.4rem 0.8rem; align-items: center; }
 .panel h2 { margin-inline-end: auto; font-size: 1.25rem; }
+
+/* Each voice has a color, which tints its steps in the grid and in a song's bars. */
+.bell { --voice: light-dark(#b7800c, #e6b545); }
+.piano { --voice: light-dark(#c4513d, #ee8a72); }
+.bass { --voice: light-dark(#8a4a8f, #c78fcd); }
+.cymbal { --voice: light-dark(#23827d, #5cc2ba); }
+.brush { --voice: light-dark(#4470b3, #86abe6); }
+.stomp { --voice: light-dark(#63493b, #c4a794); }
+.tinted { background: color-mix(in srgb, var(--voice) 6%, transparent); }
+.tinted.beat { background: color-mix(in srgb, var(--voice) 13%, transparent); }
+.tinted.now { background: color-mix(in srgb, var(--voice) 26%, transparent); }
 
 dialog { background: var(--sheet); }
 dialog h2 { font-size: 1.5rem; }

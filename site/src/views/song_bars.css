@@ -7,7 +7,7 @@
   .bars { grid-template-columns: 4rem; grid-auto-columns: minmax(0, 1fr); grid-auto-flow: column; }
   .bar:first-child { grid-column: span 2; }
   .bar + .bar { grid-template-columns: 0 minmax(0, 1fr); }
-  .bar + .bar :is(.voice, .octave) { visibility: hidden; }
+  .bar + .bar :global(.voice), .bar + .bar .octave { visibility: hidden; }
 }
 
 /* The panel keeps its height when the last bar is alone. */
@@ -16,7 +16,7 @@
 }
 
 .title { grid-column: 2; color: var(--muted-foreground); font-size: 0.75rem; font-weight: 600; }
-.voice { grid-column: 1; font-size: 0.85rem; font-weight: 600; }
+.bar :global(.voice) { grid-column: 1; }
 
 /* Each figure is centered on the moment at which its step begins. */
 .figures {
@@ -26,18 +26,11 @@
   translate: -6.25%;
   text-align: center;
 }
-.count { color: var(--muted-foreground); font-family: var(--font-heading); border-radius: 6px; }
-.count.beat { color: var(--foreground); font-weight: 700; }
-.count.now { background: var(--primary); color: var(--primary-foreground); }
-.lean, .unit { color: var(--muted-foreground); font-size: min(0.75rem, 3.2cqi); font-weight: 400; }
-.lean { font-variant-numeric: tabular-nums; }
 
 .lane { position: relative; display: flex; height: 2rem; }
 .lane.piano { height: clamp(7rem, var(--keys) * 0.3rem + 1.5rem, 15rem); }
-.step { flex: 1; background: color-mix(in srgb, var(--voice) 6%, transparent); }
+.step { flex: 1; }
 .step:first-child { box-shadow: -1px 0 var(--rule), inset 1px 0 var(--rule); }
-.step.beat { background: color-mix(in srgb, var(--voice) 13%, transparent); }
-.step.now { background: color-mix(in srgb, var(--voice) 26%, transparent); }
 
 /* It has a layer of its own, so that lighting a step doesn't paint the notes again. */
 .staff { position: absolute; inset: 0.75rem 0; z-index: 1; will-change: transform; }
@@ -56,8 +49,3 @@ path { fill: none; stroke: var(--voice); stroke-linecap: round; vector-effect: n
 .tails { stroke-width: 2px; }
 .pegs { stroke: color-mix(in srgb, var(--voice) 45%, var(--foreground)); stroke-width: 4.5px; }
 .heads { stroke-width: 10px; }
-
-.piano { --voice: var(--piano); }
-.cymbal { --voice: var(--cymbal); }
-.brush { --voice: var(--brush); }
-.stomp { --voice: var(--stomp); }

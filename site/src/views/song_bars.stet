@@ -1,13 +1,13 @@
 // The two bars of a song that are being played. As in the grid, each note has a peg where it was
 // written, and is drawn where the groove moves it.
-import ../rules/bar { bar_of, count_mark, is_beat, steps_per_bar, ticks_per_bar }
+import ../rules/bar { bar_of, is_beat, steps_per_bar, ticks_per_bar }
 import ../rules/pattern { Voice }
 import ../song/roll { Compass, Mark, compass_of, lean_in_ms, mark_of, notes_shown }
 import ../song/song { Song }
 import ../state/player
 import ../state/stand
 import ../state/studio
-import ./wording { signed }
+import ./bar_parts { Count, LeanFigure, LeanRowName, RowName }
 
 live step_heard = player.position?.step
 
@@ -34,19 +34,17 @@ view Bar(song: Frozen<Song>, bar: Int, voices: List<Voice>, compass: Compass) {
   <div class="bar" role="group" aria-label={@title}>
     <span class="title">{@title}</span>
     <div class="figures">
-      for place, step in @steps key place {
-        <span class="count" class.beat={is_beat(step)} class.now={@step_heard == step}>
-          {count_mark(step)}
-        </span>
-      }
+      for place, step in @steps key place { <Count step={step} is_now={@step_heard == step}/> }
     </div>
     for voice in voices {
-      <span class="voice">
-        if voice != :piano { {voice.label} }
-      </span>
+      <RowName name={if voice == :piano { "" } else { voice.label }}/>
       <div class="lane {voice.name}" style.--keys={compass.high - compass.low}>
         for place, step in @steps key place {
-          <span class="step" class.beat={is_beat(step)} class.now={@step_heard == step}></span>
+          <span
+            class="step tinted"
+            class.beat={is_beat(step)}
+            class.now={@step_heard == step}
+          ></span>
         }
         <div class="staff">
           if voice == :piano {
@@ -58,10 +56,10 @@ view Bar(song: Frozen<Song>, bar: Int, voices: List<Voice>, compass: Compass) {
         </div>
       </div>
     }
-    <span class="voice unit">"Lean"</span>
+    <LeanRowName/>
     <div class="figures">
       for place, step in @steps key place {
-        <span class="lean">{signed(lean_in_ms(song, step, studio.groove))}</span>
+        <LeanFigure ms={lean_in_ms(song, step, studio.groove)}/>
       }
     </div>
   </div>

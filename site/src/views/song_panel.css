@@ -3,8 +3,6 @@ h2 { margin: 0; outline: none; }
 .extent { flex-grow: 1000; margin: 0; }
 .tools { display: flex; flex-wrap: wrap; gap: 0.4rem; }
 .even { justify-self: start; }
-footer { display: flex; flex-wrap: wrap; gap: 0.5rem 1rem; align-items: center; }
-footer .hint { flex: 1 1 18rem; }
 
 @container (width <= 38rem) {
   .tools { order: 1; width: 100%; }

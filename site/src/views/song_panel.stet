@@ -1,8 +1,8 @@
 // The song that's open, which takes the grid's place.
 import icons { Icon }
-import uploads { FileButton }
 import ../song/song { Song }
 import ../state/stand
+import ./bar_parts { PanelFooter }
 import ./song_bars { SongBars }
 import ./stage { ListenButton }
 
@@ -45,22 +45,8 @@ pub view SongPanel(song: Frozen<Song>) {
       </label>
     }
     <SongBars song={song}/>
-    <footer>
-      <p class="hint">
-        "A peg is where a note was written. The figures say how many milliseconds each step leans."
-      </p>
-      <OpenButton label="Open another"/>
-    </footer>
+    <PanelFooter open_label="Open another">
+      "A peg is where a note was written. The figures say how many milliseconds each step leans."
+    </PanelFooter>
   </section>
-}
-
-pub view OpenButton(label: Str) {
-  <FileButton
-    class="small"
-    accept=".mid,.midi,.kar,audio/midi"
-    multiple={false}
-    on.files={for file in value { stand.open(file) }}
-  >
-    <Icon name={icons.file_music}/>{label}
-  </FileButton>
 }

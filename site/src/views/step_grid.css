@@ -1,6 +1,4 @@
 h2 { outline: none; }
-footer { display: flex; flex-wrap: wrap; gap: 0.5rem 1rem; align-items: center; }
-footer .hint { flex: 1 1 18rem; }
 
 .tools { display: flex; gap: 2px; }
 
@@ -18,20 +16,13 @@ footer .hint { flex: 1 1 18rem; }
 
 @container (width > 38rem) {
   .bar + .bar { border-inline-start: 2px solid var(--rule); }
-  .bar + .bar :is(.voice, .before), .bar:first-child .after { display: none; }
+  .bar + .bar :global(.voice), .bar + .bar .before, .bar:first-child .after { display: none; }
 }
 
 @container (width <= 38rem) {
   .bars { display: flex; flex-direction: column; gap: 1rem; }
   .bar, .bar:first-child { grid-template-columns: 3.5rem repeat(10, minmax(0, 1fr)); }
 }
-
-.voice { text-align: start; font-size: 0.85rem; font-weight: 600; }
-.count { color: var(--muted-foreground); font-family: var(--font-heading); border-radius: 6px; }
-.count.beat { color: var(--foreground); font-weight: 700; }
-.count.now { background: var(--primary); color: var(--primary-foreground); }
-.lean, .unit { color: var(--muted-foreground); font-size: min(0.75rem, 3.2cqi); font-weight: 400; }
-.lean { font-variant-numeric: tabular-nums; }
 
 /* A note can lean by a whole step, so each row goes on for a step past its first and last pegs.
    There it's only a thread that fades away, since anything filled would look like a cell. */
@@ -50,11 +41,8 @@ footer .hint { flex: 1 1 18rem; }
   padding: 0;
   border-radius: 0;
   transition: none;
-  background: color-mix(in srgb, var(--voice) 6%, transparent);
   cursor: pointer;
 }
-.cell.beat { background: color-mix(in srgb, var(--voice) 13%, transparent); }
-.cell.now { background: color-mix(in srgb, var(--voice) 26%, transparent); }
 .cell:focus-visible { outline-offset: -2px; }
 @media (hover: hover) {
   .cell:hover { background: color-mix(in srgb, var(--voice) 28%, transparent); }
@@ -78,10 +66,3 @@ footer .hint { flex: 1 1 18rem; }
 .tail { height: 3px; translate: 0 -50%; }
 .note { width: 0.85rem; height: 1.4rem; border: 1px solid var(--sheet); translate: -50% -50%; }
 .cell.now .note { scale: 1.45; transition: left 0.25s; }
-
-.bell { --voice: var(--bell); }
-.piano { --voice: var(--piano); }
-.bass { --voice: var(--bass); }
-.cymbal { --voice: var(--cymbal); }
-.brush { --voice: var(--brush); }
-.stomp { --voice: var(--stomp); }

@@ -1,15 +1,14 @@
 // The pattern, with each note drawn as far from its peg as the groove moves it.
 import icons { Icon }
 import widgets/list_keys
-import ../rules/bar { bar_of, count_mark, count_name, is_beat, steps_per_bar, ticks_per_step }
+import ../rules/bar { bar_of, count_name, is_beat, steps_per_bar, ticks_per_step }
 import ../rules/dance { ticks_to_ms }
 import ../rules/pattern { Column, Voice, bars_per_pattern, pattern_steps, silence }
 import ../rules/presets { Preset }
 import ../state/player
 import ../state/studio
-import ./song_panel { OpenButton }
+import ./bar_parts { Count, LeanFigure, LeanRowName, PanelFooter, RowName }
 import ./stage { ListenButton }
-import ./wording { signed }
 
 // The one cell that the Tab key stops at. The arrow keys move it.
 var cursor: (Voice, Column) = (:bell, 0)
@@ -23,16 +22,13 @@ pub view StepGrid() {
     <div class="bars" on.keydown={move_cursor(event)}>
       for bar in 0..bars_per_pattern { <Bar bar={bar}/> }
     </div>
-    <footer>
-      <p class="hint">
-        if studio.dance.pattern == silence {
-          "She has no steps yet. Click a peg to put a note on it."
-        } else {
-          "Click a peg to add or remove a note. The figures say how many milliseconds each step leans."
-        }
-      </p>
-      <OpenButton label="Open a MIDI file"/>
-    </footer>
+    <PanelFooter open_label="Open a MIDI file">
+      if studio.dance.pattern == silence {
+        "She has no steps yet. Click a peg to put a note on it."
+      } else {
+        "Click a peg to add or remove a note. The figures say how many milliseconds each step leans."
+      }
+    </PanelFooter>
   </section>
 }
 
@@ -82,26 +78,20 @@ view Bar(bar: Int) {
   live columns = List.filled_by(steps_per_bar, place => Column(bar * steps_per_bar + place))
 
   <div class="bar" role="group" aria-label="Bar {bar + 1}">
-    <span class="voice"></span>
+    <RowName name=""/>
     <span class="margin before"></span>
-    for column in @columns {
-      <span class="count" class.beat={is_beat(column)} class.now={player.column == column}>
-        {count_mark(column)}
-      </span>
-    }
+    for column in @columns { <Count step={column} is_now={player.column == column}/> }
     <span class="margin after"></span>
     for voice in Voice.all {
-      <span class="voice">{voice.label}</span>
+      <RowName name={voice.label}/>
       <span class="margin before {voice.name}"></span>
       for column in @columns { <Cell voice={voice} column={column}/> }
       <span class="margin after {voice.name}"></span>
     }
-    <span class="voice unit">"Lean"</span>
+    <LeanRowName/>
     <span class="margin before"></span>
     for column in @columns {
-      <span class="lean">
-        {signed(ticks_to_ms(studio.groove.lean(column), studio.dance.tempo))}
-      </span>
+      <LeanFigure ms={ticks_to_ms(studio.groove.lean(column), studio.dance.tempo)}/>
     }
   </div>
 }
@@ -112,7 +102,7 @@ view Cell(voice: Voice, column: Column) {
 
   <button
     id="cell-{voice.name}-{column}"
-    class="plain cell {voice.name}"
+    class="plain cell tinted {voice.name}"
     class.beat={is_beat(column)}
     class.now={player.column == column}
     aria-label="{voice.label}, bar {bar_of(column) + 1}, {count_name(column)}"
