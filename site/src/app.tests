@@ -1,7 +1,21 @@
 import test_tabs { css, open_tab, wait }
-import ./helpers { FakeSpeaker }
+import ./helpers { FakeSpeaker, habit, leans_shown, swung_times, tap_a_take }
 
 with test_tabs
+
+test "README.md's first dance goes as it says" with Speaker = FakeSpeaker {} {
+  tab = open_tab("/")
+  tab.click("Play")
+  expect leans_shown(tab) == "0 +80 0 +90 −1 +80 0 +93"
+  tab.click("On her own")
+  expect leans_shown(tab) == "0 0 0 0 0 0 0 0"
+  tap_a_take(tab, swung_times())
+  expect tab.texts(css("dialog h2, dialog dd")) == ["An easy swing", "32 of 32", "30 ms late"]
+  expect habit(tab) == "0 +75 0 +75 0 +75 0 +75"
+  tab.type("Who tapped?", "Nana")
+  tab.click("Dance on these shoes")
+  expect leans_shown(tab) == "0 +63 0 +63 0 +63 0 +63"
+}
 
 test "the page and its dialog fit a small phone, even at the most lilt"
     with Speaker = FakeSpeaker {} {

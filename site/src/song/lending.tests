@@ -97,7 +97,7 @@ test "the longest rest can be saved at the finest ticks" {
   expect file.tracks[0].end == 8000 * file.division
 }
 
-// This follows README.md's "Where things go", in 2,000ths of a tick.
+// This follows README.md's "Where a song's events go", in 2,000ths of a tick.
 fn plainly_moved(tick: Int, leans: [Int], division: Int, scale: Int) -> Int {
   var step = 0
   while (step + 1) * division <= 2 * tick { step += 1 }

@@ -95,7 +95,7 @@ pub proof fn events_keep_their_order_and_their_room(
   no_placed_gap_closes(groove, one.tick, other.tick, division, triplets)
 }
 
-// Nor does any feel, since `triplets` may be empty.
+// `triplets` may be empty, so this says too that no feel moves one.
 pub proof fn no_triplet_moves_a_bar_line(
   groove: Groove,
   event: Event,
